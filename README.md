@@ -1,0 +1,3 @@
+# Planted Bug Runs
+
+An HTTP service that measures students' tests against bugs that their teacher has planted.

@@ -1,0 +1,6 @@
+// Who is who. A route that's only for the teacher takes an `http.Staff`.
+import server/saved_state { Tx }
+
+pub const teacher_role = 1
+
+pub fn is_by_teacher(tx: Tx) -> Bool { tx.role >= teacher_role }

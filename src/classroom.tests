@@ -1,0 +1,26 @@
+// What the scenes share: the server, its people and a small exercise.
+import server/scenarios { TestClient, anonymous, as_user }
+import ./main
+
+pub fn with_server(scene: fn()) {
+  scenarios.run(
+    main.main,
+    settings: ["TEACHER_NAME=teacher", "TEACHER_PASSWORD=teacher password"],
+    scene,
+  )
+}
+
+pub fn log_in(name: Str) -> TestClient {
+  as_user(name)
+    .with_login(anonymous().post("/login", "name={name}&password={name}+password", :form))
+}
+
+// It has one bug on line 2, and two on line 4.
+pub const sign_exercise = `{"title":"Sign","program":"def sign(n):\n  if n < 0: return -1\n  if n == 0: return 0\n  return 1\n",`
+  + `"bugs":[{"line":2,"replacement":"  if n <= 0: return -1","hint":"Try the edge."},`
+  + `{"line":4,"replacement":"  return n"},{"line":4,"replacement":"  return 2"}]}`
+
+// Returns the exercise's path.
+pub fn publish(teacher: TestClient) -> Text {
+  "/exercises/{teacher.post("/exercises", sign_exercise).text_at("id")}"
+}

@@ -1,0 +1,44 @@
+// The teacher publishes exercises, and the class reads them.
+import error
+import json { Json }
+import server/http { Created, Reply, Request, Response, Staff }
+import server/verbs { Verbs }
+import ../exercise { BadBug, Bug, Exercise, Hint, Line, Program, Replacement, Title, max_bugs }
+import ../state { database }
+
+pub fn add_routes(edit router: http.Router<Text>) {
+  // There's room for the largest exercise, even if JSON escapes every byte of it.
+  router.with(http.Options { max_body: 5 << 20 }, group => group.write("POST /exercises", publish))
+}
+
+data NewBug { line: Line, replacement: Replacement, hint: Hint? }
+type NewBugs = List<NewBug> where 1 <= it.size <= max_bugs
+data NewExercise is Json { title: Title, program: Program, bugs: NewBugs }
+data Summary is Json { id: Text, title: Text, bugs: Int }
+
+fn summary_of(id: Str, exercise: Exercise) -> Summary {
+  Summary { id, title: exercise.title, bugs: exercise.bug_count() }
+}
+
+fn publish(teacher: Staff<Text>, request: Request, new: NewExercise) -> Response {
+  bugs = new.bugs.map(bug => Bug { line: bug.line, replacement: bug.replacement, hint: bug.hint })
+  exercise = Exercise(new.title, new.program, bugs) catch bad { fail refusal(bad) }
+  database.write(request, teacher, (state, tx) => {
+    id = tx.new_id()
+    state.exercises.insert(id, exercise)
+    Created(summary_of(id, exercise)).respond()
+  })
+}
+
+fn refusal(bad: BadBug) -> error.Error {
+  match bad.flaw {
+    :no_such_line => error.bad_request(
+      "bugs[{bad.position}] is past the program's last line",
+      code: "no_such_line",
+    )
+    :changes_nothing =>
+      error.bad_request("bugs[{bad.position}] leaves its line as it is", code: "changes_nothing")
+    :planted_twice =>
+      error.bad_request("bugs[{bad.position}] repeats an earlier bug", code: "planted_twice")
+  }
+}
