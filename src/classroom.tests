@@ -1,14 +1,26 @@
 // What the scenes share: the server, its people and a small exercise.
-import server/scenarios { TestClient, anonymous, as_user }
+import json
+import server/scenarios { Reply, TestClient, anonymous, as_user }
 import ./main
 
 pub fn with_server(scene: fn()) {
   scenarios.run(
     main.main,
-    settings: ["TEACHER_NAME=teacher", "TEACHER_PASSWORD=teacher password"],
+    settings: ["TEACHER_NAME=teacher", "TEACHER_PASSWORD=teacher password", "CLASS_CODE=chorsu"],
     scene,
   )
 }
+
+pub fn try_to_join(name: Str, class_code: Str) -> Reply {
+  form = json.object()
+    .put("name", name)
+    .put("password", "{name} password")
+    .put("class_code", class_code)
+    .finish()
+  anonymous().post("/join", form)
+}
+
+pub fn join(name: Str) -> TestClient { as_user(name).with_login(try_to_join(name, "chorsu")) }
 
 pub fn log_in(name: Str) -> TestClient {
   as_user(name)

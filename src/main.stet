@@ -27,6 +27,7 @@ fn main() {
   system.private_file_modes()  // so that this machine's other users can't read what it saves
   host = settings.host("HOST") else "127.0.0.1"
   port = settings.port("PORT") else 8080
+  class_code = accounts.read_class_code()
   http_config = http.Config {
     max_body: 65_536,
     staff_role: access.teacher_role,
@@ -35,7 +36,7 @@ fn main() {
 
   // Check the settings first, since opening the data may upgrade it, and that can't be undone.
   http_config.validate(host)
-  with saved_state.Store = database.open() {
+  with saved_state.Store = database.open(), settings.Given = settings.give(class_code) {
     members.add_admin_from_env("TEACHER_NAME", "TEACHER_PASSWORD", database, access.teacher_role)
     cores.each(config.core_count(port), _ => {
       http.serve(

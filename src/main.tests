@@ -3,14 +3,22 @@
 import server/access_test { Customer }
 import server/request_search
 import server/scenarios
-import ./classroom { log_in, publish, with_server }
+import ./classroom { join, log_in, publish, with_server }
 
 with scenarios
 
-fn set_up_customer(_name: Str) -> Customer {
+fn set_up_customer(name: Str) -> Customer {
   teacher = log_in("teacher")
   _ = publish(teacher)
-  Customer { people: [teacher] }
+  Customer { people: [join(name)], staff: [teacher], staff_only: ["POST /exercises"] }
+}
+
+test "each route keeps students apart" {
+  set_time_limit(5m)
+  access_test.run(with_server, set_up_customer, [
+    :shared("GET /exercises"),
+    :shared("GET /exercises/:id"),
+  ])
 }
 
 test "no sequence of requests breaks a rule" (seed: request_search.Seed) {

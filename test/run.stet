@@ -14,6 +14,7 @@ fn start() -> exec.Child {
     output: :pipe,
     error: :inherit,
     settings: [
+      exec.EnvVar { name: "CLASS_CODE", value: "chorsu" },
       exec.EnvVar { name: "TEACHER_NAME", value: "teacher" },
       exec.EnvVar { name: "TEACHER_PASSWORD", value: "a long password" },
     ],

@@ -1,14 +1,57 @@
-// Logging in and out.
+// Joining the class, and logging in and out.
+import error
+import json { Json }
+import settings
+import sha256
+import server/account
 import server/http { Anyone, NoLimit, Request, Response, SignedIn }
 import server/members
+import server/rate
 import server/verbs { Verbs }
 import ../state { database }
 
 pub fn add_routes(edit router: http.Router<Text>) {
   router.write("POST /logout", log_out)
 
-  // This hashes a password, so it gets a longer time limit.
-  router.with(members.slow, group => group.write("POST /login", log_in))
+  // These hash a password, so they get a longer time limit.
+  router.with(members.slow, group => {
+    group.write("POST /join", join)
+    group.write("POST /login", log_in)
+  })
+}
+
+// Runners run whatever a student submits, so joining takes a code that the teacher gives the class.
+pub type ClassCode { digest: [u8; 32] }
+
+pub fn read_class_code() -> ClassCode {
+  code = settings.secret("CLASS_CODE") else fail settings.invalid("CLASS_CODE", "it isn't set")
+  ClassCode { digest: sha256.sha256(code.expose()) }
+}
+
+fn ClassCode.matches(self, given: Str) -> Bool { sha256.sha256(given) == @digest }
+
+// This slows down guesses at the code, and leaves room for a whole class behind one address.
+type Joins {}
+
+Joins is http.Limit {
+  rate = rate.Rate { name: "joins", n: 600, per: 1h, burst: 600 }
+}
+
+data Joining is Json { name: Text, password: account.Password, class_code: Text }
+
+fn join(_: Anyone<Joins>, request: Request, joining: Joining) -> Response {
+  // This comes first, or a stranger could learn which names are taken.
+  if not settings.Given<ClassCode>.get().matches(joining.class_code) {
+    fail error.forbidden("that isn't the class's code", code: "wrong_class_code")
+  }
+
+  login = members.Login(joining.name, joining.password)
+  members.sign_up_and_log_in(
+    request,
+    login,
+    database,
+    (_, student) => student.to_member().to_response(201),
+  )
 }
 
 // server/members limits the rate itself.

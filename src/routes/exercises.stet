@@ -1,12 +1,16 @@
 // The teacher publishes exercises, and the class reads them.
 import error
 import json { Json }
-import server/http { Created, Reply, Request, Response, Staff }
+import server/http { Created, Reply, Request, Response, SignedIn, Staff }
 import server/verbs { Verbs }
 import ../exercise { BadBug, Bug, Exercise, Hint, Line, Program, Replacement, Title, max_bugs }
 import ../state { database }
+import ./paging { Page, Paging }
 
 pub fn add_routes(edit router: http.Router<Text>) {
+  router.read("GET /exercises", list)
+  router.read("GET /exercises/:id", show)
+
   // There's room for the largest exercise, even if JSON escapes every byte of it.
   router.with(http.Options { max_body: 5 << 20 }, group => group.write("POST /exercises", publish))
 }
@@ -41,4 +45,20 @@ fn refusal(bad: BadBug) -> error.Error {
     :planted_twice =>
       error.bad_request("bugs[{bad.position}] repeats an earlier bug", code: "planted_twice")
   }
+}
+
+fn list(_: SignedIn<Text>, request: Request, wanted: Paging) -> Page<Summary> {
+  database.read(request, state => {
+    Page.of(
+      state.exercises.all()
+        .page(wanted.from, wanted.limit, (id, exercise) => summary_of(id, exercise))
+    )
+  })
+}
+
+data Details is Json { id: Text, title: Text, bugs: Int, program: Text }
+
+fn show(_: SignedIn<Text>, request: Request, id: Str) -> Details {
+  exercise = database.read(request, state => error.found(state.exercises.get(id)))
+  Details { id, title: exercise.title, bugs: exercise.bug_count(), program: exercise.program }
 }

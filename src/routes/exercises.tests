@@ -1,5 +1,5 @@
 import server/scenarios { anonymous }
-import ../classroom { log_in, sign_exercise, with_server }
+import ../classroom { join, log_in, sign_exercise, with_server }
 
 with scenarios
 
@@ -22,5 +22,26 @@ test "a refusal says which bug is wrong, and why" {
       refused = teacher.post("/exercises", sign_exercise.replace(right, wrong))
       expect refused.status() == 400 and refused.contains(code) and refused.contains(bug)
     }
+  })
+}
+
+test "a student reads the program, but nothing of its bugs except their number" {
+  with_server(() => {
+    path = classroom.publish(log_in("teacher"))
+    shown = join("aziza").get(path)
+    expect shown.text_at("program").starts_with("def sign(n):\n") and shown.int_at("bugs") == 3
+    expect not shown.contains("n <= 0") and not shown.contains("Try the edge.")
+    expect anonymous().get(path).status() == 401
+  })
+}
+
+test "exercises are listed in pages, oldest first" {
+  with_server(() => {
+    (teacher, aziza) = (log_in("teacher"), join("aziza"))
+    (older, newer) = (classroom.publish(teacher), classroom.publish(teacher))
+    first = aziza.get("/exercises?limit=1")
+    second = aziza.get("/exercises?limit=1&from={first.text_at("next")}")
+    expect older.ends_with(first.text_at("items.0.id"))
+    expect newer.ends_with(second.text_at("items.0.id")) and not second.body.contains("next")
   })
 }
