@@ -5,6 +5,12 @@ import ./exercise { Line }
 // A test keeps its results for as long as its name and the hash of its code stay the same.
 pub data TestId { name: Text, digest: [u8; 32] }
 
+pub spec fn has_distinct_names(ids: [TestId]) -> Bool {
+  every i in 0..ids.size {
+    every j in 0..i { ids[i].name != ids[j].name }
+  }
+}
+
 pub data Failure { timed_out: Bool, output: Text }
 
 // A test's run on the correct program. A test is valid once it has passed this.
@@ -19,6 +25,9 @@ pub data Test { id: TestId, trial: Trial, pairings: List<Pairing> }
 // each test's `pairings`.
 pub type Suite { pub readonly bug_lines: List<Line>, pub readonly tests: List<Test> = [] }
   claim every t in @tests { t.pairings.size == @bug_lines.size }
+  claim every i in 0..@tests.size {
+    every j in 0..i { @tests[i].id.name != @tests[j].id.name }
+  }
 
   // Only a test that has passed on the correct program is paired with a bug, or earns a catch.
   claim every t in @tests {
@@ -33,6 +42,8 @@ pub fn Suite.new(take bug_lines: List<Line>) -> Suite {
 
 // Replaces the tests with these.
 pub fn Suite.submit(edit self, ids: [TestId]) {
+  proved require has_distinct_names(ids)
+
   claim @bug_lines == old @bug_lines and @tests.size == ids.size
 
   // A test has its own earlier results if there are any, and never another test's.
@@ -92,10 +103,10 @@ pub fn Suite.record_pairing(edit self, at: Size, bug: Size, outcome: Outcome) {
   @tests[at].pairings[bug] = if outcome is :passed(_) { :missed } else { :caught }
 }
 
-fn Trial.is_open(self) -> Bool { self is :untried }
-fn Pairing.is_open(self) -> Bool { self is :untried }
+pub fn Trial.is_open(self) -> Bool { self is :untried }
+pub fn Pairing.is_open(self) -> Bool { self is :untried }
 
-spec fn Suite.has_catch(self, bug: Int) -> Bool {
+pub spec fn Suite.has_catch(self, bug: Int) -> Bool {
   any t in @tests {
     t.trial is :passed(_) and t.pairings.get(bug) is some(:caught)
   }

@@ -1,13 +1,4 @@
-fn version(name: Str, number: u8) -> TestId { TestId { name, digest: [number; 32] } }
-fn passes(lines: [Line]) -> Outcome { :passed(Set.of(lines)) }
-const fails_outright: Outcome = :failed(Failure { timed_out: false, output: "" })
-
-// It has the tests "a" and "b", one bug on line 2, and two on line 4.
-fn sample() -> Suite {
-  var suite = Suite([2, 4, 4])
-  suite.submit([version("a", 1), version("b", 1)])
-  suite
-}
+import ./samples { fails_outright, passes, sample, version }
 
 test "a test is paired with the bugs on the lines that it reached, if it passed" {
   var suite = sample()

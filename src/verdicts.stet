@@ -1,0 +1,60 @@
+// What a suite's results say about each bug and each test.
+import ./suite { Suite, Test, TestId, has_distinct_names }
+
+pub type Verdict = caught | surviving | undecided
+
+pub fn on_bug(suite: Suite, bug: Size) -> Verdict {
+  proved require bug < suite.bug_lines.size
+  claim (result is :caught) == suite.has_catch(bug)
+
+  // It survives just when every test is invalid, doesn't reach its line, or has run and missed it.
+  claim (result is :surviving) == every t in suite.tests {
+    t.trial is :failed(_) or (t.trial is :passed(_) and t.pairings[bug] is :unreached | :missed)
+  }
+
+  if suite.is_caught(bug) { return :caught }
+
+  // Until a test has had its trial, nobody knows which lines it reaches.
+  has_hope = suite.tests.any(t => t.trial.is_open() or t.pairings[bug].is_open())
+  if has_hope { :undecided } else { :surviving }
+}
+
+pub type Standing = useful | redundant | invalid | undecided
+
+pub fn on_test(suite: Suite, at: Size) -> Standing {
+  proved require at < suite.tests.size
+  claim (result is :invalid) == (suite.tests[at].trial is :failed(_))
+  claim (result is :useful) == suite.tests[at].pairings.has(:caught)
+
+  // A test isn't called redundant while it could still catch a bug that nothing else has.
+  claim if result is :redundant {
+    suite.tests[at].trial is :passed(_) and every bug, pairing in suite.tests[at].pairings {
+      pairing is :unreached | :missed or suite.has_catch(bug)
+    }
+  }
+
+  Test { trial, pairings, .. } = suite.tests[at]
+  if trial is :failed(_) { return :invalid }
+  if trial.is_open() { return :undecided }
+  if pairings.has(:caught) { return :useful }
+  for bug, pairing in pairings {
+    if pairing.is_open() and not suite.is_caught(bug) { return :undecided }
+  }
+
+  :redundant
+}
+
+// This is only here to be proved. A student who submits again, and keeps at least the tests that
+// are called useful, loses no point.
+pub fn useful_tests_keep_the_score(suite: Suite, kept: [TestId]) -> Bool {
+  proved require has_distinct_names(kept)
+  proved require every at, t in suite.tests {
+    if on_test(suite, at) is :useful { kept.has(t.id) }
+  }
+
+  claim result
+
+  var trimmed = copy suite
+  trimmed.submit(kept)
+  trimmed.score() >= suite.score()
+}
