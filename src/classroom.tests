@@ -36,3 +36,9 @@ pub const sign_exercise = `{"title":"Sign","program":"def sign(n):\n  if n < 0: 
 pub fn publish(teacher: TestClient) -> Text {
   "/exercises/{teacher.post("/exercises", sign_exercise).text_at("id")}"
 }
+
+// Each test is a name and its code.
+pub fn submit(student: TestClient, exercise: Str, tests: [(Str, Str)]) -> Reply {
+  listed = tests.map(((name, code)) => json.object().put("name", name).put("code", code).finish())
+  student.put("{exercise}/tests", `{"tests":[` + listed.join(",") + "]}")
+}

@@ -11,11 +11,13 @@ import server/saved_state
 import ./access
 import ./routes/accounts
 import ./routes/exercises
+import ./routes/submissions
 import ./state { database }
 
 fn add_routes(edit router: http.Router<Text>) {
   accounts.add_routes(edit router)
   exercises.add_routes(edit router)
+  submissions.add_routes(edit router)
   router.health("/healthz", () => true)
 }
 

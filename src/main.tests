@@ -3,19 +3,22 @@
 import server/access_test { Customer }
 import server/request_search
 import server/scenarios
-import ./classroom { join, log_in, publish, with_server }
+import ./classroom { join, log_in, publish, submit, with_server }
 
 with scenarios
 
 fn set_up_customer(name: Str) -> Customer {
-  teacher = log_in("teacher")
-  _ = publish(teacher)
-  Customer { people: [join(name)], staff: [teacher], staff_only: ["POST /exercises"] }
+  (teacher, student) = (log_in("teacher"), join(name))
+  exercise = publish(teacher)
+  _ = submit(student, exercise, [("{name} one", "{name} code"), ("{name} two", "{name} code")])
+  Customer { people: [student], staff: [teacher], staff_only: ["POST /exercises"] }
 }
 
 test "each route keeps students apart" {
   set_time_limit(5m)
   access_test.run(with_server, set_up_customer, [
+    // The whole class uses each exercise.
+    :shared_input("/exercises/:id/*", "id"),
     :shared("GET /exercises"),
     :shared("GET /exercises/:id"),
   ])

@@ -1,19 +1,42 @@
 // The stored data, and the rules that every change has to follow.
+import error
+import sha256
 import server/saved_state { Tx }
 import server/store
 import ./access
 import ./exercise { Exercise }
+import ./suite { Suite, TestId }
 
-pub type State { pub exercises: store.Table<Text, Exercise> = store.Table() }
+// A student's latest tests for an exercise.
+pub data Submission { suite: Suite, submitted_at: Moment }
+
+// The keys of `submissions` and `test_code` are an exercise's id and a student's. The code is kept
+// apart, by test name, because each result rewrites its whole submission.
+pub type State {
+  pub exercises: store.Table<Text, Exercise> = store.Table(),
+  pub submissions: store.Table<(Text, Text), Submission> = store.Table(),
+  pub test_code: store.Table<(Text, Text), Map<Text, Text>> = store.Table(),
+}
+
 pub State is store.Tables
 
 pub const database = saved_state.Database<State>.new()
+
+// Replaces the caller's tests for an exercise. Those that haven't changed keep their results.
+pub fn State.submit(edit self, tx: Tx, exercise_id: Str, code: Map<Text, Text>) {
+  bug_lines = error.found(@exercises.read(exercise_id, found => found.bug_lines()))
+  key: (Text, Text) = (exercise_id, tx.user_id)
+  var suite = @submissions.get(key)?.suite else Suite(bug_lines)
+  suite.submit(code.map((name, text) => TestId { name, digest: sha256.sha256(text) }))
+  @submissions.put(key, Submission { suite, submitted_at: tx.now })
+  @test_code.put(key, code)
+}
 
 pub State is saved_state.Stored {
   keeps_members = true
 
   fn rules(before: State, after: State, edit tx: Tx) {
-    State { exercises } = after
+    State { exercises, submissions, test_code } = after
 
     by_teacher = exercises.all_changes(before.exercises, (_, _, _) => access.is_by_teacher(tx))
     tx.guard_rule("only the teacher can add or remove an exercise", by_teacher)
@@ -22,5 +45,11 @@ pub State is saved_state.Stored {
     is_unedited =
       exercises.all_changes(before.exercises, (_, was, now) => was is none or now is none)
     tx.guard_rule("an exercise is never edited", is_unedited)
+
+    only_own_tests = submissions.all_changes(
+      before.submissions,
+      ((_, student), _, _) => student == tx.user_id,
+    ) and test_code.all_changes(before.test_code, ((_, student), _, _) => student == tx.user_id)
+    tx.guard_rule("a student can change only their own tests", only_own_tests)
   }
 }

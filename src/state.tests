@@ -24,3 +24,12 @@ test "only the teacher can add or remove an exercise" {
 test "an exercise is never edited" {
   expect not is_allowed("teacher", state => state.exercises.put("e", sample("Second")))
 }
+
+fn submit_as(edit state: State, student: Str) {
+  state.submit(saved_state.fake_tx(student, Moment.epoch()), "e", Map.of_pairs([("a", "code")]))
+}
+
+test "a student can change only their own tests" {
+  expect is_allowed("aziza", state => submit_as(edit state, "aziza"))
+  expect not is_allowed(each("bobur", "teacher"), state => submit_as(edit state, "aziza"))
+}

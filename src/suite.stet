@@ -1,6 +1,9 @@
 // One student's tests for one exercise, and what the runners have found out about them. Only
 // results are kept. Verdicts and scores are worked out from those, so they can't go stale.
+import server/store
 import ./exercise { Line }
+
+pub const max_tests = 200
 
 // A test keeps its results for as long as its name and the hash of its code stay the same.
 pub data TestId { name: Text, digest: [u8; 32] }
@@ -25,6 +28,8 @@ pub data Test { id: TestId, trial: Trial, pairings: List<Pairing> }
 // each test's `pairings`.
 pub type Suite { pub readonly bug_lines: List<Line>, pub readonly tests: List<Test> = [] }
   claim every t in @tests { t.pairings.size == @bug_lines.size }
+
+  // allow(slow-guard): only the store reads a suite, and a submission has at most `max_tests`.
   claim every i in 0..@tests.size {
     every j in 0..i { @tests[i].id.name != @tests[j].id.name }
   }
@@ -33,6 +38,8 @@ pub type Suite { pub readonly bug_lines: List<Line>, pub readonly tests: List<Te
   claim every t in @tests {
     t.trial is :passed(_) or every p in t.pairings { p is :unreached }
   }
+
+pub Suite is store.Row
 
 pub fn Suite.new(take bug_lines: List<Line>) -> Suite {
   claim result.bug_lines == old bug_lines and result.tests.is_empty()

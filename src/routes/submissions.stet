@@ -1,0 +1,28 @@
+// A student submits tests, and reads how they did.
+import error
+import json { Json }
+import server/http { Request, Response, SignedIn }
+import server/verbs { Verbs }
+import ../state { database }
+import ../suite { max_tests }
+
+pub fn add_routes(edit router: http.Router<Text>) {
+  router.with(http.Options { max_body: 5 << 20 }, group => {
+    group.write("PUT /exercises/:id/tests", submit)
+  })
+}
+
+type TestName = Text where not it.is_blank() and it.size <= 200, "must be 1 to 200 bytes"
+type TestCode = Text where 1 <= it.size <= 20_000
+data NewTest { name: TestName, code: TestCode }
+type NewTests = List<NewTest> where 1 <= it.size <= max_tests
+data NewSuite is Json { tests: NewTests }
+
+fn submit(student: SignedIn<Text>, request: Request, id: Str, new: NewSuite) -> Response {
+  code: Map<Text, Text> = Map.of(new.tests, t => (t.name, t.code))
+  error.check(code.size == new.tests.size, "two tests have the same name", code: "same_name")
+  database.write(request, student, (state, tx) => {
+    state.submit(tx, id, code)
+    http.empty(204)
+  })
+}
