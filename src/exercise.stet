@@ -39,3 +39,4 @@ fn Bug.flaw(self, lines: [Str], earlier: [Bug]) -> Flaw? {
 
 pub fn Exercise.bug_count(self) -> Size { @bugs.size }
 pub fn Exercise.bug_lines(self) -> List<Line> { @bugs.map(bug => bug.line) }
+pub fn Exercise.hint(self, bug: Size) -> Text? { @bugs[bug].hint }

@@ -44,6 +44,19 @@ pub fn on_test(suite: Suite, at: Size) -> Standing {
   :redundant
 }
 
+pub fn is_finished(suite: Suite) -> Bool {
+  claim if result {
+    every bug in 0..suite.bug_lines.size { on_bug(suite, bug) is not :undecided }
+  }
+
+  if suite.tests.any(t => t.trial.is_open()) { return false }
+  for bug in 0..suite.bug_lines.size {
+    if on_bug(suite, bug) is :undecided { return false }
+  }
+
+  true
+}
+
 // This is only here to be proved. A student who submits again, and keeps at least the tests that
 // are called useful, loses no point.
 pub fn useful_tests_keep_the_score(suite: Suite, kept: [TestId]) -> Bool {

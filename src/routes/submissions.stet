@@ -3,10 +3,12 @@ import error
 import json { Json }
 import server/http { Request, Response, SignedIn }
 import server/verbs { Verbs }
-import ../state { database }
+import ../report { Report }
+import ../state { State, database }
 import ../suite { max_tests }
 
 pub fn add_routes(edit router: http.Router<Text>) {
+  router.read("GET /exercises/:id/report", own_report)
   router.with(http.Options { max_body: 5 << 20 }, group => {
     group.write("PUT /exercises/:id/tests", submit)
   })
@@ -23,6 +25,15 @@ fn submit(student: SignedIn<Text>, request: Request, id: Str, new: NewSuite) -> 
   error.check(code.size == new.tests.size, "two tests have the same name", code: "same_name")
   database.write(request, student, (state, tx) => {
     state.submit(tx, id, code)
-    http.empty(204)
+    http.json_of(200, report_for(state, id, tx.user_id))
   })
+}
+
+fn own_report(student: SignedIn<Text>, request: Request, id: Str) -> Report {
+  database.read(request, state => report_for(state, id, student.id))
+}
+
+fn report_for(state: State, exercise_id: Str, student_id: Str) -> Report {
+  exercise = error.found(state.exercises.get(exercise_id))
+  Report(exercise, error.found(state.submissions.get((exercise_id, student_id))).suite)
 }

@@ -7,7 +7,7 @@ test "a student has one submission for an exercise, however often they submit" {
   with_server(() => {
     (exercise, aziza) = (publish(log_in("teacher")), join("aziza"))
     for code in ["first", "second"] {
-      expect classroom.submit(aziza, exercise, [("a", code)]).status() == 204
+      expect classroom.submit(aziza, exercise, [("a", code)]).status() == 200
     }
 
     expect stored_rows("submissions").size == 1
@@ -21,5 +21,17 @@ test "a submission needs an exercise, a test, and a different name for each test
     expect classroom.submit(aziza, exercise, []).status() == 400
     repeated = classroom.submit(aziza, exercise, [("a", "x"), ("b", "x"), ("a", "y")])
     expect repeated.status() == 400 and repeated.contains("same_name")
+  })
+}
+
+test "a new submission's report gives nothing away, and only its student has one" {
+  with_server(() => {
+    (exercise, aziza) = (publish(log_in("teacher")), join("aziza"))
+    submitted = classroom.submit(aziza, exercise, [("a", "x")])
+    expect submitted.body
+      == `{"finished":false,"score":0,"out_of":3,"catches":[],"survivors":[],`
+        + `"redundant_tests":[],"invalid_tests":[]}`
+    expect aziza.get("{exercise}/report").body == submitted.body
+    expect join("bobur").get("{exercise}/report").status() == 404
   })
 }
