@@ -1,6 +1,6 @@
 // What the tests of the grading rules share.
 import ./exercise { Line }
-import ./suite { Failure, Outcome, Suite, TestId }
+import ./suite { Failure, Outcome, Run, Suite, TestId }
 
 pub fn version(name: Str, number: u8) -> TestId { TestId { name, digest: [number; 32] } }
 pub fn passes(lines: [Line]) -> Outcome { :passed(Set.of(lines)) }
@@ -12,3 +12,5 @@ pub fn sample() -> Suite {
   suite.submit([version("a", 1), version("b", 1)])
   suite
 }
+
+pub fn run_named(id: Str) -> Run { Run { id, runner: "runner", expires_at: Moment.epoch() } }

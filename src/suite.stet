@@ -14,13 +14,16 @@ pub spec fn has_distinct_names(ids: [TestId]) -> Bool {
   }
 }
 
+// A trial or a pairing that a runner is working on.
+pub data Run { id: Text, runner: Text, expires_at: Moment }
+
 pub data Failure { timed_out: Bool, output: Text }
 
 // A test's run on the correct program. A test is valid once it has passed this.
-pub type Trial = untried | passed(lines_reached: Size) | failed(Failure)
+pub type Trial = untried | running(Run) | passed(lines_reached: Size) | failed(Failure)
 
 // A test's run on one bug's copy. It's `unreached` unless the test is valid and reaches that line.
-pub type Pairing = unreached | untried | missed | caught
+pub type Pairing = unreached | untried | running(Run) | missed | caught
 
 pub data Test { id: TestId, trial: Trial, pairings: List<Pairing> }
 
@@ -37,6 +40,13 @@ pub type Suite { pub readonly bug_lines: List<Line>, pub readonly tests: List<Te
   // Only a test that has passed on the correct program is paired with a bug, or earns a catch.
   claim every t in @tests {
     t.trial is :passed(_) or every p in t.pairings { p is :unreached }
+  }
+
+  // No runner is left working on a bug that has been caught.
+  // allow(slow-guard): this looks at each pairing twice at most.
+  claim every bug in 0..@bug_lines.size {
+    (every t in @tests { t.pairings.get(bug) is not some(:running(_)) })
+      or every t in @tests { t.pairings.get(bug) is not some(:caught) }
   }
 
 pub Suite is store.Row
@@ -104,14 +114,45 @@ pub fn Suite.record_pairing(edit self, at: Size, bug: Size, outcome: Outcome) {
   proved require at < @tests.size and bug < @bug_lines.size and @tests[at].pairings[bug].is_open()
   claim @tests[at].pairings[bug] == if outcome is :passed(_) { :missed } else { :caught }
 
+  // Nothing else changes, except that a catch cancels that bug's other runs.
+  claim @bug_lines == old @bug_lines and @tests.size == old @tests.size
+  claim every i, t in @tests { t.id == old @tests[i].id and t.trial == old @tests[i].trial }
+  claim every i, t in old @tests {
+    every j, was in t.pairings {
+      is_canceled = j == bug and outcome is :failed(_) and was is :running(_)
+      (i == at and j == bug) or @tests[i].pairings[j] == if is_canceled { :untried } else { was }
+    }
+  }
+
   // A bug counts once, however many tests catch it.
   claim @score() == old @score() + Int(outcome is :failed(_) and not old @has_catch(bug))
 
-  @tests[at].pairings[bug] = if outcome is :passed(_) { :missed } else { :caught }
+  if outcome is :passed(_) {
+    @tests[at].pairings[bug] = :missed
+    return
+  }
+
+  // A canceled pairing is untried, so it's handed out again if the student drops the catching test.
+  @tests[at].pairings[bug] = :caught
+  for edit t in @tests {
+    if t.pairings[bug] is :running(_) { t.pairings[bug] = :untried }
+  }
+
+  prove @has_catch(bug)
+  prove every other in 0..@bug_lines.size {
+    other == bug or @has_catch(other) == old @has_catch(other)
+  }
+
+  proof count_differs_at(
+    range_list(0, @bug_lines.size),
+    bug,
+    b => @has_catch(b),
+    b => (old self).has_catch(b),
+  )
 }
 
-pub fn Trial.is_open(self) -> Bool { self is :untried }
-pub fn Pairing.is_open(self) -> Bool { self is :untried }
+pub fn Trial.is_open(self) -> Bool { self is :untried | :running(_) }
+pub fn Pairing.is_open(self) -> Bool { self is :untried | :running(_) }
 
 pub spec fn Suite.has_catch(self, bug: Int) -> Bool {
   any t in @tests {
@@ -136,4 +177,80 @@ pub fn Suite.score(self) -> Size {
   }
 
   caught
+}
+
+// ## Runs
+
+// Something to run, by the positions of its test and its bug. A new submission may move a test, so
+// a job isn't saved.
+pub type Job = trial(at: Size) | pairing(at: Size, bug: Size)
+
+// Whether the job is worth running, and no runner has it.
+pub spec fn Suite.is_waiting(self, job: Job) -> Bool {
+  match job {
+    :trial(at) => at < @tests.size and @tests[at].trial is :untried
+    :pairing(at, bug) =>
+      at < @tests.size and @tests[at].pairings.get(bug) is some(:untried) and not @has_catch(bug)
+  }
+}
+
+pub spec fn Suite.run_of(self, job: Job) -> Run? {
+  match job {
+    :trial(at) => if at < @tests.size and @tests[at].trial is :running(run) { run } else { none }
+    :pairing(at, bug) => if at < @tests.size
+        and @tests[at].pairings.get(bug) is some(:running(run)) {
+      run
+    } else {
+      none
+    }
+  }
+}
+
+pub data Running { job: Job, run: Run }
+
+pub fn Suite.running(self) -> List<Running> {
+  claim every found in result { @run_of(found.job) == found.run }
+
+  var found = List<Running>()
+  for at, t in @tests {
+    if t.trial is :running(run) { found.push(Running { job: :trial(at), run }) }
+    for bug, pairing in t.pairings {
+      if pairing is :running(run) { found.push(Running { job: :pairing(at, bug), run }) }
+    }
+  }
+
+  found
+}
+
+pub fn Suite.start(edit self, job: Job, run: Run) {
+  proved require @is_waiting(job)
+  claim @run_of(job) == run and @has_results_of(old self)
+
+  match job {
+    :trial(at) => @tests[at].trial = :running(run)
+    :pairing(at, bug) => @tests[at].pairings[bug] = :running(run)
+  }
+}
+
+// Takes a job back from its runner, without a result.
+pub fn Suite.release(edit self, job: Job) {
+  proved require @run_of(job) is not none
+  claim @is_waiting(job) and @has_results_of(old self)
+
+  match job {
+    :trial(at) => @tests[at].trial = :untried
+    :pairing(at, bug) => @tests[at].pairings[bug] = :untried
+  }
+}
+
+// Whether the two differ only in which jobs the runners have.
+spec fn Suite.has_results_of(self, other: Suite) -> Bool {
+  @bug_lines == other.bug_lines and @tests.size == other.tests.size and every at, t in @tests {
+    was = other.tests[at]
+    t.id == was.id
+      and (t.trial == was.trial or (t.trial.is_open() and was.trial.is_open()))
+      and every bug, pairing in t.pairings {
+        pairing == was.pairings[bug] or (pairing.is_open() and was.pairings[bug].is_open())
+      }
+  }
 }

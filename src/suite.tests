@@ -1,4 +1,4 @@
-import ./samples { fails_outright, passes, sample, version }
+import ./samples { fails_outright, passes, run_named, sample, version }
 
 test "a test is paired with the bugs on the lines that it reached, if it passed" {
   var suite = sample()
@@ -25,4 +25,34 @@ test "a catch stays with its test when that's moved, and goes when it's edited o
 
   suite.submit([each(version("a", 2), version("c", 1))])
   expect suite.score() == 0 and suite.tests[0].trial is :untried
+}
+
+// Both tests are running on bug 1, and the second on bug 2 as well.
+fn busy_sample() -> Suite {
+  var suite = sample()
+  for at in 0..2 { suite.record_trial(at, passes([4])) }
+  suite.start(:pairing(0, 1), run_named("a1"))
+  suite.start(:pairing(1, 1), run_named("b1"))
+  suite.start(:pairing(1, 2), run_named("b2"))
+  suite
+}
+
+fn run_ids(suite: Suite) -> List<Text> { suite.running().map(found => found.run.id) }
+
+test "a catch cancels the other runs on its bug, and only those" {
+  var suite = busy_sample()
+  suite.record_pairing(0, 1, fails_outright)
+  expect run_ids(suite) == ["b2"]
+}
+
+test "a miss cancels nothing" {
+  var suite = busy_sample()
+  suite.record_pairing(0, 1, passes([]))
+  expect run_ids(suite) == ["b1", "b2"]
+}
+
+test "editing a test cancels its runs, and the others follow their test" {
+  var suite = busy_sample()
+  suite.submit([version("b", 2), version("a", 1)])
+  expect suite.running() == [Running { job: :pairing(1, 1), run: run_named("a1") }]
 }
