@@ -45,9 +45,9 @@ pub fn on_test(suite: Suite, at: Size) -> Standing {
 }
 
 pub fn is_finished(suite: Suite) -> Bool {
-  claim if result {
-    every bug in 0..suite.bug_lines.size { on_bug(suite, bug) is not :undecided }
-  }
+  claim result
+    == ((every t in suite.tests { t.trial is :passed(_) | :failed(_) })
+      and every bug in 0..suite.bug_lines.size { on_bug(suite, bug) is not :undecided })
 
   if suite.tests.any(t => t.trial.is_open()) { return false }
   for bug in 0..suite.bug_lines.size {
