@@ -27,6 +27,11 @@ pub fn log_in(name: Str) -> TestClient {
     .with_login(anonymous().post("/login", "name={name}&password={name}+password", :form))
 }
 
+pub fn add_runner(teacher: TestClient, label: Str) -> TestClient {
+  form = json.object().put("label", label).put("password", "teacher password").finish()
+  as_user(label).with_login(teacher.post("/runners", form), token_at: "key")
+}
+
 // It has one bug on line 2, and two on line 4.
 pub const sign_exercise = `{"title":"Sign","program":"def sign(n):\n  if n < 0: return -1\n  if n == 0: return 0\n  return 1\n",`
   + `"bugs":[{"line":2,"replacement":"  if n <= 0: return -1","hint":"Try the edge."},`

@@ -11,6 +11,7 @@ import server/saved_state
 import ./access
 import ./routes/accounts
 import ./routes/exercises
+import ./routes/runners
 import ./routes/submissions
 import ./state { database }
 
@@ -18,6 +19,7 @@ fn add_routes(edit router: http.Router<Text>) {
   accounts.add_routes(edit router)
   exercises.add_routes(edit router)
   submissions.add_routes(edit router)
+  runners.add_routes(edit router)
   router.health("/healthz", () => true)
 }
 

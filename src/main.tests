@@ -3,15 +3,16 @@
 import server/access_test { Customer }
 import server/request_search
 import server/scenarios
-import ./classroom { join, log_in, publish, submit, with_server }
+import ./classroom { add_runner, join, log_in, publish, submit, with_server }
 
 with scenarios
 
 fn set_up_customer(name: Str) -> Customer {
   (teacher, student) = (log_in("teacher"), join(name))
+  _ = add_runner(teacher, "lab")
   exercise = publish(teacher)
   _ = submit(student, exercise, [("{name} one", "{name} code"), ("{name} two", "{name} code")])
-  Customer { people: [student], staff: [teacher], staff_only: ["POST /exercises"] }
+  Customer { people: [student], staff: [teacher], staff_only: ["POST /exercises", "/runners/*"] }
 }
 
 test "each route keeps students apart" {
