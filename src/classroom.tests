@@ -47,3 +47,22 @@ pub fn submit(student: TestClient, exercise: Str, tests: [(Str, Str)]) -> Reply 
   listed = tests.map(((name, code)) => json.object().put("name", name).put("code", code).finish())
   student.put("{exercise}/tests", `{"tests":[` + listed.join(",") + "]}")
 }
+
+pub data Lesson { teacher: TestClient, student: TestClient, runner: TestClient, exercise: Text }
+
+pub fn start_lesson(student_name: Str = "aziza") -> Lesson {
+  teacher = log_in("teacher")
+  Lesson {
+    teacher,
+    student: join(student_name),
+    runner: add_runner(teacher, "lab"),
+    exercise: publish(teacher),
+  }
+}
+
+// Submits tests whose code is just their name.
+pub fn Lesson.submit(self, names: [Str]) {
+  expect submit(@student, @exercise, names.map(name => (name, name))).status() == 200
+}
+
+pub fn Lesson.take_run(self) -> Reply { @runner.post("/runs", "") }

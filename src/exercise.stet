@@ -40,3 +40,11 @@ fn Bug.flaw(self, lines: [Str], earlier: [Bug]) -> Flaw? {
 pub fn Exercise.bug_count(self) -> Size { @bugs.size }
 pub fn Exercise.bug_lines(self) -> List<Line> { @bugs.map(bug => bug.line) }
 pub fn Exercise.hint(self, bug: Size) -> Text? { @bugs[bug].hint }
+
+// The copy of the program that has this bug. package.stet says who may ask for it.
+pub fn Exercise.broken_program(self, bug: Size) -> Text {
+  Bug { line, replacement, .. } = @bugs[bug]
+  var lines: List<Text> = @program.split('\n').map(part => copy part)
+  lines[line - 1] = if lines[line - 1].ends_with("\r") { "{replacement}\r" } else { replacement }
+  lines.join("\n")
+}

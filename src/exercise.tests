@@ -17,3 +17,9 @@ test "a line may have several bugs, but not the same one twice" {
   expect planted("a\nb", [(1, "x"), (1, "y"), (2, "x")]).bug_count() == 3
   expect planted("a\nb", [(1, "x"), (1, "x")]) fails BadBug { position: 1, flaw: :planted_twice }
 }
+
+test "a broken copy differs only on its bug's line, and keeps the line endings" {
+  expect planted("a\nb\n", [(1, "x"), (2, "y")]).broken_program(1) == "a\ny\n"
+  expect planted("a\r\nb", [(1, "")]).broken_program(0) == "\r\nb"
+  expect planted("a\n\nb", [(3, "x\ny")]).broken_program(0) == "a\n\nx\ny"
+}

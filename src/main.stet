@@ -12,6 +12,7 @@ import ./access
 import ./routes/accounts
 import ./routes/exercises
 import ./routes/runners
+import ./routes/runs
 import ./routes/submissions
 import ./state { database }
 
@@ -20,6 +21,7 @@ fn add_routes(edit router: http.Router<Text>) {
   exercises.add_routes(edit router)
   submissions.add_routes(edit router)
   runners.add_routes(edit router)
+  runs.add_routes(edit router)
   router.health("/healthz", () => true)
 }
 

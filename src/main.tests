@@ -3,16 +3,19 @@
 import server/access_test { Customer }
 import server/request_search
 import server/scenarios
-import ./classroom { add_runner, join, log_in, publish, submit, with_server }
+import ./classroom { start_lesson, with_server }
 
 with scenarios
 
 fn set_up_customer(name: Str) -> Customer {
-  (teacher, student) = (log_in("teacher"), join(name))
-  _ = add_runner(teacher, "lab")
-  exercise = publish(teacher)
-  _ = submit(student, exercise, [("{name} one", "{name} code"), ("{name} two", "{name} code")])
-  Customer { people: [student], staff: [teacher], staff_only: ["POST /exercises", "/runners/*"] }
+  lesson = start_lesson(name)
+  lesson.submit(["{name} one", "{name} two"])
+  _ = lesson.take_run()
+  Customer {
+    people: [lesson.student],
+    staff: [lesson.teacher, lesson.runner],
+    staff_only: ["POST /exercises", "/runners/*", "/runs/*"],
+  }
 }
 
 test "each route keeps students apart" {

@@ -5,16 +5,28 @@ import server/saved_state { Tx }
 import server/store
 import ./access
 import ./exercise { Exercise }
-import ./suite { Suite, TestId }
+import ./priority { Rank }
+import ./suite { Suite, Test, TestId }
 
 // A student's latest tests for an exercise.
 pub data Submission { suite: Suite, submitted_at: Moment }
+
+pub data SubmissionIndexes { queue: store.Index<(Rank, Moment)> }
+
+pub SubmissionIndexes is store.Indexes<(Text, Text), Submission> {
+  fn add_keys(edit self, _key: (Text, Text), submission: Submission) {
+    if priority.next(submission.suite) is some(next) {
+      @queue.add((next.rank, submission.submitted_at))
+    }
+  }
+}
 
 // The keys of `submissions` and `test_code` are an exercise's id and a student's. The code is kept
 // apart, by test name, because each result rewrites its whole submission.
 pub type State {
   pub exercises: store.Table<Text, Exercise> = store.Table(),
-  pub submissions: store.Table<(Text, Text), Submission> = store.Table(),
+  pub submissions: store.Table<(Text, Text), Submission, store.InMemory, SubmissionIndexes> =
+    store.Table(),
   pub test_code: store.Table<(Text, Text), Map<Text, Text>> = store.Table(),
 }
 
@@ -32,6 +44,11 @@ pub fn State.submit(edit self, tx: Tx, exercise_id: Str, code: Map<Text, Text>) 
   @test_code.put(key, code)
 }
 
+pub fn State.code_of(self, key: (Text, Text), test_name: Str) -> Text {
+  @test_code.read(key, code => copy (code.get(test_name) else panic("a test has its code")))
+    else panic("a submission has its code")
+}
+
 pub State is saved_state.Stored {
   keeps_members = true
 
@@ -46,10 +63,25 @@ pub State is saved_state.Stored {
       exercises.all_changes(before.exercises, (_, was, now) => was is none or now is none)
     tx.guard_rule("an exercise is never edited", is_unedited)
 
-    only_own_tests = submissions.all_changes(
-      before.submissions,
+    only_own_tests = test_code.all_changes(
+      before.test_code,
       ((_, student), _, _) => student == tx.user_id,
-    ) and test_code.all_changes(before.test_code, ((_, student), _, _) => student == tx.user_id)
+    )
+      and submissions.all_changes(before.submissions, ((_, student), was, now) => {
+        student == tx.user_id or tests_of(was).map(t => t.id) == tests_of(now).map(t => t.id)
+      })
+
     tx.guard_rule("a student can change only their own tests", only_own_tests)
+
+    only_by_runners = access.is_by_runner(tx)
+      or submissions.all_changes(before.submissions, (_, was, now) => {
+        tests_of(now).all(t => t.trial is :untried or tests_of(was).has(t))
+      })
+
+    tx.guard_rule("only a runner can give a test a result", only_by_runners)
   }
+}
+
+fn tests_of(row: Submission?) -> [Test] {
+  if row is some(submission) { submission.suite.tests } else { [] }
 }

@@ -33,3 +33,10 @@ test "a student can change only their own tests" {
   expect is_allowed("aziza", state => submit_as(edit state, "aziza"))
   expect not is_allowed(each("bobur", "teacher"), state => submit_as(edit state, "aziza"))
 }
+
+test "only a runner can give a test a result" {
+  expect not is_allowed("aziza", state => {
+    submit_as(edit state, "aziza")
+    _ = state.submissions.update(("e", "aziza"), row => row.suite.record_trial(0, :passed(Set())))
+  })
+}
