@@ -66,3 +66,18 @@ pub fn Lesson.submit(self, names: [Str]) {
 }
 
 pub fn Lesson.take_run(self) -> Reply { @runner.post("/runs", "") }
+pub fn Lesson.report(self) -> Reply { @student.get("{@exercise}/report") }
+
+pub fn Lesson.finish(self, run: Reply, outcome: Str) -> Reply {
+  @runner.post("/runs/{run.text_at("id")}/result", outcome)
+}
+
+// Takes the next run and ends it this way.
+pub fn Lesson.run_next(self, outcome: Str) { expect @finish(@take_run(), outcome).status() == 200 }
+
+pub const passed = `{"outcome":"passed"}`
+pub const failed = `{"outcome":"failed"}`
+
+pub fn reached(lines: List<Int>) -> Text {
+  json.object().put("outcome", "passed").put("lines", lines).finish()
+}

@@ -37,6 +37,7 @@ fn Bug.flaw(self, lines: [Str], earlier: [Bug]) -> Flaw? {
   if is_repeat { :planted_twice } else { none }
 }
 
+pub fn Exercise.line_count(self) -> Size { @program.lines().size }
 pub fn Exercise.bug_count(self) -> Size { @bugs.size }
 pub fn Exercise.bug_lines(self) -> List<Line> { @bugs.map(bug => bug.line) }
 pub fn Exercise.hint(self, bug: Size) -> Text? { @bugs[bug].hint }

@@ -3,14 +3,15 @@
 import server/access_test { Customer }
 import server/request_search
 import server/scenarios
-import ./classroom { start_lesson, with_server }
+import ./classroom { failed, reached, start_lesson, with_server }
 
 with scenarios
 
 fn set_up_customer(name: Str) -> Customer {
   lesson = start_lesson(name)
   lesson.submit(["{name} one", "{name} two"])
-  _ = lesson.take_run()
+  for outcome in [reached([2, 4]), reached([4]), failed] { lesson.run_next(outcome) }
+  _ = lesson.runner.get("/runs/{lesson.take_run().text_at("id")}")
   Customer {
     people: [lesson.student],
     staff: [lesson.teacher, lesson.runner],

@@ -1,11 +1,12 @@
 // The class's one queue of jobs. It isn't stored: it's an index of the submissions, by the rank of
 // each one's next job.
+import error
 import json { Json }
 import server/saved_state { Tx }
-import ./exercise { Exercise }
+import ./exercise { Exercise, Line }
 import ./priority
-import ./state { State }
-import ./suite { Run }
+import ./state { State, Submission }
+import ./suite { Failure, Outcome, Run, Running, Suite }
 
 pub type Version = correct | broken
 
@@ -49,6 +50,75 @@ pub fn hand_out(edit state: State, edit tx: Tx) -> Assignment? {
     expires_at: run.expires_at,
   }
 }
+
+// A run that its runner still has, and the submission that it's for.
+pub data Held { key: (Text, Text), submission: Submission, running: Running }
+
+// A run isn't kept once it's over, so this fails in the same way whatever ended it.
+pub fn find_run(state: State, runner: Str, run_id: Str) -> Held {
+  claim if succeeds {
+    result.submission.suite.run_of(result.running.job) is some(run)
+      and run.id == run_id
+      and run.runner == runner
+  }
+
+  (key, submission) = state.submissions.find(it => it.run, run_id) else fail not_wanted()
+  runs = submission.suite.running()
+  running = runs.first_where(found => found.run.id == run_id) else panic("it's in the index")
+  if running.run.runner != runner { fail not_wanted() }
+  Held { key, submission, running }
+}
+
+fn not_wanted() -> error.Error {
+  error.new(410, "that run has ended, or was never yours", code: "not_wanted")
+}
+
+pub type Ending = passed | failed | timed_out
+pub data RunResult is Json { outcome: Ending, lines: List<Line>?, output: Text = "" }
+
+// Saves the calling runner's result, and returns the ids of the runs that it cancels.
+pub fn record(edit state: State, tx: Tx, run_id: Str, sent: RunResult) -> List<Text> {
+  var held = find_run(state, tx.user_id, run_id)
+  edit suite = held.submission.suite
+  running_before = run_ids(suite)
+  match held.running.job {
+    :trial(at) => {
+      if sent.outcome is :passed { check_lines(sent.lines, exercise_of(state, held.key)) }
+      suite.record_trial(at, sent.to_outcome())
+    }
+    :pairing(at, bug) => suite.record_pairing(at, bug, sent.to_outcome())
+  }
+
+  running_now = Set.of(run_ids(suite))
+  state.submissions.put(held.key, held.submission)
+  running_before.filter(id => id != run_id and not running_now.has(id))
+}
+
+// A runner that forgot the lines, or sent another file's, would make bugs survive unfairly.
+fn check_lines(sent: List<Line>?, exercise: Exercise) {
+  lines = error.check_field("lines", sent, "is needed when a test passes on the correct program")
+  line_count = exercise.line_count()
+  error.check(
+    lines.all(line => line <= line_count),
+    "a line is past the program's last",
+    code: "no_such_line",
+  )
+}
+
+// A test framework usually puts the reason for a failure last.
+const output_bytes_kept = 1_000
+
+fn RunResult.to_outcome(self) -> Outcome {
+  claim (result is :passed(_)) == (@outcome is :passed)
+
+  if @outcome is :passed { return :passed(Set.of(@lines else [])) }
+  :failed(Failure {
+    timed_out: @outcome is :timed_out,
+    output: @output.last_bytes(output_bytes_kept),
+  })
+}
+
+fn run_ids(suite: Suite) -> List<Text> { suite.running().map(running => running.run.id) }
 
 fn exercise_of(state: State, key: (Text, Text)) -> Exercise {
   state.exercises.get(key.0) else panic("a submission has its exercise")

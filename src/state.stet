@@ -11,13 +11,15 @@ import ./suite { Suite, Test, TestId }
 // A student's latest tests for an exercise.
 pub data Submission { suite: Suite, submitted_at: Moment }
 
-pub data SubmissionIndexes { queue: store.Index<(Rank, Moment)> }
+pub data SubmissionIndexes { queue: store.Index<(Rank, Moment)>, run: store.Index<Text> }
 
 pub SubmissionIndexes is store.Indexes<(Text, Text), Submission> {
   fn add_keys(edit self, _key: (Text, Text), submission: Submission) {
     if priority.next(submission.suite) is some(next) {
       @queue.add((next.rank, submission.submitted_at))
     }
+
+    for running in submission.suite.running() { @run.add_unique(running.run.id) }
   }
 }
 

@@ -1,6 +1,7 @@
+import json
 import tasks
 import server/scenarios { wait }
-import ../classroom { join, start_lesson, submit, with_server }
+import ../classroom { add_runner, failed, join, passed, reached, start_lesson, submit, with_server }
 
 with scenarios
 
@@ -39,5 +40,127 @@ test "runners that ask at the same time get different jobs" {
     replies = simulate(only: [], () => tasks.map_index(3, _ => lesson.take_run()))
     runs = replies.filter(reply => reply.status() != 204)
     expect runs.map(run => run.text_at("test_name")).sorted() == ["a", "b"]
+  })
+}
+
+test "a valid test is run on each copy whose bug it reaches, and a timeout there is a catch" {
+  with_server(() => {
+    lesson = start_lesson()
+    lesson.submit(["a"])
+    lesson.run_next(reached([4, 1, 4]))
+    for (last_line, outcome) in [
+      ("  return n", passed),
+      ("  return 2", `{"outcome":"timed_out"}`),
+    ] {
+      run = lesson.take_run()
+      expect run.text_at("version") == "broken"
+      expect run.text_at("program").ends_with("return 0\n{last_line}\n")
+      expect lesson.finish(run, outcome).body == `{"canceled":[]}`
+    }
+
+    expect lesson.take_run().status() == 204
+    report = lesson.report()
+    expect report.json_at("finished") == "true"
+      and report.json_at("catches") == `[{"bug":2,"by":"a"}]`
+    expect report.text_at("survivors.0.hint") == "Try the edge."
+    expect report.json_at("survivors.1.missed_by") == `["a"]`
+  })
+}
+
+test "a test that fails on the correct program isn't paired, and its student sees why" {
+  with_server(() => {
+    lesson = start_lesson()
+    lesson.submit(["a"])
+    (outcome, ending) = (each("failed", "timed_out"), "ў".repeat(499) + "!")
+    lesson.run_next(
+      json.object().put("outcome", outcome).put("lines", [2, 4]).put("output", "ў{ending}").finish()
+    )
+    expect lesson.take_run().status() == 204
+
+    report = lesson.report()
+    expect report.int_at("score") == 0 and report.text_at("invalid_tests.0.output") == ending
+    expect report.json_at("invalid_tests.0.timed_out") == "{outcome == "timed_out"}"
+  })
+}
+
+test "a pass on the correct program needs lines that the program has" {
+  with_server(() => {
+    lesson = start_lesson()
+    lesson.submit(["a"])
+    run = lesson.take_run()
+    for wrong in [reached([0]), reached([2, 5]), passed] {
+      expect lesson.finish(run, wrong).status() == 400
+    }
+
+    expect lesson.finish(run, reached([])).status() == 200
+    expect lesson.report().int_at("survivors.size") == 3
+  })
+}
+
+test "a run takes one result, from the runner that has it" {
+  with_server(() => {
+    lesson = start_lesson()
+    lesson.submit(["a"])
+    run = lesson.take_run()
+    stranger = add_runner(lesson.teacher, "other")
+    expect stranger.post("/runs/{run.text_at("id")}/result", failed).status() == 410
+    expect lesson.finish(run, failed).status() == 200
+    expect lesson.finish(run, reached([2])).status() == 410
+  })
+}
+
+test "a result for a test's old code isn't taken for its new code" {
+  with_server(() => {
+    lesson = start_lesson()
+    lesson.submit(["a", "b"])
+    (old_run, kept_run) = (lesson.take_run(), lesson.take_run())
+    _ = submit(lesson.student, lesson.exercise, [("b", "b"), ("a", "edited")])
+    expect lesson.finish(old_run, reached([2])).status() == 410
+    expect lesson.finish(kept_run, failed).status() == 200
+    expect lesson.report().text_at("invalid_tests.0.name") == "b"
+    expect lesson.take_run().text_at("test_code") == "edited"
+  })
+}
+
+test "a catch cancels another run on the same bug" {
+  with_server(() => {
+    lesson = start_lesson()
+    lesson.submit(["a", "b", "c"])
+    for _ in 0..3 { lesson.run_next(reached([2])) }
+    (first, second_id) = (lesson.take_run(), lesson.take_run().text_at("id"))
+    expect lesson.runner.get("/runs/{second_id}").status() == 200
+    expect lesson.finish(first, failed).json_at("canceled") == json.encode([second_id])
+    expect lesson.runner.get("/runs/{second_id}").status() == 410
+    expect lesson.take_run().status() == 204
+    expect lesson.report().json_at("redundant_tests") == `["b","c"]`
+  })
+}
+
+test "when two tests catch a bug at the same time, it counts once" {
+  with_server(() => {
+    lesson = start_lesson()
+    lesson.submit(["a", "b"])
+    for _ in 0..2 { lesson.run_next(reached([2])) }
+    runs = [lesson.take_run(), lesson.take_run()]
+    statuses =
+      simulate(only: [], () => tasks.map_index(2, i => lesson.finish(runs[i], failed).status()))
+    expect statuses.sorted() == [200, 410] and lesson.report().int_at("score") == 1
+  })
+}
+
+test "the likeliest catch in the class goes first, and one student's catch isn't another's" {
+  with_server(() => {
+    lesson = start_lesson()
+    lesson.submit(["narrow"])
+    wait(1s)
+    _ = submit(join("bobur"), lesson.exercise, [("wide", "code")])
+    for outcome in [reached([4]), reached([1, 4])] { lesson.run_next(outcome) }
+    for name in ["narrow", "wide", "wide", "narrow"] {
+      run = lesson.take_run()
+      expect run.text_at("test_name") == name
+      _ = lesson.finish(run, if name == "wide" { failed } else { passed })
+    }
+
+    expect lesson.report().int_at("score") == 0
   })
 }
