@@ -118,6 +118,17 @@ fn RunResult.to_outcome(self) -> Outcome {
   })
 }
 
+// Puts a submission's overdue jobs back in the queue. A runner's silence is never taken as a
+// result.
+pub fn take_back_overdue(edit state: State, edit tx: Tx, key: (Text, Text)) {
+  var submission = state.submissions.get(key) else panic("a row that's due is there")
+  for running in submission.suite.running() {
+    if running.run.expires_at <= tx.now { submission.suite.release(running.job) }
+  }
+
+  state.submissions.put(key, submission)
+}
+
 fn run_ids(suite: Suite) -> List<Text> { suite.running().map(running => running.run.id) }
 
 fn exercise_of(state: State, key: (Text, Text)) -> Exercise {

@@ -11,7 +11,11 @@ import ./suite { Suite, Test, TestId }
 // A student's latest tests for an exercise.
 pub data Submission { suite: Suite, submitted_at: Moment }
 
-pub data SubmissionIndexes { queue: store.Index<(Rank, Moment)>, run: store.Index<Text> }
+pub data SubmissionIndexes {
+  queue: store.Index<(Rank, Moment)>,
+  run: store.Index<Text>,
+  expiry: store.Due,
+}
 
 pub SubmissionIndexes is store.Indexes<(Text, Text), Submission> {
   fn add_keys(edit self, _key: (Text, Text), submission: Submission) {
@@ -19,7 +23,9 @@ pub SubmissionIndexes is store.Indexes<(Text, Text), Submission> {
       @queue.add((next.rank, submission.submitted_at))
     }
 
-    for running in submission.suite.running() { @run.add_unique(running.run.id) }
+    runs = submission.suite.running()
+    for running in runs { @run.add_unique(running.run.id) }
+    @expiry.add(runs.map(running => running.run.expires_at).min())
   }
 }
 
@@ -77,7 +83,8 @@ pub State is saved_state.Stored {
 
     only_by_runners = access.is_by_runner(tx)
       or submissions.all_changes(before.submissions, (_, was, now) => {
-        tests_of(now).all(t => t.trial is :untried or tests_of(was).has(t))
+        tests_of(now)
+          .all(t => t.trial is :untried or tests_of(was).any(earlier => t.has_results_of(earlier)))
       })
 
     tx.guard_rule("only a runner can give a test a result", only_by_runners)

@@ -185,6 +185,13 @@ pub fn Suite.score(self) -> Size {
 // a job isn't saved.
 pub type Job = trial(at: Size) | pairing(at: Size, bug: Size)
 
+spec fn Job.position(self) -> (Int, Int) {
+  match self {
+    :trial(at) => (at, -1)
+    :pairing(at, bug) => (at, bug)
+  }
+}
+
 // Whether the job is worth running, and no runner has it.
 pub spec fn Suite.is_waiting(self, job: Job) -> Bool {
   match job {
@@ -210,11 +217,18 @@ pub data Running { job: Job, run: Run }
 
 pub fn Suite.running(self) -> List<Running> {
   claim every found in result { @run_of(found.job) == found.run }
+  claim every i in 0..result.size {
+    every j in 0..i { result[i].job != result[j].job }
+  }
 
   var found = List<Running>()
   for at, t in @tests {
+    invariant every earlier in found { earlier.job.position() < (at, -1) }
+
     if t.trial is :running(run) { found.push(Running { job: :trial(at), run }) }
     for bug, pairing in t.pairings {
+      invariant every earlier in found { earlier.job.position() < (at, bug) }
+
       if pairing is :running(run) { found.push(Running { job: :pairing(at, bug), run }) }
     }
   }
@@ -236,6 +250,7 @@ pub fn Suite.start(edit self, job: Job, run: Run) {
 pub fn Suite.release(edit self, job: Job) {
   proved require @run_of(job) is not none
   claim @is_waiting(job) and @has_results_of(old self)
+  claim every other: Job { other == job or @run_of(other) == old @run_of(other) }
 
   match job {
     :trial(at) => @tests[at].trial = :untried
@@ -244,13 +259,17 @@ pub fn Suite.release(edit self, job: Job) {
 }
 
 // Whether the two differ only in which jobs the runners have.
+pub fn Test.has_results_of(self, other: Test) -> Bool {
+  @id == other.id
+    and @pairings.size == other.pairings.size
+    and (@trial == other.trial or (@trial.is_open() and other.trial.is_open()))
+    and every bug, pairing in @pairings {
+      pairing == other.pairings[bug] or (pairing.is_open() and other.pairings[bug].is_open())
+    }
+}
+
 spec fn Suite.has_results_of(self, other: Suite) -> Bool {
-  @bug_lines == other.bug_lines and @tests.size == other.tests.size and every at, t in @tests {
-    was = other.tests[at]
-    t.id == was.id
-      and (t.trial == was.trial or (t.trial.is_open() and was.trial.is_open()))
-      and every bug, pairing in t.pairings {
-        pairing == was.pairings[bug] or (pairing.is_open() and was.pairings[bug].is_open())
-      }
-  }
+  @bug_lines == other.bug_lines
+    and @tests.size == other.tests.size
+    and every at, t in @tests { t.has_results_of(other.tests[at]) }
 }

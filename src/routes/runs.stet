@@ -1,6 +1,7 @@
 // Runners take runs from the queue, and say how each one ended.
 import json { Json }
 import server/http { Created, Reply, Request, Response, SignedIn }
+import server/jobs
 import server/verbs { Verbs }
 import ../access
 import ../queue { RunResult }
@@ -15,6 +16,14 @@ pub fn add_routes(edit router: http.Router<Text>) {
     group.with(http.Options { max_body: 5 << 20 }, large => {
       large.write("POST /runs/:id/result", finish_run)
     })
+  })
+
+  router.background(() => {
+    jobs.when_due(
+      database,
+      state => state.submissions.times(it => it.expiry),
+      queue.take_back_overdue,
+    )
   })
 }
 

@@ -1,6 +1,6 @@
 import json
 import tasks
-import server/scenarios { wait }
+import server/scenarios { move_clock, power_loss, start, wait }
 import ../classroom { add_runner, failed, join, passed, reached, start_lesson, submit, with_server }
 
 with scenarios
@@ -162,5 +162,61 @@ test "the likeliest catch in the class goes first, and one student's catch isn't
     }
 
     expect lesson.report().int_at("score") == 0
+  })
+}
+
+fn skip_ahead(time: Duration) {
+  move_clock(time)
+  wait(3s)  // for the server to notice
+}
+
+test "a silent runner's job goes to another after five minutes, even across a restart" {
+  with_server(() => {
+    lesson = start_lesson()
+    lesson.submit(["a"])
+    if each(false, true) { lesson.run_next(reached([2])) }
+    abandoned = lesson.take_run()
+    report = lesson.report().body
+    power_loss()
+    start([])
+    skip_ahead(290s)
+    expect lesson.take_run().status() == 204
+
+    skip_ahead(10s)
+    expect lesson.take_run().text_at("program") == abandoned.text_at("program")
+    expect lesson.finish(abandoned, failed).status() == 410
+    expect lesson.report().body == report
+  })
+}
+
+test "a run that isn't overdue is left with its runner" {
+  with_server(() => {
+    lesson = start_lesson()
+    lesson.submit(["a", "b"])
+    early = lesson.take_run()
+    skip_ahead(3m)
+    late = lesson.take_run()
+    skip_ahead(3m)
+    expect lesson.finish(early, failed).status() == 410
+    expect lesson.finish(late, failed).status() == 200
+  })
+}
+
+test "whatever fails, an acknowledged catch is kept, and grading can be finished" {
+  set_time_limit(5m)
+  with_server(() => {
+    lesson = start_lesson()
+    lesson.submit(["a"])
+    lesson.run_next(reached([4]))
+    was_acknowledged = simulate(() => {
+      run = lesson.take_run()
+      run.end is :status(201) and lesson.finish(run, failed).end is :status(200)
+    })
+
+    if was_acknowledged { expect lesson.report().int_at("score") == 1 }
+
+    skip_ahead(5m)
+    for _ in lesson.report().int_at("score")..2 { lesson.run_next(failed) }
+    expect lesson.report().int_at("score") == 2 and lesson.report().json_at("finished") == "true"
   })
 }
