@@ -13,6 +13,7 @@ import ./routes/accounts
 import ./routes/exercises
 import ./routes/runners
 import ./routes/runs
+import ./routes/students
 import ./routes/submissions
 import ./state { database }
 
@@ -22,6 +23,7 @@ fn add_routes(edit router: http.Router<Text>) {
   submissions.add_routes(edit router)
   runners.add_routes(edit router)
   runs.add_routes(edit router)
+  students.add_routes(edit router)
   router.health("/healthz", () => true)
 }
 

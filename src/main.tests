@@ -15,7 +15,10 @@ fn set_up_customer(name: Str) -> Customer {
   Customer {
     people: [lesson.student],
     staff: [lesson.teacher, lesson.runner],
-    staff_only: ["POST /exercises", "/runners/*", "/runs/*"],
+    staff_only: [
+      "POST /exercises", "/runners/*", "/runs/*", "/students/*", "/exercises/:id/scores",
+      "/exercises/:id/reports/*",
+    ],
   }
 }
 

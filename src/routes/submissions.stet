@@ -1,7 +1,7 @@
 // A student submits tests, and reads how they did.
 import error
 import json { Json }
-import server/http { Request, Response, SignedIn }
+import server/http { Request, Response, SignedIn, Staff }
 import server/verbs { Verbs }
 import ../report { Report }
 import ../state { State, database }
@@ -9,6 +9,7 @@ import ../suite { max_tests }
 
 pub fn add_routes(edit router: http.Router<Text>) {
   router.read("GET /exercises/:id/report", own_report)
+  router.read("GET /exercises/:id/reports/:student", student_report)
   router.with(http.Options { max_body: 5 << 20 }, group => {
     group.write("PUT /exercises/:id/tests", submit)
   })
@@ -31,6 +32,10 @@ fn submit(student: SignedIn<Text>, request: Request, id: Str, new: NewSuite) -> 
 
 fn own_report(student: SignedIn<Text>, request: Request, id: Str) -> Report {
   database.read(request, state => report_for(state, id, student.id))
+}
+
+fn student_report(_: Staff<Text>, request: Request, id: Str, student: Str) -> Report {
+  database.read(request, state => report_for(state, id, student))
 }
 
 fn report_for(state: State, exercise_id: Str, student_id: Str) -> Report {

@@ -1,0 +1,51 @@
+// The teacher sees who is in the class, and how they're doing.
+import error
+import json { Json }
+import server/http { Request, Staff }
+import server/verbs { Verbs }
+import ../access
+import ../state { database }
+import ../verdicts
+import ./paging { Page, Paging }
+
+pub fn add_routes(edit router: http.Router<Text>) {
+  router.read("GET /students", list)
+  router.read("GET /exercises/:id/scores", scores)
+}
+
+data Student is Json { id: Text, name: Text }
+
+fn list(_: Staff<Text>, wanted: Paging) -> Page<Student> {
+  page = database.members().list(wanted.from, wanted.limit)
+  students = page.items.filter(member => member.role < access.teacher_role)
+  Page {
+    items: students.map(member => Student { id: member.id, name: member.name }),
+    next: page.next,
+  }
+}
+
+data Score is Json {
+  student: Student,
+  score: Size,
+  out_of: Size,
+  finished: Bool,
+  submitted_at: Moment,
+}
+
+fn scores(_: Staff<Text>, request: Request, id: Str, wanted: Paging) -> Page<Score> {
+  class = database.members()
+  database.read(request, state => {
+    if not state.exercises.has(id) { fail error.not_found() }
+    rows = state.submissions.all().under(id)
+    Page.of(rows.page(wanted.from, wanted.limit, ((_, student_id), submission) => {
+      member = try class.get(student_id)
+      Score {
+        student: Student { id: member.id, name: member.name },
+        score: submission.suite.score(),
+        out_of: submission.suite.bug_lines.size,
+        finished: verdicts.is_finished(submission.suite),
+        submitted_at: submission.submitted_at,
+      }
+    }))
+  })
+}

@@ -1,0 +1,31 @@
+import server/scenarios
+import ../classroom { failed, join, reached, start_lesson, submit, with_server }
+
+with scenarios
+
+test "the teacher sees each student's score and report" {
+  with_server(() => {
+    lesson = start_lesson()
+    lesson.submit(["a"])
+    for outcome in [reached([2]), failed] { lesson.run_next(outcome) }
+    _ = submit(join("bobur"), lesson.exercise, [("b", "code")])
+
+    scores = lesson.teacher.get("{lesson.exercise}/scores")
+    for at, (name, score, finished) in [("aziza", 1, "true"), ("bobur", 0, "false")] {
+      expect scores.text_at("items.{at}.student.name") == name
+      expect scores.int_at("items.{at}.score") == score and scores.int_at("items.{at}.out_of") == 3
+      expect scores.json_at("items.{at}.finished") == finished
+    }
+
+    report = "{lesson.exercise}/reports/{scores.text_at("items.0.student.id")}"
+    expect lesson.teacher.get(report).body == lesson.report().body
+    expect lesson.teacher.get("/exercises/unknown/scores").status() == 404
+  })
+}
+
+test "the list of students has those who haven't submitted, and not the teacher" {
+  with_server(() => {
+    listed = start_lesson().teacher.get("/students")
+    expect listed.int_at("items.size") == 1 and listed.text_at("items.0.name") == "aziza"
+  })
+}
