@@ -17,6 +17,9 @@ import ./routes/students
 import ./routes/submissions
 import ./state { database }
 
+// Removing an exercise removes each student's rows in one change, so the class's size is limited.
+const store_options = saved_state.Options { members: members.Options { max_members: 500 } }
+
 fn add_routes(edit router: http.Router<Text>) {
   accounts.add_routes(edit router)
   exercises.add_routes(edit router)
@@ -44,7 +47,8 @@ fn main() {
 
   // Check the settings first, since opening the data may upgrade it, and that can't be undone.
   http_config.validate(host)
-  with saved_state.Store = database.open(), settings.Given = settings.give(class_code) {
+  with saved_state.Store = database.open(store_options),
+      settings.Given = settings.give(class_code) {
     members.add_admin_from_env("TEACHER_NAME", "TEACHER_PASSWORD", database, access.teacher_role)
     cores.each(config.core_count(port), _ => {
       http.serve(

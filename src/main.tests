@@ -16,7 +16,12 @@ fn set_up_customer(name: Str) -> Customer {
     people: [lesson.student],
     staff: [lesson.teacher, lesson.runner],
     staff_only: [
-      "POST /exercises", "/runners/*", "/runs/*", "/students/*", "/exercises/:id/scores",
+      "POST /exercises",
+      "DELETE /exercises/:id",
+      "/runners/*",
+      "/runs/*",
+      "/students/*",
+      "/exercises/:id/scores",
       "/exercises/:id/reports/*",
     ],
   }

@@ -57,6 +57,22 @@ pub fn State.code_of(self, key: (Text, Text), test_name: Str) -> Text {
     else panic("a submission has its code")
 }
 
+pub fn State.remove_exercise(edit self, id: Str) {
+  if not @exercises.has(id) { fail error.not_found() }
+  @exercises.remove(id)
+  _ = @submissions.remove_range(:under(id))
+  _ = @test_code.remove_range(:under(id))
+}
+
+// The library calls this as the student, once their account is gone.
+pub fn State.remove_student(edit self, edit tx: Tx, _student_id: Str) {
+  State { exercises, submissions: _, test_code: _ } = self  // A new table has to be listed here.
+  for exercise_id in exercises.all().keys() {
+    @submissions.remove((exercise_id, tx.user_id))
+    @test_code.remove((exercise_id, tx.user_id))
+  }
+}
+
 pub State is saved_state.Stored {
   keeps_members = true
 
@@ -71,12 +87,11 @@ pub State is saved_state.Stored {
       exercises.all_changes(before.exercises, (_, was, now) => was is none or now is none)
     tx.guard_rule("an exercise is never edited", is_unedited)
 
-    only_own_tests = test_code.all_changes(
-      before.test_code,
-      ((_, student), _, _) => student == tx.user_id,
-    )
-      and submissions.all_changes(before.submissions, ((_, student), was, now) => {
-        student == tx.user_id or tests_of(was).map(t => t.id) == tests_of(now).map(t => t.id)
+    only_own_code =
+      test_code.all_changes(before.test_code, (key, _, _) => after.may_change(tx, key))
+    only_own_tests = only_own_code
+      and submissions.all_changes(before.submissions, (key, was, now) => {
+        after.may_change(tx, key) or tests_of(was).map(t => t.id) == tests_of(now).map(t => t.id)
       })
 
     tx.guard_rule("a student can change only their own tests", only_own_tests)
@@ -89,6 +104,12 @@ pub State is saved_state.Stored {
 
     tx.guard_rule("only a runner can give a test a result", only_by_runners)
   }
+}
+
+// Tests are their student's to change, except that they go when their exercise does.
+fn State.may_change(self, tx: Tx, key: (Text, Text)) -> Bool {
+  (exercise_id, student_id) = key
+  student_id == tx.user_id or not @exercises.has(exercise_id)
 }
 
 fn tests_of(row: Submission?) -> [Test] {

@@ -10,6 +10,7 @@ import ./paging { Page, Paging }
 pub fn add_routes(edit router: http.Router<Text>) {
   router.read("GET /exercises", list)
   router.read("GET /exercises/:id", show)
+  router.write("DELETE /exercises/:id", remove)
 
   // There's room for the largest exercise, even if JSON escapes every byte of it.
   router.with(http.Options { max_body: 5 << 20 }, group => group.write("POST /exercises", publish))
@@ -61,4 +62,11 @@ data Details is Json { id: Text, title: Text, bugs: Int, program: Text }
 fn show(_: SignedIn<Text>, request: Request, id: Str) -> Details {
   exercise = database.read(request, state => error.found(state.exercises.get(id)))
   Details { id, title: exercise.title, bugs: exercise.bug_count(), program: exercise.program }
+}
+
+fn remove(teacher: Staff<Text>, request: Request, id: Str) -> Response {
+  database.write(request, teacher, (state, _) => {
+    state.remove_exercise(id)
+    http.empty(204)
+  })
 }

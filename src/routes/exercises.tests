@@ -1,5 +1,5 @@
-import server/scenarios { anonymous }
-import ../classroom { join, log_in, sign_exercise, with_server }
+import server/scenarios { anonymous, stored_rows }
+import ../classroom { failed, join, log_in, sign_exercise, start_lesson, submit, with_server }
 
 with scenarios
 
@@ -43,5 +43,22 @@ test "exercises are listed in pages, oldest first" {
     second = aziza.get("/exercises?limit=1&from={first.text_at("next")}")
     expect older.ends_with(first.text_at("items.0.id"))
     expect newer.ends_with(second.text_at("items.0.id")) and not second.body.contains("next")
+  })
+}
+
+test "a removed exercise's tests and runs go, and no other exercise's do" {
+  with_server(() => {
+    lesson = start_lesson()
+    lesson.submit(["a", "b"])
+    run = lesson.take_run()
+    _ = submit(lesson.student, classroom.publish(lesson.teacher), [("kept", "code")])
+
+    for status in [204, 404] {
+      expect lesson.teacher.delete(lesson.exercise).status() == status
+    }
+
+    expect stored_rows("test_code").size == 1
+    expect lesson.report().status() == 404 and lesson.finish(run, failed).status() == 410
+    expect lesson.take_run().text_at("test_name") == "kept"
   })
 }

@@ -1,16 +1,19 @@
-// The teacher sees who is in the class, and how they're doing.
+// The teacher sees who is in the class and how they're doing, and can remove someone.
 import error
 import json { Json }
-import server/http { Request, Staff }
+import server/http { Request, Response, Staff }
+import server/members
 import server/verbs { Verbs }
 import ../access
-import ../state { database }
+import ../state { State, database }
 import ../verdicts
 import ./paging { Page, Paging }
 
 pub fn add_routes(edit router: http.Router<Text>) {
   router.read("GET /students", list)
   router.read("GET /exercises/:id/scores", scores)
+  router.write("DELETE /students/:id", remove)
+  members.on_removed(edit router, database, State.remove_student)
 }
 
 data Student is Json { id: Text, name: Text }
@@ -47,5 +50,12 @@ fn scores(_: Staff<Text>, request: Request, id: Str, wanted: Paging) -> Page<Sco
         submitted_at: submission.submitted_at,
       }
     }))
+  })
+}
+
+fn remove(teacher: Staff<Text>, request: Request, id: Str) -> Response {
+  database.write(request, teacher, (_, tx) => {
+    members.remove_account(edit tx, id, members.as_staff(teacher), database)
+    http.empty(204)
   })
 }

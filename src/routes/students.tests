@@ -1,4 +1,4 @@
-import server/scenarios
+import server/scenarios { becomes_true, stored_rows }
 import ../classroom { failed, join, reached, start_lesson, submit, with_server }
 
 with scenarios
@@ -27,5 +27,20 @@ test "the list of students has those who haven't submitted, and not the teacher"
   with_server(() => {
     listed = start_lesson().teacher.get("/students")
     expect listed.int_at("items.size") == 1 and listed.text_at("items.0.name") == "aziza"
+  })
+}
+
+test "a removed student's tests and runs go, and nobody else's do" {
+  with_server(() => {
+    lesson = start_lesson()
+    lesson.submit(["a", "b"])
+    run = lesson.take_run()
+    _ = submit(join("bobur"), lesson.exercise, [("kept", "code")])
+
+    id = lesson.teacher.get("/students").text_at("items.0.id")
+    expect lesson.teacher.delete("/students/{id}").status() == 204
+    expect becomes_true(1m, () => stored_rows("test_code").size == 1)
+    expect lesson.report().status() == 401 and lesson.finish(run, failed).status() == 410
+    expect lesson.take_run().text_at("test_name") == "kept"
   })
 }
