@@ -1,9 +1,13 @@
 // Tests of the whole server, which find each route by themselves. Those of one feature are beside
 // its routes.
+import json
 import server/access_test { Customer }
 import server/request_search
-import server/scenarios
-import ./classroom { failed, reached, start_lesson, with_server }
+import server/scenarios { TestClient, anonymous }
+import server/two_worlds
+import ./classroom {
+  Lesson, failed, join, passed, reached, sign_exercise, start_lesson, submit, with_server,
+}
 
 with scenarios
 
@@ -39,4 +43,54 @@ test "each route keeps students apart" {
 
 test "no sequence of requests breaks a rule" (seed: request_search.Seed) {
   request_search.run(with_server, seed, set_up_customer)
+}
+
+// two_worlds can't find these routes' ids by itself.
+fn try_removals(lesson: Lesson, student: TestClient) {
+  expect student.delete(lesson.exercise).status() == 403
+  for list in ["/runners", "/students"] {
+    expect student.delete("{list}/{lesson.teacher.get(list).text_at("items.0.id")}").status() == 403
+  }
+}
+
+test "no other student can tell what Aziza submitted" {
+  two_worlds.run(with_server, worlds => {
+    (lesson, bobur) = (start_lesson(), join("bobur"))
+    _ = worlds.secretly(
+      owner: lesson.student,
+      outsiders: [bobur, anonymous()],
+      () => submit(lesson.student, lesson.exercise, [("a", "code")]),
+    )
+
+    try_removals(lesson, bobur)
+  })
+}
+
+test "a student can't tell what a bug's code is, even if a runner sends it back" {
+  two_worlds.run(with_server, worlds => {
+    var lesson = start_lesson()
+    published = worlds.secretly_either(
+      owner: lesson.runner,
+      outsiders: [lesson.student, anonymous()],
+      () => lesson.teacher.post("/exercises", sign_exercise),
+      () => lesson.teacher.post(
+        "/exercises",
+        sign_exercise.replace("return n", "return -n").replace("return 2", "return 3"),
+      ),
+    )
+
+    lesson.exercise = "/exercises/{published.text_at("id")}"
+    lesson.submit(["a"])
+    lesson.run_next(reached([4]))
+    for outcome in ["passed", "failed"] {
+      run = lesson.take_run()
+      _ = lesson.finish(
+        run,
+        json.object().put("outcome", outcome).put("output", run.text_at("program")).finish(),
+      )
+    }
+
+    expect lesson.report().int_at("score") == 1
+    try_removals(lesson, lesson.student)
+  })
 }
