@@ -1,11 +1,50 @@
-// Tries the built server, on real sockets and files.
+// Grades the largest submission on the largest exercise, on real sockets and files, with four
+// runners at once. Then it kills the server, and reads the report again.
 import exec
 import json { Json }
 import settings
+import tasks
 import web
 
+const test_count = 200
+const bug_count = 100
+const line_count = 5_000
+
+// The bugs on this many lines are never caught, so every test is run on them.
+const survivor_count = 3
+
+data Bug { line: Int, replacement: Text, hint: Text }
+data Exercise is Json { title: Text, program: Text, bugs: List<Bug> }
+data Test { name: Text, code: Text }
+data Submission is Json { tests: List<Test> }
 data Session is Json { token: Text }
-data Published is Json { id: Text, bugs: Int }
+data RunnerKey is Json { key: Text }
+data Published is Json { id: Text }
+data Run is Json { id: Text, version: Text, program: Text }
+data RunResult is Json { outcome: Text, lines: List<Int> }
+data Survivor { missed_by: List<Text> }
+data Report is Json { finished: Bool, score: Int, survivors: List<Survivor> }
+
+fn largest_exercise() -> Exercise {
+  Exercise {
+    title: "t".repeat(400),
+    program: "{"p".repeat(39)}\n".repeat(line_count),
+    bugs: List.filled_by(bug_count, at => Bug {
+      line: at + 1,
+      replacement: (if at < survivor_count { "subtle" } else { "obvious" }).pad_end(4_000),
+      hint: "h".repeat(2_000),
+    }),
+  }
+}
+
+fn largest_submission() -> Submission {
+  Submission {
+    tests: List.filled_by(test_count, at => Test {
+      name: at.zero_pad(200),
+      code: "c".repeat(20_000),
+    }),
+  }
+}
 
 // Starts the server, and waits until it says that it's ready.
 fn start() -> exec.Child {
@@ -26,13 +65,56 @@ fn start() -> exec.Child {
   server
 }
 
+fn run_until_idle(runner: web.Client) {
+  loop {
+    taken = runner.post("/runs", :empty)
+    if taken.status == 204 { return }
+    run = json.decode<Run>(taken.body)
+    lines: List<Int> = if run.version == "correct" {
+      List.filled_by(line_count, at => at + 1)
+    } else {
+      []
+    }
+
+    outcome = if run.program.contains("obvious") { "failed" } else { "passed" }
+
+    // A 410 means that another runner's catch has canceled this run.
+    body = json.encode(RunResult { outcome, lines })
+    sent = runner.send("/runs/{run.id}/result", web.Request { method: "POST", body: :json(body) })
+    if sent.status() is not some(200 | 410) { panic("a result was refused") }
+  }
+}
+
 fn main() {
   url = settings.url("URL") else panic("URL isn't set")
-  var api = web.Client { site: web.site(url) }
+  guest = web.Client { site: web.site(url) }
+  var server = start()
+
+  login = guest.post_json<Session>("/login", `{"name":"teacher","password":"a long password"}`)
+  teacher = web.Client { site: web.site(url), auth: web.bearer_from_secret(copy login.token, url) }
+  issued = teacher.post_json<RunnerKey>("/runners", `{"label":"lab","password":"a long password"}`)
+  runner = web.Client { site: web.site(url), auth: web.bearer_from_secret(copy issued.key, url) }
+  joined = guest.post_json<Session>(
+    "/join",
+    `{"name":"aziza","password":"her own password","class_code":"chorsu"}`,
+  )
+  student = web.Client { site: web.site(url), auth: web.bearer_from_secret(copy joined.token, url) }
+
+  id = teacher.post_json<Published>("/exercises", json.encode(largest_exercise())).id
+  tests = json.encode(largest_submission())
+  _ = student.request("/exercises/{id}/tests", web.Request { method: "PUT", body: :json(tests) })
+  _ = tasks.map_index(4, _ => run_until_idle(runner))
+
+  _ = exec.stop(server, :kill, 0s)
   server = start()
-  token = api.post_json<Session>("/login", `{"name":"teacher","password":"a long password"}`).token
-  api.auth = web.bearer_from_secret(copy token, url)
-  exercise = `{"title":"One","program":"a","bugs":[{"line":1,"replacement":"b"}]}`
-  if api.post_json<Published>("/exercises", exercise).bugs != 1 { panic("the bug is lost") }
+  report = student.get_json<Report>("/exercises/{id}/report")
+  if not report.finished or report.score != bug_count - survivor_count {
+    panic("the score is wrong")
+  }
+
+  if report.survivors.count(bug => bug.missed_by.size == test_count) != survivor_count {
+    panic("the survivors are wrong")
+  }
+
   if exec.stop(server, :term, 10s) is not :exited(0) { panic("the server didn't stop cleanly") }
 }
