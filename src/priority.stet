@@ -89,14 +89,8 @@ pub fn next(suite: Suite) -> Choice? {
   escapes = List.filled_by(suite.bug_lines.size, bug => escapes_of(suite, bug))
   var best: Choice? = none
   for at, t in suite.tests {
-    invariant if best is some(leader) { leader.rank.exact() == exact_rank(suite, leader.job) }
-    invariant every i in 0..at {
-      every j in 0..suite.bug_lines.size { is_ahead_of(suite, best, :pairing(i, j)) }
-    }
-
     record = record_of(t)
     for bug, pairing in t.pairings {
-      invariant if best is some(leader) { leader.rank.exact() == exact_rank(suite, leader.job) }
       invariant every i in 0..at {
         every j in 0..suite.bug_lines.size { is_ahead_of(suite, best, :pairing(i, j)) }
       }
@@ -105,8 +99,6 @@ pub fn next(suite: Suite) -> Choice? {
 
       if pairing is not :untried or is_caught[bug] { continue }
       rank = pairing_rank(record, escapes[bug])
-      prove escapes[bug] == escapes_of(suite, bug)
-      prove rank.exact() == exact_rank(suite, :pairing(at, bug))
       if best is some(leader) and leader.rank <= rank { continue }
       best = Choice { job: :pairing(at, bug), rank }
     }

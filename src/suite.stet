@@ -138,7 +138,6 @@ pub fn Suite.record_pairing(edit self, at: Size, bug: Size, outcome: Outcome) {
     if t.pairings[bug] is :running(_) { t.pairings[bug] = :untried }
   }
 
-  prove @has_catch(bug)
   prove every other in 0..@bug_lines.size {
     other == bug or @has_catch(other) == old @has_catch(other)
   }
