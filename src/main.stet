@@ -18,7 +18,7 @@ import ./routes/submissions
 import ./state { database }
 
 // Removing an exercise removes each student's rows in one change, so the class's size is limited.
-const store_options = saved_state.Options { members: members.Options { max_members: 500 } }
+const store_options = saved_state.Options { members: members.Options { max_members: 200 } }
 
 fn add_routes(edit router: http.Router<Text>) {
   accounts.add_routes(edit router)
