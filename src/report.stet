@@ -22,6 +22,7 @@ pub data Report is Json {
 
 pub fn Report.new(exercise: Exercise, suite: Suite) -> Report {
   claim result.score == suite.score() and result.out_of == suite.bug_lines.size
+  claim result.redundant_tests == redundant_tests(suite)
 
   // So nothing gives away a bug's line or its hint while it could still be caught.
   claim every survivor in result.survivors {
