@@ -4,10 +4,17 @@
 - **What makes a catch likely?** The spec doesn't say. A pairing's chance is estimated from that
   student's own results, and not from the rest of the class's.
 - **What is a redundant test?** Pairings stop at the first catch, so nobody knows all that a test
-  could catch. Here it's a valid test that has caught nothing and has no run left.
+  could catch. Here it's a valid test that has caught nothing and has no run left. All of those can
+  go together, but the rest may not be the fewest tests that would do.
 - **Is a timeout a catch?** Here it is, since the test finished on the correct program.
 - **May a student submit again?** Here they may, as often as they like. Their score is that of
-  their latest tests, and not their best.
+  their latest tests, and not their best. So one weak test gets them every survivor's line and hint.
+- **What about a flaky test?** Each is tried once on the correct program, so one that fails at random
+  can earn catches that it doesn't deserve.
+- **What about a test that kills every runner that takes it?** Silence is neither a catch nor a miss,
+  so it's handed out every five minutes, until its student changes it or is removed.
+- **What about a forgotten password?** There's no mail, and so no reset. The teacher removes the
+  student, who joins and submits again.
 
 ## Rules that must always hold
 1. A test that fails on the correct program never earns a catch.
@@ -18,3 +25,22 @@
 5. Grading never stalls: while a bug is undecided, a run is waiting or a runner has one.
 6. A student who deletes every test that's called redundant keeps their score.
 7. A student never sees a bug's code, or another student's tests or results.
+
+## Other rules
+- A program is one file, and a bug replaces one of its lines. A bug that changes nothing, or repeats
+  another, is refused.
+- An exercise can't be edited. Removing it, or a student, removes their tests and results.
+- Runs on the correct program go first, oldest submission first.
+- A pairing's chance is (c + 1) / (c + m + 2), where c is the test's catches, and m is its misses plus
+  the student's other tests' misses of that bug. A tie goes to the test that reaches fewer lines, and
+  then to the older submission, the earlier test and the earlier bug.
+- A test that's submitted again with the same name and code keeps its results and its runs. Any other
+  starts afresh, and a dropped test's catches go with it.
+- The first catch to be reported gets the credit. A canceled or expired run's result is refused.
+- A bug's line and hint are shown only while it's marked as surviving.
+- A student sees the last 1,000 bytes of an invalid test's output. A broken copy's output is never
+  kept, since it could show the bug.
+- A class has up to 200 accounts and 100 runners' keys. An exercise has 1 to 100 bugs, and a
+  submission 1 to 200 tests with different names.
+- In bytes, a program may have 200,000, a title 400, a replacement 4,000, a hint 2,000, a test's name
+  200 and its code 20,000. A whole submission's JSON may have 5 MiB.
