@@ -121,11 +121,13 @@ fn RunResult.to_outcome(self) -> Outcome {
 // Puts a submission's overdue jobs back in the queue. A runner's silence is never taken as a
 // result.
 pub fn take_back_overdue(edit state: State, edit tx: Tx, key: (Text, Text)) {
-  var submission = state.submissions.get(key) else panic("a row that's due is there")
-  for running in submission.suite.running() {
-    if running.run.expires_at <= tx.now { submission.suite.release(running.job) }
-  }
+  claim state.differs_only_in_results(old state, key)
+  claim (old state).submissions.row(key) is some(was)
+    and state.submissions.row(key) is some(now)
+    and now.suite.is_released_from(was.suite, tx.now)
 
+  var submission = state.submissions.get(key) else panic("a row that's due is there")
+  submission.suite.release_overdue(tx.now)
   state.submissions.put(key, submission)
 }
 

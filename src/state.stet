@@ -6,7 +6,7 @@ import server/store
 import ./access
 import ./exercise { Exercise }
 import ./priority { Rank }
-import ./suite { Suite, Test, TestId }
+import ./suite { Job, Suite, Test, TestId }
 
 // A student's latest tests for an exercise.
 pub data Submission { suite: Suite, submitted_at: Moment }
@@ -19,6 +19,18 @@ pub data SubmissionIndexes {
 
 pub SubmissionIndexes is store.Indexes<(Text, Text), Submission> {
   fn add_keys(edit self, _key: (Text, Text), submission: Submission) {
+    // Each run can be found by its id, and no other id leads here.
+    claim every id: Text {
+      @run.has(id) == (old @run.has(id) or submission.suite.has_run(id))
+    }
+
+    // The submission is due by the time that any of its runs expires.
+    claim every job: Job {
+      if submission.suite.run_of(job) is some(run) {
+        any due: Moment { @expiry.index.has(due) and due <= run.expires_at }
+      }
+    }
+
     if priority.next(submission.suite) is some(next) {
       @queue.add((next.rank, submission.submitted_at))
     }
@@ -50,6 +62,14 @@ pub fn State.submit(edit self, tx: Tx, exercise_id: Str, code: Map<Text, Text>) 
   suite.submit(code.map((name, text) => TestId { name, digest: sha256.sha256(text) }))
   @submissions.put(key, Submission { suite, submitted_at: tx.now })
   @test_code.put(key, code)
+}
+
+// Whether the two differ only in one submission's suite.
+pub spec fn State.differs_only_in_results(self, earlier: State, key: (Text, Text)) -> Bool {
+  identical(@exercises, earlier.exercises)
+    and identical(@test_code, earlier.test_code)
+    and @submissions.differs_only_at(earlier.submissions, key)
+    and @submissions.row(key)?.submitted_at == earlier.submissions.row(key)?.submitted_at
 }
 
 pub fn State.code_of(self, key: (Text, Text), test_name: Str) -> Text {

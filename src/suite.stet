@@ -212,10 +212,20 @@ pub spec fn Suite.run_of(self, job: Job) -> Run? {
   }
 }
 
+pub spec fn Suite.has_run(self, id: Str) -> Bool {
+  any job: Job { @run_of(job) is some(run) and run.id == id }
+}
+
 pub data Running { job: Job, run: Run }
 
 pub fn Suite.running(self) -> List<Running> {
   claim every found in result { @run_of(found.job) == found.run }
+
+  // A run that was left out would never expire, and its result would be refused.
+  claim every job: Job {
+    if @run_of(job) is some(run) { result.has(Running { job, run }) }
+  }
+
   claim every i in 0..result.size {
     every j in 0..i { result[i].job != result[j].job }
   }
@@ -223,10 +233,12 @@ pub fn Suite.running(self) -> List<Running> {
   var found = List<Running>()
   for at, t in @tests {
     invariant every earlier in found { earlier.job.position() < (at, -1) }
+    invariant @has_runs_before((at, -1), found)
 
     if t.trial is :running(run) { found.push(Running { job: :trial(at), run }) }
     for bug, pairing in t.pairings {
       invariant every earlier in found { earlier.job.position() < (at, bug) }
+      invariant @has_runs_before((at, bug), found)
 
       if pairing is :running(run) { found.push(Running { job: :pairing(at, bug), run }) }
     }
@@ -235,9 +247,16 @@ pub fn Suite.running(self) -> List<Running> {
   found
 }
 
+spec fn Suite.has_runs_before(self, position: (Int, Int), found: [Running]) -> Bool {
+  every job: Job {
+    if job.position() < position and @run_of(job) is some(run) { found.has(Running { job, run }) }
+  }
+}
+
 pub fn Suite.start(edit self, job: Job, run: Run) {
   proved require @is_waiting(job)
   claim @run_of(job) == run and @has_results_of(old self)
+  claim every other: Job { other == job or @run_of(other) == old @run_of(other) }
 
   match job {
     :trial(at) => @tests[at].trial = :running(run)
@@ -245,8 +264,39 @@ pub fn Suite.start(edit self, job: Job, run: Run) {
   }
 }
 
+pub fn Suite.release_overdue(edit self, now: Moment) {
+  claim @is_released_from(old self, now)
+
+  runs = @running()
+  for done, running in runs {
+    invariant @has_results_of(old self)
+    invariant every i, earlier in runs {
+      if i < done and earlier.run.expires_at <= now {
+        @run_of(earlier.job) is none
+      } else {
+        @run_of(earlier.job) == earlier.run
+      }
+    }
+
+    invariant every job: Job { @run_of(job) is none or old @run_of(job) is not none }
+
+    if running.run.expires_at <= now { @release(running.job) }
+  }
+}
+
+// Whether this is `earlier` with the same results, and with just the runs that aren't yet overdue.
+pub spec fn Suite.is_released_from(self, earlier: Suite, now: Moment) -> Bool {
+  @has_results_of(earlier) and every job: Job {
+    if earlier.run_of(job) is some(run) and run.expires_at <= now {
+      @is_waiting(job)
+    } else {
+      @run_of(job) == earlier.run_of(job)
+    }
+  }
+}
+
 // Takes a job back from its runner, without a result.
-pub fn Suite.release(edit self, job: Job) {
+fn Suite.release(edit self, job: Job) {
   proved require @run_of(job) is not none
   claim @is_waiting(job) and @has_results_of(old self)
   claim every other: Job { other == job or @run_of(other) == old @run_of(other) }
@@ -267,7 +317,7 @@ pub fn Test.has_results_of(self, other: Test) -> Bool {
     }
 }
 
-spec fn Suite.has_results_of(self, other: Suite) -> Bool {
+pub spec fn Suite.has_results_of(self, other: Suite) -> Bool {
   @bug_lines == other.bug_lines
     and @tests.size == other.tests.size
     and every at, t in @tests { t.has_results_of(other.tests[at]) }
