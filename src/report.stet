@@ -1,7 +1,7 @@
 // What a student is told about their tests.
 import json { Json }
 import ./exercise { Exercise }
-import ./suite { Suite, Test }
+import ./suite { Failure, Suite, Test }
 import ./verdicts
 
 pub data Catch { bug: Size, by: Text }
@@ -22,17 +22,37 @@ pub data Report is Json {
 
 pub fn Report.new(exercise: Exercise, suite: Suite) -> Report {
   claim result.score == suite.score() and result.out_of == suite.bug_lines.size
+  claim result.finished == verdicts.is_finished(suite)
   claim result.redundant_tests == redundant_tests(suite)
+  claim result.invalid_tests == invalid_tests(suite)
+
+  // Each caught bug is listed once, for one point, and credited to a valid test that caught it.
+  claim result.catches.size == result.score
+  claim result.catches.map(listed => Int(listed.bug))
+    == range_list(0, suite.bug_lines.size).filter(bug => suite.has_catch(bug))
+  claim every listed in result.catches { listed.is_earned(suite) }
 
   // So nothing gives away a bug's line or its hint while it could still be caught.
   claim every survivor in result.survivors {
-    survivor.bug < suite.bug_lines.size and verdicts.on_bug(suite, survivor.bug) is :surviving
+    survivor.bug < suite.bug_lines.size
+      and verdicts.on_bug(suite, survivor.bug) is :surviving
+      and survivor == survivor_of(exercise, suite, survivor.bug)
   }
 
   claim every bug in 0..suite.bug_lines.size {
     if verdicts.on_bug(suite, bug) is :surviving {
       any survivor in result.survivors { survivor.bug == bug }
     }
+  }
+
+  claim every i in 0..result.survivors.size {
+    every j in 0..i { result.survivors[j].bug < result.survivors[i].bug }
+  }
+
+  // No test is told both that it's invalid, or can go, and that it earned a point.
+  claim every listed in result.catches {
+    not result.redundant_tests.has(listed.by)
+      and every invalid in result.invalid_tests { invalid.name != listed.by }
   }
 
   var catches = List<Catch>(), survivors = List<Survivor>()
@@ -51,17 +71,31 @@ pub fn Report.new(exercise: Exercise, suite: Suite) -> Report {
     catches,
     survivors,
     redundant_tests: redundant_tests(suite),
-    invalid_tests: suite.tests.filter_map(t => as_invalid(t)),
+    invalid_tests: invalid_tests(suite),
+  }
+}
+
+spec fn Catch.is_earned(self, suite: Suite) -> Bool {
+  any t in suite.tests {
+    t.id.name == @by and t.trial is :passed(_) and t.pairings.get(@bug) is some(:caught)
   }
 }
 
 fn catch_of(suite: Suite, bug: Size) -> Catch {
+  claim result.bug == bug and result.is_earned(suite)
+
   catcher =
     suite.tests.first_where(t => t.pairings[bug] is :caught) else panic("the bug was caught")
   Catch { bug, by: catcher.id.name }
 }
 
 fn survivor_of(exercise: Exercise, suite: Suite, bug: Size) -> Survivor {
+  proved require bug < suite.bug_lines.size
+  claim result.bug == bug and result.line == suite.bug_lines[bug]
+  claim result.hint == exercise.hint(bug)
+  claim result.missed_by
+    == suite.tests.filter(t => t.pairings.get(bug) is some(:missed)).map(t => t.id.name)
+
   line = suite.bug_lines[bug]
   missed_by =
     suite.tests.filter_map(t => if t.pairings[bug] is :missed { some(t.id.name) } else { none })
@@ -79,12 +113,29 @@ fn redundant_tests(suite: Suite) -> List<Text> {
     result.has(t.id.name) == (verdicts.on_test(suite, at) is :redundant)
   }
 
+  claim every name in result {
+    any t in suite.tests { t.id.name == name }
+  }
+
   var names = List<Text>()
   for at, t in suite.tests {
     if verdicts.on_test(suite, at) is :redundant { names.push(t.id.name) }
   }
 
   names
+}
+
+fn invalid_tests(suite: Suite) -> List<InvalidTest> {
+  // Each test that failed on the correct program is listed once, with its own failure.
+  claim result.size == suite.tests.count(t => t.trial is :failed(_))
+  claim every listed: InvalidTest {
+    result.has(listed) == any t in suite.tests {
+      t.id.name == listed.name
+        and t.trial == :failed(Failure { timed_out: listed.timed_out, output: listed.output })
+    }
+  }
+
+  suite.tests.filter_map(t => as_invalid(t))
 }
 
 fn as_invalid(t: Test) -> InvalidTest? {

@@ -26,12 +26,11 @@ pub fn on_test(suite: Suite, at: Size) -> Standing {
   claim (result is :invalid) == (suite.tests[at].trial is :failed(_))
   claim (result is :useful) == suite.tests[at].pairings.has(:caught)
 
-  // A test isn't called redundant while it could still catch a bug that nothing else has.
-  claim if result is :redundant {
-    suite.tests[at].trial is :passed(_) and every bug, pairing in suite.tests[at].pairings {
-      pairing is :unreached | :missed or suite.has_catch(bug)
-    }
-  }
+  // It's redundant just when it's valid, has caught nothing, and can't catch a bug that's left.
+  claim (result is :redundant)
+    == (suite.tests[at].trial is :passed(_) and every bug, pairing in suite.tests[at].pairings {
+      pairing is :unreached | :missed or (pairing is not :caught and suite.has_catch(bug))
+    })
 
   Test { trial, pairings, .. } = suite.tests[at]
   if trial is :failed(_) { return :invalid }
