@@ -27,8 +27,9 @@
 7. A student never sees a bug's code, or another student's tests or results.
 
 ## Other rules
-- A program is one file, and a bug replaces one of its lines. A bug that changes nothing, or repeats
-  another, is refused.
+- A program is one file, and a bug replaces one of its lines. A bug that changes nothing, or has the
+  same line and replacement as another, is refused.
+- A line ends at LF or CR LF. A broken copy keeps that ending, and any byte order mark.
 - An exercise can't be edited. Removing it, or a student, removes their tests and results.
 - Runs on the correct program go first, oldest submission first.
 - A pairing's chance is (c + 1) / (c + m + 2), where c is the test's catches, and m is its misses plus

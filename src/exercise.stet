@@ -45,7 +45,15 @@ pub fn Exercise.hint(self, bug: Size) -> Text? { @bugs[bug].hint }
 // The copy of the program that has this bug. package.stet says who may ask for it.
 pub fn Exercise.broken_program(self, bug: Size) -> Text {
   Bug { line, replacement, .. } = @bugs[bug]
-  var lines: List<Text> = @program.split('\n').map(part => copy part)
-  lines[line - 1] = if lines[line - 1].ends_with("\r") { "{replacement}\r" } else { replacement }
-  lines.join("\n")
+  start = start_of_line(@program, line)
+  end = start + @program.lines()[line - 1].size
+  "{@program[..start]}{replacement}{@program[end..]}"
+}
+
+const byte_order_mark = "\u{feff}"
+
+fn start_of_line(program: Str, line: Line) -> Size {
+  var start = if program.starts_with(byte_order_mark) { byte_order_mark.size } else { 0 }
+  for _ in 1..line { start += program.bytes[start..].find_or_end('\n') + 1 }
+  start
 }

@@ -23,3 +23,34 @@ test "a broken copy differs only on its bug's line, and keeps the line endings" 
   expect planted("a\r\nb", [(1, "")]).broken_program(0) == "\r\nb"
   expect planted("a\n\nb", [(3, "x\ny")]).broken_program(0) == "a\n\nx\ny"
 }
+
+test "a byte order mark isn't part of the first line, and a copy keeps it" {
+  expect planted("\u{feff}a\nb", [(1, "x")]).broken_program(0) == "\u{feff}x\nb"
+  expect planted("\u{feff}a\nb", [(1, "\u{feff}a")]).broken_program(0) != "\u{feff}a\nb"
+}
+
+test "a CR with no LF after it is part of its line" {
+  expect planted("a\nb\r", [(2, "b")]).broken_program(0) == "a\nb"
+}
+
+const pieces = ["", "a", "ў", "\n", "\r", "\u{feff}"]
+
+test "in every small program, an accepted bug changes its line and no other" {
+  line: Line = each(1..=3)
+  replacement = each(pieces) + each(pieces)
+  for n in 0..pieces.size.pow(3) {
+    program = Program.of(pieces[n % 6] + pieces[n / 6 % 6] + pieces[n / 36]) else continue
+    exercise = planted(program, [(line, replacement)]) catch refused {
+      original = program.lines().get(line - 1)
+      expect refused.flaw == if original is none { :no_such_line } else { :changes_nothing }
+      expect original is none or original == replacement
+      continue
+    }
+
+    broken = exercise.broken_program(0)
+    (was, now) = (program.split('\n').list(), broken.split('\n').list())
+    expect broken != program and now.size == was.size + replacement.count("\n")
+    expect now.first_items(line - 1) == was.first_items(line - 1)
+    expect now.last_items(was.size - line) == was.last_items(was.size - line)
+  }
+}
