@@ -22,12 +22,25 @@ pub type Flaw = no_such_line | changes_nothing | planted_twice
 pub data BadBug { position: Int, flaw: Flaw }
 
 pub fn Exercise.new(take title: Title, take program: Program, take bugs: Bugs) -> Exercise {
+  claim if succeeds { result.program == old program and result.bugs == old bugs }
+
+  // It's refused just when a bug is on no line, leaves its line as it is, or is listed twice.
+  claim succeeds == every i, bug in old bugs {
+    bug.changes_a_line_of(old program) and every j in 0..i {
+      (old bugs)[j].line != bug.line or (old bugs)[j].replacement != bug.replacement
+    }
+  }
+
   lines = program.lines()
   for position, bug in bugs {
     if bug.flaw(lines, earlier: bugs[..position]) is some(flaw) { fail BadBug { position, flaw } }
   }
 
   Exercise { title, program, bugs }
+}
+
+spec fn Bug.changes_a_line_of(self, program: Str) -> Bool {
+  program.lines().get(@line - 1) is some(original) and original != @replacement
 }
 
 fn Bug.flaw(self, lines: [Str], earlier: [Bug]) -> Flaw? {
@@ -39,11 +52,33 @@ fn Bug.flaw(self, lines: [Str], earlier: [Bug]) -> Flaw? {
 
 pub fn Exercise.line_count(self) -> Size { @program.lines().size }
 pub fn Exercise.bug_count(self) -> Size { @bugs.size }
-pub fn Exercise.bug_lines(self) -> List<Line> { @bugs.map(bug => bug.line) }
-pub fn Exercise.hint(self, bug: Size) -> Text? { @bugs[bug].hint }
+
+pub fn Exercise.bug_lines(self) -> List<Line> {
+  claim result.size == @bugs.size and every at, bug in @bugs { result[at] == bug.line }
+
+  @bugs.map(bug => bug.line)
+}
+
+pub fn Exercise.hint(self, bug: Size) -> Text? {
+  claim bug < @bugs.size and result == @bugs[bug].hint
+
+  @bugs[bug].hint
+}
 
 // The copy of the program that has this bug. package.stet says who may ask for it.
 pub fn Exercise.broken_program(self, bug: Size) -> Text {
+  // It's the program with all of that line's text replaced, and every other byte kept.
+  claim bug < @bugs.size and any from: Size {
+    is_start_of_line(@program, @bugs[bug].line, from)
+      and @program.lines().get(@bugs[bug].line - 1) is some(original)
+      and appears_at(@program, original, from)
+      and result
+        == @program.bytes[..from] + @bugs[bug].replacement + @program.bytes[from + original.size..]
+  }
+
+  // No student is asked to catch a copy that's correct.
+  claim if @bugs[bug].changes_a_line_of(@program) { result != @program }
+
   Bug { line, replacement, .. } = @bugs[bug]
   start = start_of_line(@program, line)
   end = start + @program.lines()[line - 1].size
@@ -52,8 +87,30 @@ pub fn Exercise.broken_program(self, bug: Size) -> Text {
 
 const byte_order_mark = "\u{feff}"
 
+spec fn is_start_of_line(program: [u8], line: Int, at: Int) -> Bool {
+  if line == 1 {
+    return at == if program.starts_with(byte_order_mark) { 3 } else { 0 }
+  }
+
+  0 < at <= program.size and program[at - 1] == '\n' and program[..at].count_of('\n') == line - 1
+}
+
 fn start_of_line(program: Str, line: Line) -> Size {
+  claim if line <= program.lines().size {
+    is_start_of_line(program, line, result)
+      and appears_at(program, program.lines()[line - 1], result)
+  }
+
   var start = if program.starts_with(byte_order_mark) { byte_order_mark.size } else { 0 }
-  for _ in 1..line { start += program.bytes[start..].find_or_end('\n') + 1 }
+  for current in 1..line {
+    invariant if current <= program.lines().size {
+      start <= program.size
+        and is_start_of_line(program, current, start)
+        and program.bytes[start..].line_list() == program.lines()[current - 1..]
+    }
+
+    start += program.bytes[start..].find_or_end('\n') + 1
+  }
+
   start
 }
