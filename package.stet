@@ -9,3 +9,5 @@ limits src/main.stet
   // A bug's code goes only to runners.
   only src/queue may use src/exercise.Exercise.broken_program
   only src/routes/runs may use src/queue.hand_out
+  // A change that skipped its proof could break a rule in src/state.stet that's only proved.
+  nobody may use saved_state.Tx.skip_proof

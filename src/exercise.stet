@@ -54,9 +54,13 @@ pub fn Exercise.line_count(self) -> Size { @program.lines().size }
 pub fn Exercise.bug_count(self) -> Size { @bugs.size }
 
 pub fn Exercise.bug_lines(self) -> List<Line> {
-  claim result.size == @bugs.size and every at, bug in @bugs { result[at] == bug.line }
+  claim @has_bugs_on(result)
 
   @bugs.map(bug => bug.line)
+}
+
+pub spec fn Exercise.has_bugs_on(self, lines: [Line]) -> Bool {
+  lines.size == @bugs.size and every at, bug in @bugs { lines[at] == bug.line }
 }
 
 pub fn Exercise.hint(self, bug: Size) -> Text? {

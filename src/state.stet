@@ -100,12 +100,14 @@ pub State is saved_state.Stored {
     State { exercises, submissions, test_code } = after
 
     by_teacher = exercises.all_changes(before.exercises, (_, _, _) => access.is_by_teacher(tx))
-    tx.guard_rule("only the teacher can add or remove an exercise", by_teacher)
+    kept_by_teacher = tx.keeps_rule("only the teacher can add or remove an exercise", by_teacher)
+    proved require kept_by_teacher
 
     // Results are about one program and its bugs, so an edit would make them wrong.
     is_unedited =
       exercises.all_changes(before.exercises, (_, was, now) => was is none or now is none)
-    tx.guard_rule("an exercise is never edited", is_unedited)
+    kept_is_unedited = tx.keeps_rule("an exercise is never edited", is_unedited)
+    proved require kept_is_unedited
 
     only_own_code =
       test_code.all_changes(before.test_code, (key, _, _) => after.may_change(tx, key))
@@ -114,7 +116,8 @@ pub State is saved_state.Stored {
         after.may_change(tx, key) or tests_of(was).map(t => t.id) == tests_of(now).map(t => t.id)
       })
 
-    tx.guard_rule("a student can change only their own tests", only_own_tests)
+    kept_only_own_tests = tx.keeps_rule("a student can change only their own tests", only_own_tests)
+    proved require kept_only_own_tests
 
     only_by_runners = access.is_by_runner(tx)
       or submissions.all_changes(before.submissions, (_, was, now) => {
@@ -122,7 +125,48 @@ pub State is saved_state.Stored {
           .all(t => t.trial is :untried or tests_of(was).any(earlier => t.has_results_of(earlier)))
       })
 
+    // A proof doesn't know which kind of key a route takes, so this one is only checked.
     tx.guard_rule("only a runner can give a test a result", only_by_runners)
+
+    // These are proved and never run, since they'd slow down each result that a runner sends.
+    if not tx.skips_proof {
+      proved require if before.is_consistent() { after.is_consistent() }
+      proved require after.keeps_results_of(before)
+    }
+  }
+}
+
+// Each suite is graded on its exercise's bugs, and its results are about the code that runners are
+// sent. No code or result outlasts its exercise.
+pub spec fn State.is_consistent(self) -> Bool {
+  every key: (Text, Text) {
+    if @submissions.row(key) is some(submission) {
+      @exercises.row(key.0) is some(exercise)
+        and exercise.has_bugs_on(submission.suite.bug_lines)
+        and @test_code.row(key) is some(code)
+        and is_code_of(submission.suite, code)
+    } else {
+      @test_code.row(key) is none
+    }
+  }
+}
+
+pub proof fn new_state_is_consistent() { claim State {}.is_consistent() }
+
+spec fn is_code_of(suite: Suite, code: Map<Text, Text>) -> Bool {
+  suite.tests.size == code.size and every t in suite.tests {
+    code.get(t.id.name) is some(text) and sha256.sha256(text) == t.id.digest
+  }
+}
+
+// A result is final, for as long as its test stays in the submission.
+spec fn State.keeps_results_of(self, before: State) -> Bool {
+  every key: (Text, Text) {
+    if before.submissions.row(key) is some(was) and @submissions.row(key) is some(now) {
+      every earlier in was.suite.tests {
+        every t in now.suite.tests { t.id != earlier.id or t.keeps_results_of(earlier) }
+      }
+    }
   }
 }
 

@@ -1,13 +1,17 @@
 // These tests break each rule in `State.rules` on purpose. The routes never do, so nothing else
 // would notice if a rule were weakened or removed.
 import ./exercise { Bug, Title }
+import ./samples { fails_outright }
 
 fn sample(title: Title) -> Exercise { Exercise(title, "a", [Bug { line: 1, replacement: "b" }]) }
 
-// Returns whether the rules let `user_id` make this edit to a State that has the exercise "e".
+// Returns whether the rules let `user_id` make this edit to a State that has the exercise "e", for
+// which Dildora has one valid test.
 fn is_allowed(user_id: Str, make_edit: fn(edit State)) -> Bool {
   var before = State {}
   before.exercises.insert("e", sample("First"))
+  submit_as(edit before, "dildora")
+  edit_suite(edit before, suite => suite.record_trial(0, :passed(Set.of([1]))))
   role = if user_id == "teacher" { access.teacher_role } else { 0 }
   var after = copy before, tx = saved_state.fake_tx(user_id, Moment.epoch(), role)
   make_edit(edit after)
@@ -29,9 +33,32 @@ fn submit_as(edit state: State, student: Str) {
   state.submit(saved_state.fake_tx(student, Moment.epoch()), "e", Map.of_pairs([("a", "code")]))
 }
 
+const dildoras: (Text, Text) = ("e", "dildora")
+
+fn edit_suite(edit state: State, make_edit: fn(edit Suite)) {
+  expect state.submissions.update(dildoras, row => make_edit(edit row.suite))
+}
+
 test "a student can change only their own tests" {
   expect is_allowed("aziza", state => submit_as(edit state, "aziza"))
   expect not is_allowed(each("bobur", "teacher"), state => submit_as(edit state, "aziza"))
+}
+
+test "neither a student's list of tests nor their code can be changed by someone else" {
+  user_id = each("dildora", "bobur", "teacher", "key:lab", "")
+  is_owner = user_id == "dildora"
+  expect is_allowed(user_id, state => state.submissions.remove(dildoras)) == is_owner
+  expect is_allowed(user_id, state => edit_suite(edit state, suite => suite.submit([]))) == is_owner
+  expect is_allowed(user_id, state => state.test_code.put(dildoras, Map())) == is_owner
+}
+
+test "only a runner can give a test a catch" {
+  user_id = each("key:lab", "dildora", "teacher", "")
+  is_caught = is_allowed(user_id, state => {
+    edit_suite(edit state, suite => suite.record_pairing(0, 0, fails_outright))
+  })
+
+  expect is_caught == (user_id == "key:lab")
 }
 
 test "only a runner can give a test a result" {

@@ -317,6 +317,14 @@ pub fn Test.has_results_of(self, other: Test) -> Bool {
     }
 }
 
+// Whether this has every result that `earlier` had. Until a test's trial has ended, it has none.
+pub spec fn Test.keeps_results_of(self, earlier: Test) -> Bool {
+  earlier.trial is :untried | :running(_)
+    or (@trial == earlier.trial and every bug, pairing in earlier.pairings {
+      pairing is :untried | :running(_) or @pairings.get(bug) == pairing
+    })
+}
+
 pub spec fn Suite.has_results_of(self, other: Suite) -> Bool {
   @bug_lines == other.bug_lines
     and @tests.size == other.tests.size
