@@ -64,13 +64,14 @@ spec fn exact_rank(suite: Suite, job: Job) -> (Int, Int) {
 
 spec fn Rank.exact(self) -> (Int, Int) { (@miss_chance, @lines_reached) }
 
-// Whether `choice` goes no later than `job`, if that's waiting.
+// Whether `choice` goes no later than `job`, if that's waiting. A tie goes to the earlier test, and
+// then to the earlier bug.
 spec fn is_ahead_of(suite: Suite, choice: Choice?, job: Job) -> Bool {
   not suite.is_waiting(job)
-    or (choice is some(best) and best.rank.exact() <= exact_rank(suite, job))
+    or (choice is some(best)
+      and (best.rank.exact(), best.job.position()) <= (exact_rank(suite, job), job.position()))
 }
 
-// A tie goes to the earlier test, and then to the earlier bug.
 pub fn next(suite: Suite) -> Choice? {
   claim if result is some(best) {
     suite.is_waiting(best.job) and best.rank.exact() == exact_rank(suite, best.job)
@@ -89,12 +90,15 @@ pub fn next(suite: Suite) -> Choice? {
   escapes = List.filled_by(suite.bug_lines.size, bug => escapes_of(suite, bug))
   var best: Choice? = none
   for at, t in suite.tests {
+    invariant if best is some(leader) { leader.job.position() < (at, 0) }
+
     record = record_of(t)
     for bug, pairing in t.pairings {
       invariant every i in 0..at {
         every j in 0..suite.bug_lines.size { is_ahead_of(suite, best, :pairing(i, j)) }
       }
 
+      invariant if best is some(leader) { leader.job.position() < (at, bug) }
       invariant every j in 0..bug { is_ahead_of(suite, best, :pairing(at, j)) }
 
       if pairing is not :untried or is_caught[bug] { continue }

@@ -6,7 +6,7 @@ import server/saved_state { Tx }
 import ./exercise { Exercise, Line }
 import ./priority
 import ./state { State, Submission }
-import ./suite { Failure, Outcome, Run, Running, Suite }
+import ./suite { Failure, Job, Outcome, Run, Running, Suite }
 
 pub type Version = correct | broken
 
@@ -25,7 +25,30 @@ const time_for_a_run = 5m
 
 // Gives the first job in the queue to the calling runner.
 pub fn hand_out(edit state: State, edit tx: Tx) -> Assignment? {
-  [key] = state.submissions.all_by(it => it.queue).limit(1).keys() else return none
+  claim if result is none { identical(state, old state) }
+  claim if result is none {
+    every other: (Text, Text) { place_of(old state, other) is none }
+  }
+
+  claim if result is some(given) {
+    any first: (Text, Text) {
+      is_first(old state, first)
+        and state.differs_only_in_results(old state, first)
+        and (old state).submissions.row(first) is some(was)
+        and state.submissions.row(first) is some(now)
+        and priority.next(was.suite) is some(chosen)
+        and now.suite.is_started_from(was.suite, chosen.job, Run {
+          id: given.id,
+          runner: tx.user_id,
+          expires_at: given.expires_at,
+        })
+        and given.describes(state, first, chosen.job)
+    }
+  }
+
+  claim if result is some(given) { given.expires_at == tx.now + 5m }
+
+  key = try first_in_queue(state)
   var submission = state.submissions.get(key) else panic("its key is in the queue")
   next = priority.next(submission.suite) else panic("a queued submission has a job")
   run = Run { id: tx.new_id(), runner: tx.user_id, expires_at: tx.now + time_for_a_run }
@@ -49,6 +72,44 @@ pub fn hand_out(edit state: State, edit tx: Tx) -> Assignment? {
     test_code,
     expires_at: run.expires_at,
   }
+}
+
+fn first_in_queue(state: State) -> (Text, Text)? {
+  claim if result is some(key) { is_first(state, key) }
+  claim if result is none {
+    every key: (Text, Text) { place_of(state, key) is none }
+  }
+
+  [key] = state.submissions.all_by(it => it.queue).limit(1).keys() else return none
+  key
+}
+
+// A submission's place in the queue, if it has a job that's waiting.
+spec fn place_of(state: State, key: (Text, Text)) -> (Int, Int, Moment)? {
+  submission = try state.submissions.row(key)
+  rank = (try priority.next(submission.suite)).rank
+  (rank.miss_chance, rank.lines_reached, submission.submitted_at)
+}
+
+spec fn is_first(state: State, key: (Text, Text)) -> Bool {
+  place_of(state, key) is some(place) and every other: (Text, Text) {
+    if place_of(state, other) is some(later) { place <= later }
+  }
+}
+
+// Whether this has the job's own test, and the version of the program that the job is about.
+spec fn Assignment.describes(self, state: State, key: (Text, Text), job: Job) -> Bool {
+  exercise = state.exercises.row(key.0) else return false
+  submission = state.submissions.row(key) else return false
+  (at, is_right_program) = match job {
+    :trial(at) => (at, @version is :correct and @program == exercise.program)
+    :pairing(at, bug) => (at, @version is :broken and @program == exercise.broken_program(bug))
+  }
+
+  is_right_program
+    and @exercise == key.0
+    and submission.suite.tests.get(at)?.id.name == @test_name
+    and state.test_code.row(key)?.get(@test_name) == @test_code
 }
 
 // A run that its runner still has, and the submission that it's for.

@@ -6,7 +6,7 @@ import server/store
 import ./access
 import ./exercise { Exercise }
 import ./priority { Rank }
-import ./suite { Job, Suite, Test, TestId }
+import ./suite { Job, Running, Suite, Test, TestId }
 
 // A student's latest tests for an exercise.
 pub data Submission { suite: Suite, submitted_at: Moment }
@@ -19,6 +19,14 @@ pub data SubmissionIndexes {
 
 pub SubmissionIndexes is store.Indexes<(Text, Text), Submission> {
   fn add_keys(edit self, _key: (Text, Text), submission: Submission) {
+    // A submission is queued just when it has a job waiting, and by that job's rank.
+    claim every place: (Rank, Moment) {
+      @queue.has(place)
+        == (old @queue.has(place)
+          or (priority.next(submission.suite)?.rank == place.0
+            and submission.submitted_at == place.1))
+    }
+
     // Each run can be found by its id, and no other id leads here.
     claim every id: Text {
       @run.has(id) == (old @run.has(id) or submission.suite.has_run(id))
@@ -36,9 +44,18 @@ pub SubmissionIndexes is store.Indexes<(Text, Text), Submission> {
     }
 
     runs = submission.suite.running()
-    for running in runs { @run.add_unique(running.run.id) }
+    add_run_ids(edit @run, runs)
     @expiry.add(runs.map(running => running.run.expires_at).min())
   }
+}
+
+// If `add_keys` had this loop itself, a proof wouldn't know which rows the queue has.
+fn add_run_ids(edit index: store.Index<Text>, runs: [Running]) {
+  claim every id: Text {
+    index.has(id) == (old index.has(id) or runs.any(running => running.run.id == id))
+  }
+
+  for running in runs { index.add_unique(running.run.id) }
 }
 
 // The keys of `submissions` and `test_code` are an exercise's id and a student's. The code is kept
@@ -56,6 +73,23 @@ pub const database = saved_state.Database<State>.new()
 
 // Replaces the caller's tests for an exercise. Those that haven't changed keep their results.
 pub fn State.submit(edit self, tx: Tx, exercise_id: Str, code: Map<Text, Text>) {
+  spec own = (exercise_id, tx.user_id)
+  claim succeeds == (old @exercises.row(exercise_id) is not none)
+  claim identical(@exercises, old @exercises)
+  claim every other: (Text, Text) {
+    (succeeds and other == own)
+      or (identical(@submissions.row(other), old @submissions.row(other))
+        and identical(@test_code.row(other), old @test_code.row(other)))
+  }
+
+  claim if succeeds {
+    @test_code.row(own) == code
+      and @submissions.row(own) is some(now)
+      and now.submitted_at == tx.now
+      and is_code_of(now.suite, code)
+      and now.suite.carries_over(tests_of(old @submissions.row(own)))
+  }
+
   bug_lines = error.found(@exercises.read(exercise_id, found => found.bug_lines()))
   key: (Text, Text) = (exercise_id, tx.user_id)
   var suite = @submissions.get(key)?.suite else Suite(bug_lines)

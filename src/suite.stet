@@ -62,18 +62,17 @@ pub fn Suite.submit(edit self, ids: [TestId]) {
   proved require has_distinct_names(ids)
 
   claim @bug_lines == old @bug_lines and @tests.size == ids.size
-
-  // A test has its own earlier results if there are any, and never another test's.
-  claim every at, t in @tests {
-    t.id == ids[at]
-      and if (old @tests).any(earlier => earlier.id == t.id) {
-        (old @tests).has(t)
-      } else {
-        t.trial is :untried
-      }
-  }
+  claim every at, t in @tests { t.id == ids[at] }
+  claim @carries_over(old @tests)
 
   @tests = ids.map(id => @known_or_new(id))
+}
+
+// Each test has its own earlier results if there are any, and never another test's.
+pub spec fn Suite.carries_over(self, earlier: [Test]) -> Bool {
+  every t in @tests {
+    if earlier.any(known => known.id == t.id) { earlier.has(t) } else { t.trial is :untried }
+  }
 }
 
 fn Suite.known_or_new(self, id: TestId) -> Test {
@@ -184,7 +183,7 @@ pub fn Suite.score(self) -> Size {
 // a job isn't saved.
 pub type Job = trial(at: Size) | pairing(at: Size, bug: Size)
 
-spec fn Job.position(self) -> (Int, Int) {
+pub spec fn Job.position(self) -> (Int, Int) {
   match self {
     :trial(at) => (at, -1)
     :pairing(at, bug) => (at, bug)
@@ -255,13 +254,20 @@ spec fn Suite.has_runs_before(self, position: (Int, Int), found: [Running]) -> B
 
 pub fn Suite.start(edit self, job: Job, run: Run) {
   proved require @is_waiting(job)
-  claim @run_of(job) == run and @has_results_of(old self)
-  claim every other: Job { other == job or @run_of(other) == old @run_of(other) }
+  claim @is_started_from(old self, job, run)
 
   match job {
     :trial(at) => @tests[at].trial = :running(run)
     :pairing(at, bug) => @tests[at].pairings[bug] = :running(run)
   }
+}
+
+// Whether this is `earlier` with the same results and runs, except that a waiting job has this run.
+pub spec fn Suite.is_started_from(self, earlier: Suite, job: Job, run: Run) -> Bool {
+  earlier.is_waiting(job)
+    and @has_results_of(earlier)
+    and @run_of(job) == run
+    and every other: Job { other == job or @run_of(other) == earlier.run_of(other) }
 }
 
 pub fn Suite.release_overdue(edit self, now: Moment) {
