@@ -116,17 +116,18 @@ spec fn Assignment.describes(self, state: State, key: (Text, Text), job: Job) ->
 pub data Held { key: (Text, Text), submission: Submission, running: Running }
 
 // A run isn't kept once it's over, so this fails in the same way whatever ended it.
-pub fn find_run(state: State, runner: Str, run_id: Str) -> Held {
+pub fn find_run(state: State, runner: Str, run_id: Str, now: Moment) -> Held {
   claim if succeeds {
     result.submission.suite.run_of(result.running.job) is some(run)
       and run.id == run_id
       and run.runner == runner
+      and now < run.expires_at
   }
 
   (key, submission) = state.submissions.find(it => it.run, run_id) else fail not_wanted()
   runs = submission.suite.running()
   running = runs.first_where(found => found.run.id == run_id) else panic("it's in the index")
-  if running.run.runner != runner { fail not_wanted() }
+  if running.run.runner != runner or running.run.expires_at <= now { fail not_wanted() }
   Held { key, submission, running }
 }
 
@@ -139,7 +140,7 @@ pub data RunResult is Json { outcome: Ending, lines: List<Line>?, output: Text =
 
 // Saves the calling runner's result, and returns the ids of the runs that it cancels.
 pub fn record(edit state: State, tx: Tx, run_id: Str, sent: RunResult) -> List<Text> {
-  var held = find_run(state, tx.user_id, run_id)
+  var held = find_run(state, tx.user_id, run_id, tx.now)
   edit suite = held.submission.suite
   running_before = run_ids(suite)
   match held.running.job {

@@ -38,8 +38,9 @@ data StillWanted is Json { expires_at: Moment }
 
 // Lets a runner give up early on a run that has been canceled.
 fn check_run(runner: SignedIn<Text>, request: Request, id: Str) -> StillWanted {
+  now = Clock.now()
   database.read(request, state => {
-    StillWanted { expires_at: queue.find_run(state, runner.id, id).running.run.expires_at }
+    StillWanted { expires_at: queue.find_run(state, runner.id, id, now).running.run.expires_at }
   })
 }
 

@@ -189,6 +189,17 @@ test "a silent runner's job goes to another after five minutes, even across a re
   })
 }
 
+test "an overdue run is over at once, even before its job is taken back" {
+  with_server(() => {
+    lesson = start_lesson()
+    lesson.submit(["a"])
+    run = lesson.take_run()
+    move_clock(5m)
+    expect lesson.runner.get("/runs/{run.text_at("id")}").status() == 410
+    expect lesson.finish(run, failed).status() == 410
+  })
+}
+
 test "a run that isn't overdue is left with its runner" {
   with_server(() => {
     lesson = start_lesson()
