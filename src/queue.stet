@@ -117,18 +117,36 @@ pub data Held { key: (Text, Text), submission: Submission, running: Running }
 
 // A run isn't kept once it's over, so this fails in the same way whatever ended it.
 pub fn find_run(state: State, runner: Str, run_id: Str, now: Moment) -> Held {
+  claim if succeeds { state.submissions.row(result.key) == result.submission }
   claim if succeeds {
     result.submission.suite.run_of(result.running.job) is some(run)
       and run.id == run_id
       and run.runner == runner
       and now < run.expires_at
+      and run == result.running.run
   }
+
+  claim if has_live_run(state, runner, run_id, now) { succeeds }
 
   (key, submission) = state.submissions.find(it => it.run, run_id) else fail not_wanted()
   runs = submission.suite.running()
   running = runs.first_where(found => found.run.id == run_id) else panic("it's in the index")
   if running.run.runner != runner or running.run.expires_at <= now { fail not_wanted() }
   Held { key, submission, running }
+}
+
+// Whether there's a run with this id, and any that has it is this runner's, and still in time.
+spec fn has_live_run(state: State, runner: Str, run_id: Str, now: Moment) -> Bool {
+  (any key: (Text, Text) {
+    state.submissions.row(key) is some(row) and row.suite.has_run(run_id)
+  })
+    and every key: (Text, Text) {
+      every job: Job {
+        if state.submissions.row(key)?.suite.run_of(job) is some(run) and run.id == run_id {
+          run.runner == runner and now < run.expires_at
+        }
+      }
+    }
 }
 
 fn not_wanted() -> error.Error {
@@ -140,6 +158,41 @@ pub data RunResult is Json { outcome: Ending, lines: List<Line>?, output: Text =
 
 // Saves the calling runner's result, and returns the ids of the runs that it cancels.
 pub fn record(edit state: State, tx: Tx, run_id: Str, sent: RunResult) -> List<Text> {
+  claim if fails { identical(state, old state) }
+
+  // The result goes to the job that this runner was given, and to no other.
+  claim if succeeds {
+    any key: (Text, Text) {
+      state.differs_only_in_results(old state, key)
+        and (old state).submissions.row(key) is some(was)
+        and state.submissions.row(key) is some(now)
+        and (every id: Text {
+          result.has(id) == (id != run_id and was.suite.has_run(id) and not now.suite.has_run(id))
+        })
+        and any job: Job {
+          was.suite.run_of(job) is some(run)
+            and run.id == run_id
+            and run.runner == tx.user_id
+            and tx.now < run.expires_at
+            and sent.is_allowed_for(job, old state, key)
+            and match job {
+              :trial(at) => now.suite.is_after_trial(was.suite, at, sent.to_outcome())
+              :pairing(at, bug) => now.suite.is_after_pairing(was.suite, at, bug, sent.to_outcome())
+            }
+        }
+    }
+  }
+
+  // A live run's result is only refused for its lines.
+  claim if fails and has_live_run(old state, tx.user_id, run_id, tx.now) {
+    any key: (Text, Text) {
+      any job: Job {
+        (old state).submissions.row(key)?.suite.run_of(job)?.id == run_id
+          and not sent.is_allowed_for(job, old state, key)
+      }
+    }
+  }
+
   var held = find_run(state, tx.user_id, run_id, tx.now)
   edit suite = held.submission.suite
   running_before = run_ids(suite)
@@ -154,6 +207,15 @@ pub fn record(edit state: State, tx: Tx, run_id: Str, sent: RunResult) -> List<T
   running_now = Set.of(run_ids(suite))
   state.submissions.put(held.key, held.submission)
   running_before.filter(id => id != run_id and not running_now.has(id))
+}
+
+// A pass on the correct program has to list its lines, and only lines that the program has.
+spec fn RunResult.is_allowed_for(self, job: Job, state: State, key: (Text, Text)) -> Bool {
+  if job is :trial(_) and @outcome is :passed {
+    @lines is some(lines)
+      and state.exercises.row(key.0) is some(exercise)
+      and every line in lines { line <= exercise.program.lines().size }
+  }
 }
 
 // A runner that forgot the lines, or sent another file's, would make bugs survive unfairly.
@@ -172,6 +234,15 @@ const output_bytes_kept = 1_000
 
 fn RunResult.to_outcome(self) -> Outcome {
   claim (result is :passed(_)) == (@outcome is :passed)
+  claim if result is :passed(kept) {
+    every line: Line { kept.has(line) == (@lines is some(sent) and sent.has(line)) }
+  }
+
+  claim if result is :failed(failure) {
+    failure.timed_out == (@outcome is :timed_out)
+      and @output.ends_with(failure.output)
+      and failure.output.size <= 1_000
+  }
 
   if @outcome is :passed { return :passed(Set.of(@lines else [])) }
   :failed(Failure {
@@ -193,7 +264,11 @@ pub fn take_back_overdue(edit state: State, edit tx: Tx, key: (Text, Text)) {
   state.submissions.put(key, submission)
 }
 
-fn run_ids(suite: Suite) -> List<Text> { suite.running().map(running => running.run.id) }
+fn run_ids(suite: Suite) -> List<Text> {
+  claim every id: Text { result.has(id) == suite.has_run(id) }
+
+  suite.running().map(running => running.run.id)
+}
 
 fn exercise_of(state: State, key: (Text, Text)) -> Exercise {
   state.exercises.get(key.0) else panic("a submission has its exercise")

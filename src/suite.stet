@@ -85,19 +85,7 @@ pub type Outcome = passed(Set<Line>) | failed(Failure)
 
 pub fn Suite.record_trial(edit self, at: Size, outcome: Outcome) {
   proved require at < @tests.size and @tests[at].trial.is_open()
-  claim @bug_lines == old @bug_lines and @tests.size == old @tests.size
-  claim every other, t in @tests {
-    t.id == old @tests[other].id and (other == at or t == old @tests[other])
-  }
-
-  claim if outcome is :failed(failure) { @tests[at].trial == :failed(failure) }
-
-  // A test that passes is paired with just the bugs whose lines it reached.
-  claim if outcome is :passed(lines) {
-    @tests[at].trial is :passed(_) and every bug, line in @bug_lines {
-      @tests[at].pairings[bug] == if lines.has(line) { :untried } else { :unreached }
-    }
-  }
+  claim @is_after_trial(old self, at, outcome)
 
   match outcome {
     :failed(failure) => @tests[at].trial = :failed(failure)
@@ -109,19 +97,22 @@ pub fn Suite.record_trial(edit self, at: Size, outcome: Outcome) {
   }
 }
 
+// Only that test changes. If it passed, it's paired with just the bugs whose lines it reached.
+pub spec fn Suite.is_after_trial(self, earlier: Suite, at: Size, outcome: Outcome) -> Bool {
+  at < @tests.size
+    and @has_tests_of(earlier)
+    and (every other, t in @tests { other == at or t == earlier.tests[other] })
+    and match outcome {
+      :failed(failure) => @tests[at].trial == :failed(failure)
+      :passed(lines) => @tests[at].trial == :passed(lines.size) and every bug, line in @bug_lines {
+        @tests[at].pairings[bug] == if lines.has(line) { :untried } else { :unreached }
+      }
+    }
+}
+
 pub fn Suite.record_pairing(edit self, at: Size, bug: Size, outcome: Outcome) {
   proved require at < @tests.size and bug < @bug_lines.size and @tests[at].pairings[bug].is_open()
-  claim @tests[at].pairings[bug] == if outcome is :passed(_) { :missed } else { :caught }
-
-  // Nothing else changes, except that a catch cancels that bug's other runs.
-  claim @bug_lines == old @bug_lines and @tests.size == old @tests.size
-  claim every i, t in @tests { t.id == old @tests[i].id and t.trial == old @tests[i].trial }
-  claim every i, t in old @tests {
-    every j, was in t.pairings {
-      is_canceled = j == bug and outcome is :failed(_) and was is :running(_)
-      (i == at and j == bug) or @tests[i].pairings[j] == if is_canceled { :untried } else { was }
-    }
-  }
+  claim @is_after_pairing(old self, at, bug, outcome)
 
   // A bug counts once, however many tests catch it.
   claim @score() == old @score() + Int(outcome is :failed(_) and not old @has_catch(bug))
@@ -147,6 +138,32 @@ pub fn Suite.record_pairing(edit self, at: Size, bug: Size, outcome: Outcome) {
     b => @has_catch(b),
     b => (old self).has_catch(b),
   )
+}
+
+// Only that pairing changes, except that a catch cancels that bug's other runs.
+pub spec fn Suite.is_after_pairing(
+  self,
+  earlier: Suite,
+  at: Size,
+  bug: Size,
+  outcome: Outcome,
+) -> Bool {
+  at < @tests.size
+    and bug < @bug_lines.size
+    and @has_tests_of(earlier)
+    and @tests[at].pairings[bug] == (if outcome is :passed(_) { :missed } else { :caught })
+    and every i, t in earlier.tests {
+      @tests[i].trial == t.trial and every j, was in t.pairings {
+        is_canceled = j == bug and outcome is :failed(_) and was is :running(_)
+        (i == at and j == bug) or @tests[i].pairings[j] == if is_canceled { :untried } else { was }
+      }
+    }
+}
+
+spec fn Suite.has_tests_of(self, other: Suite) -> Bool {
+  @bug_lines == other.bug_lines
+    and @tests.size == other.tests.size
+    and every at, t in @tests { t.id == other.tests[at].id }
 }
 
 pub fn Trial.is_open(self) -> Bool { self is :untried | :running(_) }
