@@ -63,10 +63,19 @@ pub spec fn Exercise.has_bugs_on(self, lines: [Line]) -> Bool {
   lines.size == @bugs.size and every at, bug in @bugs { lines[at] == bug.line }
 }
 
-pub fn Exercise.hint(self, bug: Size) -> Text? {
-  claim bug < @bugs.size and result == @bugs[bug].hint
+pub spec fn Exercise.differs_only_in_bug_code(self, other: Exercise) -> Bool {
+  @title == other.title
+    and @program == other.program
+    and @bugs.size == other.bugs.size
+    and every at, bug in @bugs {
+      bug.line == other.bugs[at].line and bug.hint == other.bugs[at].hint
+    }
+}
 
-  @bugs[bug].hint
+pub fn Exercise.hints(self) -> List<Hint?> {
+  claim result.size == @bugs.size and every at, bug in @bugs { result[at] == bug.hint }
+
+  @bugs.map(bug => bug.hint)
 }
 
 // The copy of the program that has this bug. package.stet says who may ask for it.

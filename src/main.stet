@@ -9,6 +9,7 @@ import server/http
 import server/members
 import server/saved_state
 import ./access
+import ./privacy
 import ./routes/accounts
 import ./routes/exercises
 import ./routes/runners

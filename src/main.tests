@@ -66,6 +66,26 @@ test "no other student can tell what Aziza submitted" {
   })
 }
 
+test "no other student can tell whether Aziza's test caught a bug" {
+  two_worlds.run(with_server, worlds => {
+    (lesson, bobur) = (start_lesson(), join("bobur"))
+    lesson.submit(["a"])
+    lesson.run_next(reached([2]))
+    run = lesson.take_run()
+    _ = submit(bobur, lesson.exercise, [("a", "a")])
+    lesson.run_next(reached([2]))
+    _ = worlds.secretly_either(
+      owner: lesson.student,
+      outsiders: [bobur, anonymous()],
+      () => lesson.finish(run, failed),
+      () => lesson.finish(run, passed),
+    )
+
+    lesson.run_next(passed)
+    try_removals(lesson, bobur)
+  })
+}
+
 test "a student can't tell what a bug's code is, even if a runner sends it back" {
   two_worlds.run(with_server, worlds => {
     var lesson = start_lesson()

@@ -1,6 +1,6 @@
 // What a student is told about their tests.
 import json { Json }
-import ./exercise { Exercise }
+import ./exercise { Hint }
 import ./suite { Failure, Suite, Test }
 import ./verdicts
 
@@ -20,7 +20,8 @@ pub data Report is Json {
   invalid_tests: List<InvalidTest>,
 }
 
-pub fn Report.new(exercise: Exercise, suite: Suite) -> Report {
+// This isn't given the exercise, so it can't show a bug's code.
+pub fn Report.new(hints: [Hint?], suite: Suite) -> Report {
   claim result.score == suite.score() and result.out_of == suite.bug_lines.size
   claim result.finished == verdicts.is_finished(suite)
   claim result.redundant_tests == redundant_tests(suite)
@@ -36,7 +37,7 @@ pub fn Report.new(exercise: Exercise, suite: Suite) -> Report {
   claim every survivor in result.survivors {
     survivor.bug < suite.bug_lines.size
       and verdicts.on_bug(suite, survivor.bug) is :surviving
-      and survivor == survivor_of(exercise, suite, survivor.bug)
+      and survivor == survivor_of(hints, suite, survivor.bug)
   }
 
   claim every bug in 0..suite.bug_lines.size {
@@ -59,7 +60,7 @@ pub fn Report.new(exercise: Exercise, suite: Suite) -> Report {
   for bug in 0..suite.bug_lines.size {
     match verdicts.on_bug(suite, bug) {
       :caught => catches.push(catch_of(suite, bug))
-      :surviving => survivors.push(survivor_of(exercise, suite, bug))
+      :surviving => survivors.push(survivor_of(hints, suite, bug))
       :undecided => {}
     }
   }
@@ -89,10 +90,10 @@ fn catch_of(suite: Suite, bug: Size) -> Catch {
   Catch { bug, by: catcher.id.name }
 }
 
-fn survivor_of(exercise: Exercise, suite: Suite, bug: Size) -> Survivor {
+fn survivor_of(hints: [Hint?], suite: Suite, bug: Size) -> Survivor {
   proved require bug < suite.bug_lines.size
   claim result.bug == bug and result.line == suite.bug_lines[bug]
-  claim result.hint == exercise.hint(bug)
+  claim bug < hints.size and result.hint == hints[bug]
   claim result.missed_by
     == suite.tests.filter(t => t.pairings.get(bug) is some(:missed)).map(t => t.id.name)
 
@@ -105,7 +106,7 @@ fn survivor_of(exercise: Exercise, suite: Suite, bug: Size) -> Survivor {
     "Line {line} is reached, but no test notices when it's wrong. Try other inputs, or check more of the result."
   }
 
-  Survivor { bug, line, missed_by, advice, hint: exercise.hint(bug) }
+  Survivor { bug, line, missed_by, advice, hint: hints[bug] }
 }
 
 fn redundant_tests(suite: Suite) -> List<Text> {

@@ -38,7 +38,16 @@ fn student_report(_: Staff<Text>, request: Request, id: Str, student: Str) -> Re
   database.read(request, state => report_for(state, id, student))
 }
 
-fn report_for(state: State, exercise_id: Str, student_id: Str) -> Report {
-  exercise = error.found(state.exercises.get(exercise_id))
-  Report(exercise, error.found(state.submissions.get((exercise_id, student_id))).suite)
+pub fn report_for(state: State, exercise_id: Str, student_id: Str) -> Report {
+  // It's a report on that student's own suite, and there's one whenever they've submitted.
+  claim succeeds
+    == (state.exercises.has(exercise_id) and state.submissions.has((exercise_id, student_id)))
+  claim if succeeds {
+    state.exercises.row(exercise_id) is some(exercise)
+      and state.submissions.row((exercise_id, student_id)) is some(own)
+      and result == Report(exercise.hints(), own.suite)
+  }
+
+  hints = error.found(state.exercises.read(exercise_id, found => found.hints()))
+  Report(hints, error.found(state.submissions.get((exercise_id, student_id))).suite)
 }
