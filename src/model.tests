@@ -1,142 +1,95 @@
-// Plays out generated lessons, and compares each report with what running every test on every bug
-// would give. This knows only the API, and calls none of the grading code.
+// A slow, plain version of the service, for lessons.tests. It's written from SPEC.md and NOTES.md,
+// and calls none of the grading code.
 import json { Json }
-import server/scenarios { Reply, TestClient, kill, move_clock, start, wait }
-import ./classroom { Lesson, join, start_lesson, submit, with_server }
 
-// The line of each of `sign_exercise`'s bugs, and some text that only its copy has.
-const bugs = [(2, "n <= 0"), (4, "return n"), (4, "return 2")]
+// An exercise, whose program has four lines.
+pub data Plan { bug_lines: BugLines, uses_cr_lf: Bool, ends_with_line_break: Bool }
+pub type BugLines = List<Line> where 1 <= it.size <= 4
+pub type Line = Int where 1 <= it <= 4
+
+pub fn Plan.bugs(self) -> List<Int> { List.filled_by(@bug_lines.size, bug => bug) }
+
+// The correct program, or the copy that has this bug.
+pub fn Plan.program(self, with_bug: Int?) -> Text {
+  var lines: List<Text> = ["one", "two", "", "four"]
+  if with_bug is some(bug) { lines[@bug_lines[bug] - 1] = "bug {bug}" }
+  line_break = if @uses_cr_lf { "\r\n" } else { "\n" }
+  lines.join(line_break) + if @ends_with_line_break { line_break } else { "" }
+}
 
 // How a test behaves. Its code is this, as JSON.
-data Behavior is Json {
-  is_invalid: Bool,
-  skips_line_2: Bool,
-  skips_line_4: Bool,
-  notices: [Bool; 3],
+pub data Behavior is Json { is_invalid: Bool, skips_line: [Bool; 4], notices_bug: [Bool; 4] }
+
+pub fn Behavior.lines(self) -> List<Int> { [1, 2, 3, 4].filter(line => not @skips_line[line - 1]) }
+
+pub fn Behavior.could_catch(self, plan: Plan, bug: Int) -> Bool {
+  not @is_invalid and @lines().has(plan.bug_lines[bug])
 }
 
-fn Behavior.lines(self) -> List<Int> {
-  [2, 4].filter(line => not if line == 2 { @skips_line_2 } else { @skips_line_4 })
+// `finished` is its runs that have had a result: none for the trial, and otherwise the bug.
+pub data Test { name: Text, behavior: Behavior, finished: List<Int?> = [] }
+
+fn Test.is_tried(self) -> Bool { @finished.has(none) }
+fn Test.caught(self, bug: Int) -> Bool { @finished.has(bug) and @behavior.notices_bug[bug] }
+fn Test.missed(self, bug: Int) -> Bool { @finished.has(bug) and not @behavior.notices_bug[bug] }
+
+pub data Submission { plan: Plan, tests: List<Test> }
+
+// Whether this run is still worth having, whether or not a runner has it.
+pub fn Submission.wants(self, t: Test, with_bug: Int?) -> Bool {
+  bug = with_bug else return not t.is_tried()
+  t.is_tried()
+    and t.behavior.could_catch(@plan, bug)
+    and not t.finished.has(bug)
+    and not @tests.any(other => other.caught(bug))
 }
 
-fn Behavior.could_catch(self, bug: Int) -> Bool { not @is_invalid and @lines().has(bugs[bug].0) }
-fn Behavior.catches(self, bug: Int) -> Bool { @could_catch(bug) and @notices[bug] }
-
-type Student = aziza | bobur
-type Tests = List<Behavior> where 1 <= it.size <= 4
-type Step = submit(Student, Tests) | take_run | finish(u8) | run_next | runners_stall | crash
-type Steps = List<Step> where it.size <= 24
-
-data World {
-  lesson: Lesson,
-  students: [TestClient; 2],
-  tests: [List<Behavior>; 2],
-  taken: List<Reply> = [],
+// The lowest goes first.
+pub fn Submission.rank(self, t: Test, with_bug: Int?) -> (F64, Int) {
+  bug = with_bug else return (-1.0, 0)
+  catches = @plan.bugs().count(other => t.caught(other))
+  misses = @plan.bugs().count(other => t.missed(other)) + @tests.count(other => other.missed(bug))
+  (-F64(catches + 1) / F64(catches + misses + 2), t.behavior.lines().size)
 }
 
-fn World.report(self, student: Student) -> Reply {
-  @students[Int(student)].get("{@lesson.exercise}/report")
+pub data Catch { bug: Int, by: Text }
+pub data Survivor { bug: Int, line: Int, missed_by: List<Text>, hint: Text }
+pub data InvalidTest { name: Text }
+
+pub data Report is Json {
+  finished: Bool,
+  score: Int,
+  out_of: Int,
+  catches: List<Catch>,
+  survivors: List<Survivor>,
+  redundant_tests: List<Text>,
+  invalid_tests: List<InvalidTest>,
 }
 
-fn test_name(student: Student, at: Int) -> Text { "{student.name} {at}" }
+pub fn Submission.report(self) -> Report {
+  bugs = @plan.bugs()
+  are_all_tried = @tests.all(t => t.is_tried())
+  open_bugs = bugs.filter(bug => @tests.any(t => @wants(t, bug)))
 
-fn World.send_tests(self, student: Student, except: [Text] = []) -> Reply {
-  tests = @tests[Int(student)]
-  named = List.filled_by(tests.size, at => (test_name(student, at), json.encode(tests[at])))
-  kept = named.filter(((name, _)) => not except.has(name))
-  submit(
-    @students[Int(student)],
-    @lesson.exercise,
-    kept.map(((name, code)) => (name[..], code[..])),
-  )
-}
-
-fn bug_in(run: Reply) -> Size? {
-  bugs.find_where(((_, mark)) => run.text_at("program").contains(mark))
-}
-
-fn behavior_in(run: Reply) -> Behavior { json.decode<Behavior>(run.text_at("test_code")) }
-
-fn bugs_listed(report: Reply, list: Str) -> List<Int> {
-  List.filled_by(report.int_at("{list}.size"), at => report.int_at("{list}.{at}.bug"))
-}
-
-// Returns false if the queue is empty.
-fn World.take_run(edit self) -> Bool {
-  run = @lesson.take_run()
-  if run.status() == 204 { return false }
-  if bug_in(run) is some(bug) {
-    student = Student.from_name(run.text_at("test_name").cut(' ').0) else panic("see test_name")
-    report = @report(student)
-    expect behavior_in(run).could_catch(bug)
-    expect not bugs_listed(report, "catches").has(bug)
-    expect not bugs_listed(report, "survivors").has(bug)
-  }
-
-  @taken.push(run)
-  true
-}
-
-fn World.finish(edit self, at: Int) {
-  run = @taken.remove(at)
-  behavior = behavior_in(run)
-  does_fail = behavior.is_invalid or (bug_in(run) is some(bug) and behavior.notices[bug])
-  outcome = json.object()
-    .put("outcome", if does_fail { "failed" } else { "passed" })
-    .put("lines", behavior.lines())
-    .finish()
-  wanted = @lesson.runner.get("/runs/{run.text_at("id")}")
-  expect @lesson.finish(run, outcome).status() == wanted.status()
-}
-
-fn World.play(edit self, step: Step) {
-  match step {
-    :submit(student, tests) => {
-      @tests[Int(student)] = tests
-      expect @send_tests(student).status() == 200
-    }
-    :take_run => _ = @take_run()
-    :finish(choice) => if not @taken.is_empty() { @finish(Int(choice) % @taken.size) }
-    :run_next => if @take_run() { @finish(@taken.size - 1) }
-    :runners_stall => {
-      move_clock(6m)
-      wait(3s)
-    }
-    :crash => {
-      kill()
-      start([])
+  var catches = List<Catch>(), survivors = List<Survivor>()
+  for bug in bugs {
+    if @tests.first_where(t => t.caught(bug)) is some(catcher) {
+      catches.push(Catch { bug, by: catcher.name })
+    } else if are_all_tried and not open_bugs.has(bug) {
+      missed_by = @tests.filter(t => t.missed(bug)).map(t => t.name)
+      survivors.push(Survivor { bug, line: @plan.bug_lines[bug], missed_by, hint: "hint {bug}" })
     }
   }
-}
 
-fn World.check_report(self, student: Student) {
-  (tests, report) = (@tests[Int(student)], @report(student))
-  caught = [0, 1, 2].filter(bug => tests.any(t => t.catches(bug)))
-  expect report.json_at("finished") == "true" and report.int_at("score") == caught.size
-  expect bugs_listed(report, "catches") == caught
-  expect bugs_listed(report, "survivors") == [0, 1, 2].filter(bug => not caught.has(bug))
-  expect report.int_at("invalid_tests.size") == tests.count(t => t.is_invalid)
-
-  // Each point needs one test at most, and the rest can go.
-  redundant = json.decode<List<Text>>(report.json_at("redundant_tests"))
-  expect tests.count(t => not t.is_invalid) - redundant.size <= caught.size
-  if redundant.size < tests.size {
-    expect @send_tests(student, except: redundant).int_at("score") == caught.size
+  tried = @tests.filter(t => t.is_tried())
+  idle = tried.filter(t => not bugs.any(bug => t.caught(bug) or @wants(t, bug)))
+  Report {
+    finished: are_all_tried and open_bugs.is_empty(),
+    score: catches.size,
+    out_of: bugs.size,
+    catches,
+    survivors,
+    redundant_tests: idle.filter(t => not t.behavior.is_invalid).map(t => t.name),
+    invalid_tests: tried.filter(t => t.behavior.is_invalid).map(t => InvalidTest { name: t.name }),
   }
-}
-
-test "the queue gives the marks that running everything would" (
-  first: Tests,
-  second: Tests,
-  steps: Steps,
-) with scenarios {
-  with_server(() => {
-    lesson = start_lesson()
-    var world = World { lesson, students: [lesson.student, join("bobur")], tests: [[], []] }
-    world.play(:submit(:aziza, first))
-    world.play(:submit(:bobur, second))
-    for step in steps { world.play(step) }
-    while world.take_run() or not world.taken.is_empty() { world.finish(0) }
-    for student in Student.all { world.check_report(student) }
-  })
 }

@@ -1,0 +1,281 @@
+// Plays out generated lessons through the API. Each run and each report is compared with the plain
+// model's, and the final marks with what running every test on every bug would give.
+import json { Json }
+import server/scenarios { Reply, TestClient, kill, move_clock, start, wait }
+import ./classroom { add_runner, join, log_in, submit, with_server }
+import ./model { Behavior, Plan, Report, Submission, Test }
+
+with scenarios
+
+type Student = aziza | bobur
+type Which = Int where 0 <= it <= 1
+
+// Whose submission it is, and for which of the two exercises.
+data Owner { student: Student, exercise: Which }
+
+type Behaviors = List<Behavior> where 1 <= it.size <= 4
+
+type Step =
+  | submit(Owner, Behaviors)
+  | add_test(Owner, Behavior)
+  | drop_test(Owner, u8)
+  | take_run
+  | finish(u8)
+  | run_next
+  | runners_stall
+  | crash
+
+type Steps = List<Step> where it.size <= 24
+
+data Job { owner: Owner, name: Text, behavior: Behavior, bug: Int? }
+
+// A run stays here once it's no longer wanted, so that its result is sent late.
+data Taken { id: Text, job: Job, is_wanted: Bool = true }
+
+data World {
+  students: [TestClient; 2],
+  runner: TestClient,
+  plans: [Plan; 2],
+  exercise_ids: [Text; 2],
+  submissions: Map<Owner, Submission> = Map(),  // oldest first
+  taken: List<Taken> = [],
+}
+
+data NewBug { line: Int, replacement: Text, hint: Text }
+data NewExercise is Json { title: Text, program: Text, bugs: List<NewBug> }
+
+fn publish(teacher: TestClient, plan: Plan) -> Text {
+  bugs = plan.bugs()
+    .map(bug => NewBug { line: plan.bug_lines[bug], replacement: "bug {bug}", hint: "hint {bug}" })
+  exercise = NewExercise { title: "Title", program: plan.program(none), bugs }
+  teacher.post("/exercises", json.encode(exercise)).text_at("id")
+}
+
+fn World.new(plans: [Plan; 2]) -> World {
+  teacher = log_in("teacher")
+  World {
+    students: [join("aziza"), join("bobur")],
+    runner: add_runner(teacher, "lab"),
+    plans,
+    exercise_ids: [publish(teacher, plans[0]), publish(teacher, plans[1])],
+  }
+}
+
+fn World.path(self, owner: Owner) -> Text { "/exercises/{@exercise_ids[owner.exercise]}" }
+
+fn World.read_report(self, owner: Owner) -> Reply {
+  @students[Int(owner.student)].get("{@path(owner)}/report")
+}
+
+fn World.tests_of(self, owner: Owner) -> List<Test> { @submissions.get(owner)?.tests else [] }
+
+fn World.send_tests(edit self, owner: Owner, tests: List<Test>) {
+  wait(1ms)  // so that no two submissions are equally old
+  coded = tests.map(t => (t.name, json.encode(t.behavior)))
+  sent = submit(
+    @students[Int(owner.student)],
+    @path(owner),
+    coded.map(((name, code)) => (name[..], code[..])),
+  )
+  expect sent.status() == 200
+
+  earlier = @tests_of(owner)
+  kept = tests.map(t => {
+    earlier.first_where(known => known.name == t.name and known.behavior == t.behavior) else t
+  })
+
+  @submissions.retain((other, _) => other != owner)
+  @submissions[owner] = Submission { plan: @plans[owner.exercise], tests: kept }
+  _ = @cancel_pointless_runs()
+}
+
+// Returns their ids.
+fn World.cancel_pointless_runs(edit self) -> List<Text> {
+  var canceled = List<Text>()
+  for edit run in @taken {
+    submission = @submissions[run.job.owner]
+    has_a_point = submission.tests.any(t => {
+      t.name == run.job.name and t.behavior == run.job.behavior and submission.wants(t, run.job.bug)
+    })
+
+    if run.is_wanted and not has_a_point {
+      run.is_wanted = false
+      canceled.push(run.id)
+    }
+  }
+
+  canceled
+}
+
+// A tie goes to the job that's listed first.
+fn World.next_job(self) -> Job? {
+  var waiting = List<((F64, Int), Job)>()
+  for owner, submission in @submissions {
+    for t in submission.tests {
+      for at in -1..submission.plan.bug_lines.size {
+        bug: Int? = if at < 0 { none } else { at }
+        job = Job { owner, name: t.name, behavior: t.behavior, bug }
+        if submission.wants(t, bug) and not @taken.any(run => run.is_wanted and run.job == job) {
+          waiting.push((submission.rank(t, bug), job))
+        }
+      }
+    }
+  }
+
+  waiting.min_by(((rank, _)) => rank)?.1
+}
+
+// Returns false if the queue is empty.
+fn World.take_run(edit self) -> Bool {
+  (run, expected) = (@runner.post("/runs", ""), @next_job())
+  expect run.status() == if expected is none { 204 } else { 201 }
+  job = expected else return false
+  expect run.text_at("exercise") == @exercise_ids[job.owner.exercise]
+  expect run.text_at("test_name") == job.name
+  expect run.text_at("test_code") == json.encode(job.behavior)
+  expect run.text_at("version") == if job.bug is none { "correct" } else { "broken" }
+  expect run.text_at("program") == @plans[job.owner.exercise].program(job.bug)
+  @taken.push(Taken { id: run.text_at("id"), job })
+  true
+}
+
+fn World.finish(edit self, at: Int) {
+  Taken { id, job, is_wanted } = @taken.remove(at)
+  does_fail = job.behavior.is_invalid or (job.bug is some(bug) and job.behavior.notices_bug[bug])
+  outcome = json.object()
+    .put("outcome", if does_fail { "failed" } else { "passed" })
+    .put("lines", job.behavior.lines())
+    .finish()
+  status = if is_wanted { 200 } else { 410 }
+  expect @runner.get("/runs/{id}").status() == status
+  sent = @runner.post("/runs/{id}/result", outcome)
+  expect sent.status() == status
+  if not is_wanted { return }
+
+  for edit t in @submissions[job.owner].tests {
+    if t.name == job.name { t.finished.push(job.bug) }
+  }
+
+  canceled = @cancel_pointless_runs()
+  expect json.decode<List<Text>>(sent.json_at("canceled")).sorted() == canceled.sorted()
+}
+
+fn World.submit(edit self, owner: Owner, behaviors: Behaviors) {
+  @send_tests(owner, List.filled_by(behaviors.size, at => Test {
+    name: "test {at}",
+    behavior: behaviors[at],
+  }))
+}
+
+fn World.play(edit self, number: Int, step: Step) {
+  match step {
+    :submit(owner, behaviors) => @submit(owner, behaviors)
+    :add_test(owner, behavior) =>
+      @send_tests(owner, [Test { name: "added {number}", behavior }] + @tests_of(owner))
+    :drop_test(owner, choice) => {
+      var tests = @tests_of(owner)
+      if tests.size < 2 { return }
+      _ = tests.remove(Int(choice) % tests.size)
+      @send_tests(owner, tests)
+    }
+    :take_run => _ = @take_run()
+    :finish(choice) => if not @taken.is_empty() { @finish(Int(choice) % @taken.size) }
+    :run_next => if @take_run() { @finish(@taken.size - 1) }
+    :runners_stall => {
+      move_clock(6m)
+      wait(3s)
+      for edit run in @taken { run.is_wanted = false }
+    }
+    :crash => {
+      kill()
+      start([])
+    }
+  }
+}
+
+fn World.check_reports(self) {
+  for owner, submission in @submissions {
+    expect json.decode<Report>(@read_report(owner).body) == submission.report()
+  }
+}
+
+// This many runners take a run before the first of them answers.
+fn World.finish_grading(edit self, runners: Int) {
+  loop {
+    while @taken.size < runners and @take_run() {}
+    if @taken.is_empty() { return }
+    @finish(0)
+    @check_reports()
+  }
+}
+
+// This works from how the tests behave, and not from the model's record of their runs.
+fn World.check_final_marks(edit self, owner: Owner) {
+  Submission { plan, tests } = @submissions[owner]
+  report = json.decode<Report>(@read_report(owner).body)
+  caught = plan.bugs().filter(
+    bug => tests.any(t => t.behavior.could_catch(plan, bug) and t.behavior.notices_bug[bug])
+  )
+  expect report.finished and report.score == caught.size
+  expect report.catches.map(listed => listed.bug) == caught
+  expect report.survivors.map(listed => listed.bug)
+    == plan.bugs().filter(bug => not caught.has(bug))
+  expect report.invalid_tests.size == tests.count(t => t.behavior.is_invalid)
+
+  // Each point needs one test at most, and the rest can go.
+  kept = tests.filter(t => not report.redundant_tests.has(t.name))
+  expect kept.count(t => not t.behavior.is_invalid) <= caught.size
+  if not kept.is_empty() {
+    @send_tests(owner, kept)
+    expect @read_report(owner).int_at("score") == caught.size
+  }
+}
+
+type Runners = Int where 1 <= it <= 4
+
+test "the queue goes in the model's order, and gives the marks that running everything would" (
+  plans: [Plan; 2],
+  first: Behaviors,
+  second: Behaviors,
+  steps: Steps,
+  runners: Runners,
+) {
+  with_server(() => {
+    var world = World(plans)
+
+    // The keys of their rows are in the other order, so only its age puts Bobur's first.
+    world.submit(Owner { student: :bobur, exercise: 0 }, first)
+    world.submit(Owner { student: :aziza, exercise: 0 }, second)
+    for number, step in steps {
+      world.play(number, step)
+      world.check_reports()
+    }
+
+    world.finish_grading(runners)
+    for owner in world.submissions.keys() { world.check_final_marks(owner) }
+  })
+}
+
+// With several runners, a classmate's jobs can change which of two tests reports its catch first.
+test "with one runner, Aziza's report is the same whatever Bobur's tests do" (
+  plan: Plan,
+  hers: Behaviors,
+  his: Behaviors,
+  is_he_first: Bool,
+) {
+  with_server(() => {
+    var world = World([plan, plan])
+    (alone, in_class) =
+      (Owner { student: :aziza, exercise: 0 }, Owner { student: :aziza, exercise: 1 })
+    world.submit(alone, hers)
+    world.finish_grading(runners: 1)
+
+    bobur = Owner { student: :bobur, exercise: 1 }
+    for owner in (if is_he_first { [bobur, in_class] } else { [in_class, bobur] }) {
+      world.submit(owner, if owner == bobur { his } else { hers })
+    }
+
+    world.finish_grading(runners: 1)
+    expect world.read_report(in_class).body == world.read_report(alone).body
+  })
+}
