@@ -33,6 +33,7 @@ data Job { owner: Owner, name: Text, behavior: Behavior, bug: Int? }
 data Taken { id: Text, job: Job, is_wanted: Bool = true }
 
 data World {
+  teacher: TestClient,
   students: [TestClient; 2],
   runner: TestClient,
   plans: [Plan; 2],
@@ -54,6 +55,7 @@ fn publish(teacher: TestClient, plan: Plan) -> Text {
 fn World.new(plans: [Plan; 2]) -> World {
   teacher = log_in("teacher")
   World {
+    teacher,
     students: [join("aziza"), join("bobur")],
     runner: add_runner(teacher, "lab"),
     plans,
@@ -193,9 +195,24 @@ fn World.play(edit self, number: Int, step: Step) {
   }
 }
 
+data Named { name: Text }
+data Score is Json { student: Named, score: Int, out_of: Int, finished: Bool }
+
 fn World.check_reports(self) {
   for owner, submission in @submissions {
-    expect json.decode<Report>(@read_report(owner).body) == submission.report()
+    report = submission.report()
+    expect json.decode<Report>(@read_report(owner).body) == report
+
+    scores = json.decode<List<Score>>(@teacher.get("{@path(owner)}/scores").json_at("items"))
+    Report { score, out_of, finished, .. } = report
+    expect scores.has(Score {
+      student: Named { name: owner.student.name },
+      score,
+      out_of,
+      finished,
+    })
+
+    expect scores.size == @submissions.count((other, _) => other.exercise == owner.exercise)
   }
 }
 

@@ -22,6 +22,33 @@ test "tests are tried on the correct program, in the order that they were submit
   })
 }
 
+// Text of this size, with what a careless trim, escape or change of case would spoil at both ends.
+fn awkward(size: Int) -> Text {
+  edge = " \t\"Ў\\<\u{0}\t "
+  edge + "x".repeat(size - 2 * edge.size) + edge
+}
+
+test "the longest program, bug, test and hint are passed on byte for byte" {
+  with_server(() => {
+    var lesson = start_lesson()
+    (program, replacement, hint) = (awkward(199_998) + "\nb", awkward(4_000), awkward(2_000))
+    bug = json.object().put("line", 2).put("replacement", replacement).put("hint", hint).finish()
+    form = `{"title":"Long","program":` + json.quote(program) + `,"bugs":[` + bug + "]}"
+    lesson.exercise = "/exercises/{lesson.teacher.post("/exercises", form).text_at("id")}"
+
+    (name, code) = (awkward(200), awkward(20_000))
+    _ = submit(lesson.student, lesson.exercise, [(name, code)])
+    for expected in [program, awkward(199_998) + "\n" + replacement] {
+      run = lesson.take_run()
+      expect run.text_at("program") == expected
+      expect run.text_at("test_name") == name and run.text_at("test_code") == code
+      _ = lesson.finish(run, reached([2]))
+    }
+
+    expect lesson.report().text_at("survivors.0.hint") == hint
+  })
+}
+
 test "only a runner can take a run, and only until its key is revoked" {
   with_server(() => {
     lesson = start_lesson()
