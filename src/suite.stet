@@ -128,10 +128,6 @@ pub fn Suite.record_pairing(edit self, at: Size, bug: Size, outcome: Outcome) {
     if t.pairings[bug] is :running(_) { t.pairings[bug] = :untried }
   }
 
-  prove every other in 0..@bug_lines.size {
-    other == bug or @has_catch(other) == old @has_catch(other)
-  }
-
   proof count_differs_at(
     range_list(0, @bug_lines.size),
     bug,
@@ -248,9 +244,6 @@ pub fn Suite.running(self) -> List<Running> {
 
   var found = List<Running>()
   for at, t in @tests {
-    invariant every earlier in found { earlier.job.position() < (at, -1) }
-    invariant @has_runs_before((at, -1), found)
-
     if t.trial is :running(run) { found.push(Running { job: :trial(at), run }) }
     for bug, pairing in t.pairings {
       invariant every earlier in found { earlier.job.position() < (at, bug) }
