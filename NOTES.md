@@ -13,6 +13,9 @@
   can earn catches that it doesn't deserve.
 - **What about a test that kills every runner that takes it?** Silence is neither a catch nor a miss,
   so it's handed out every five minutes, until its student changes it or is removed.
+- **What about a bug that no test could catch?** Bugs are compared as text. One that only adds a space
+  is accepted, and survives for everyone. Two that are worded differently count as two, even if they
+  do the same thing.
 - **What about a forgotten password?** There's no mail, and so no reset. The teacher removes the
   student, who joins and submits again.
 
@@ -25,6 +28,9 @@
 5. Grading never stalls: while a bug is undecided, a run is waiting or a runner has one.
 6. A student who deletes every test that's called redundant keeps their score.
 7. A student never sees a bug's code, or another student's tests or results.
+8. A runner is sent the code that its result will count for. A bug's copy differs from the correct
+   program on the bug's line, and nowhere else.
+9. A result is final, for as long as its test stays in the submission unchanged.
 
 ## Other rules
 - A program is one file, and a bug replaces one of its lines. A bug that changes nothing, or has the
@@ -37,7 +43,9 @@
   then to the older submission, the earlier test and the earlier bug.
 - A test that's submitted again with the same name and code keeps its results and its runs. Any other
   starts afresh, and a dropped test's catches go with it.
-- The first catch to be reported gets the credit. A canceled or expired run's result is refused.
+- The first catch to be reported gets the credit, so with several runners, which of a student's tests
+  is called redundant can depend on how busy they are. The score can't.
+- A canceled run's result is refused, and so is any that comes at or after its `expires_at`.
 - A bug's line and hint are shown only while it's marked as surviving.
 - A student sees the last 1,000 bytes of an invalid test's output. A broken copy's output is never
   kept, since it could show the bug.

@@ -89,23 +89,63 @@ run a fresh sandbox, with no network and no way to read the runner's key.
 
 ## What's proved, and what isn't
 
-These are proved of one student's tests for one exercise, taking the runners' results as true:
+The proofs take the runners' results as true, and the store's tables and indexes as documented. They
+cover calls that return, so they don't rule out a panic. Rules are numbered as in NOTES.md.
 
-- A test whose run on the correct program failed, or hasn't ended, has no catch and no pairing.
-- A test that passes is paired with just the bugs on the lines that it reached. The report lists a
-  bug as surviving exactly when every test has been tried on the correct program, and each that was
-  paired with the bug has run and missed it.
-- The report's score is the number of different bugs that valid tests have caught.
-- The pairing that's chosen next is untried, its bug isn't caught, and no other has a better
-  estimated chance. No run stays open on a bug that's caught.
-- While a bug is undecided, there's a job to choose, or a runner has one that bears on it.
-- Submitting again without the tests that the report calls redundant loses no point.
+**Proved of a student's tests and report**
 
-These are checked on every change to the data: only the teacher adds or removes an exercise, nobody
-edits one, nobody changes another's tests while their exercise exists, and only a runner adds a
-result.
+- A test whose run on the correct program failed, or hasn't ended, has no catch and no pairing (1).
+- A test that passes is paired with just the bugs on the lines that its runner sent. The report lists
+  a bug as surviving exactly when every test has been tried on the correct program, and each that was
+  paired with the bug has run and missed it (2). It has that bug's line, hint and `missed_by`.
+- The report lists each caught bug once, credited to a valid test that caught it, and the score is
+  their number (3). It's `finished` exactly when no trial or bug is undecided.
+- It calls a test invalid exactly when its trial failed, and redundant exactly when it's valid, has
+  caught nothing and can't catch a bug that's left. Submitting again without the redundant tests
+  loses no point (6).
+- Submitting saves the code that was given, and touches no other submission. A test with the same
+  name as before, and the same hash of its code, keeps its results. Any other starts afresh.
+- Given the student's own results, the report or refusal that they get on reading or submitting is
+  the same whatever a classmate's tests and results are, and whatever the bugs' code is (7). That's
+  in src/privacy.stet. It covers no other reply, and says nothing of how long grading takes.
 
-The rest is only tested: the order between different students' jobs, sending a runner the right code
-and reading its lines, taking back overdue runs, who may see what, races and crashes. Generated
-lessons are compared with running every test on every bug. Nothing checks that a runner is honest, or
-how well the estimate predicts real catches.
+**Proved of the queue**
+
+- A runner is given a job that's untried, whose bug isn't caught, and that has no other ahead of it
+  in the whole class: trials first, then by estimated chance, lines reached, and the age of the
+  submission. No run stays open on a bug that's caught (4).
+- It's sent that job's test, with the correct program or that bug's copy.
+- A result is saved for the job that its runner was given, and changes no other result. It's refused
+  only if the run is over, overdue or another runner's, or for its `lines`, and then nothing changes.
+  `canceled` is exactly the other runs that it ended.
+- While a bug is undecided, a job is waiting or a runner has one that bears on it. A runner gets no
+  job only if none is waiting. A submission falls due by the time that any of its runs expires, and
+  taking back then requeues just the overdue ones, and changes no result (5).
+
+**Proved of an exercise**
+
+- It's refused exactly when a bug is on no line, leaves its line as it is, or is listed twice.
+- Each bug's copy differs from the program, and is the program with that line's text replaced and
+  every other byte kept (8).
+
+**Proved of the stored data, for every route and job**
+
+- Each submission has its exercise, and that exercise's bug lines. Each test's hash is that of the
+  code that runners are sent (8). This isn't tested again on data that's read from the disk.
+- A result never changes while its test stays in the submission (9).
+- Only the teacher adds or removes an exercise, nobody edits one, and nobody changes another's tests
+  while their exercise exists. These three are also checked on every change.
+
+**Checked on every change, but not proved:** only a runner adds a result.
+
+**Only tested**
+
+- The handlers: who may call each, that each passes on the real caller and what they sent, and the
+  JSON that it returns. That includes the teacher's list of scores, and the wording of the advice.
+- That no other reply gives away a classmate's work or a bug's code.
+- That overdue runs are really taken back when they fall due, and that grading comes to an end.
+- Removing a student or an exercise, races, crashes and the largest submission.
+
+Generated lessons, on generated exercises, are compared with a plain model after every step, and at
+the end with running every test on every bug. Nothing checks that a runner is honest, that a bug
+changes what the program does, or how well the estimate predicts real catches.
