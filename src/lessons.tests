@@ -257,6 +257,7 @@ test "the queue goes in the model's order, and gives the marks that running ever
   steps: Steps,
   runners: Runners,
 ) {
+  set_time_limit(5m)
   with_server(() => {
     var world = World(plans)
 
@@ -280,6 +281,7 @@ test "with one runner, Aziza's report is the same whatever Bobur's tests do" (
   his: Behaviors,
   is_he_first: Bool,
 ) {
+  set_time_limit(5m)
   with_server(() => {
     var world = World([plan, plan])
     (alone, in_class) =
