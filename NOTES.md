@@ -44,7 +44,7 @@
 - A test that's submitted again with the same name and code keeps its results and its runs. Any other
   starts afresh, and a dropped test's catches go with it.
 - The first catch to be reported gets the credit, so with several runners, which of a student's tests
-  is called redundant can depend on how busy they are. The score can't.
+  is called redundant can depend on how busy they are. The final score can't.
 - A canceled run's result is refused, and so is any that comes at or after its `expires_at`.
 - A bug's line and hint are shown only while it's marked as surviving.
 - A student sees the last 1,000 bytes of an invalid test's output. A broken copy's output is never
