@@ -216,6 +216,17 @@ test "a silent runner's job goes to another after five minutes, even across a re
   })
 }
 
+test "a test that outlasts every run doesn't keep the only runner from a classmate's" {
+  with_server(() => {
+    lesson = start_lesson()
+    lesson.submit(["hangs"])
+    _ = lesson.take_run()
+    skip_ahead(6m)
+    _ = submit(join("bobur"), lesson.exercise, [("quick", "code")])
+    for name in ["quick", "hangs"] { expect lesson.take_run().text_at("test_name") == name }
+  })
+}
+
 test "an overdue run is over at once, even before its job is taken back" {
   with_server(() => {
     lesson = start_lesson()
