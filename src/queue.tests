@@ -1,0 +1,65 @@
+import ./exercise { Bug }
+import ./verdicts
+
+// How many of a job's runs end in silence, before one has a result.
+table Silences | count: Int {
+  zero         | 0
+  one          | 1
+  two          | 2
+  endless      | 1_000
+}
+
+data Fate { silences: Silences, does_fail: Bool }
+
+// A test's fate on each version of the program, which is "0" if it's correct, and else "1" or "2".
+type Fates = [Fate; 3]
+type Tests = List<Fates> where 1 <= it.size <= 3
+type Class = List<Tests> where 2 <= it.size <= 3
+
+// A test's name is its position, and its code is its student's.
+fn state_of(class: Class) -> State {
+  var state = State {}
+  bugs: List<Bug> = [Bug { line: 1, replacement: "1" }, Bug { line: 1, replacement: "2" }]
+  state.exercises.insert("e", Exercise("Title", "0", bugs))
+  for student, tests in class {
+    code = Map.of_pairs(List.filled_by(tests.size, at => ("{at}", "{student}")))
+    state.submit(saved_state.fake_tx("{student}", Moment.epoch()), "e", code)
+  }
+
+  state
+}
+
+fn number(text: Str) -> Int { text.to_int() else panic("it's a position") }
+
+// That's enough turns for each of the 27 jobs to have six.
+fn grade_with_one_runner(edit state: State, class: Class) {
+  var tries = Map<(Int, Int, Int), Int>()
+  for turn in 0..27 * 6 {
+    var tx = saved_state.fake_tx("key:lab", Moment.epoch() + 5m * turn)
+    for key in state.submissions.all().keys() { take_back_overdue(edit state, edit tx, key) }
+    run = hand_out(edit state, edit tx) else return
+
+    job = (number(run.test_code), number(run.test_name), number(run.program))
+    fate = class[job.0][job.1][job.2]
+    tries.increment(job)
+    if tries[job] <= fate.silences.count { continue }
+    outcome: Ending = if fate.does_fail { :failed } else { :passed }
+    _ = record(edit state, tx, run.id, RunResult { outcome, lines: [1] })
+  }
+}
+
+test "whichever jobs hang their runner, all the others get their results" (class: Class) {
+  var state = state_of(class)
+  grade_with_one_runner(edit state, class)
+  for student, tests in class {
+    suite = state.submissions.get(("e", "{student}"))?.suite else panic("it was submitted")
+    valid = tests.filter(fates => fates[0].silences is not :endless and not fates[0].does_fail)
+    expect suite.score() == [1, 2].count(version => {
+      valid.any(fates => fates[version].silences is not :endless and fates[version].does_fail)
+    })
+
+    if tests.all(fates => fates.all(fate => fate.silences is not :endless)) {
+      expect verdicts.is_finished(suite)
+    }
+  }
+}
