@@ -12,7 +12,8 @@
 - **What about a flaky test?** Each is tried once on the correct program, so one that fails at random
   can earn catches that it doesn't deserve.
 - **What about a test that kills every runner that takes it?** Silence is neither a catch nor a miss,
-  so it's handed out every five minutes, until its student changes it or is removed.
+  so it's handed out again whenever nothing else is waiting, and its student's report stays
+  unfinished without saying why. It could instead count as a timeout after a few tries.
 - **What about a bug that no test could catch?** Bugs are compared as text. One that only adds a space
   is accepted, and survives for everyone. Two that are worded differently count as two, even if they
   do the same thing.
@@ -23,9 +24,10 @@
 1. A test that fails on the correct program never earns a catch.
 2. A bug is marked as surviving only after every valid test reaching its line has run.
 3. Each bug counts once toward a student's score.
-4. A runner is given only pairings that could still catch a bug, likeliest first, and a catch
-   cancels the others for that bug.
-5. Grading never stalls: while a bug is undecided, a run is waiting or a runner has one.
+4. A runner is given only pairings that could still catch a bug, likeliest first unless they've
+   expired, and a catch cancels the others for that bug.
+5. Grading never stalls: while a bug is undecided, a run is waiting or a runner has one. A job
+   that hangs its runner can't keep the others from their turns.
 6. A student who deletes every test that's called redundant keeps their score.
 7. A student never sees a bug's code, or another student's tests or results.
 8. A runner is sent the code that its result will count for. A bug's copy differs from the correct
@@ -41,6 +43,8 @@
 - A pairing's chance is (c + 1) / (c + m + 2), where c is the test's catches, and m is its misses plus
   the student's other tests' misses of that bug. A tie goes to the test that reaches fewer lines, and
   then to the older submission, the earlier test and the earlier bug.
+- A job whose run has expired goes behind every trial and pairing that hasn't. Among such jobs, the
+  one that expired first goes first.
 - A test that's submitted again with the same name and code keeps its results and its runs. Any other
   starts afresh, and a dropped test's catches go with it.
 - The first catch to be reported gets the credit, so with several runners, which of a student's tests

@@ -84,8 +84,9 @@ A run has an `id`, the `exercise`'s id, a `version` (`correct` or `broken`), tha
 - `output`, if you like: the student sees its end if their test didn't pass on the correct version.
 
 A 410 means that the run is no longer wanted, so go on to the next. If the fault is the runner's own,
-send nothing, and the job is handed out again when it expires. Students' code is untrusted: give each
-run a fresh sandbox, with no network and no way to read the runner's key.
+send nothing, and the job is queued again when it expires, behind all the others. So stop a test
+well before `expires_at`, and send `timed_out`. Students' code is untrusted: give each run a fresh
+sandbox, with no network and no way to read the runner's key.
 
 ## What's proved, and what isn't
 
@@ -111,9 +112,10 @@ cover calls that return, so they don't rule out a panic. Rules are numbered as i
 
 **Proved of the queue**
 
-- A runner is given a job that's untried, whose bug isn't caught, and that has no other ahead of it
-  in the whole class: trials first, then by estimated chance, lines reached, and the age of the
-  submission. No run stays open on a bug that's caught (4).
+- A runner is given a job that has no result, whose bug isn't caught, and that has no other ahead of
+  it in the whole class: trials first, then by estimated chance, lines reached, and the age of the
+  submission. Jobs that have expired come last, in the order that they did (5). No run stays open on
+  a bug that's caught (4).
 - It's sent that job's test, with the correct program or that bug's copy.
 - A result is saved for the job that its runner was given, and changes no other result. It's refused
   only if the run is over, overdue or another runner's, or for its `lines`, and then nothing changes.
@@ -143,7 +145,8 @@ cover calls that return, so they don't rule out a panic. Rules are numbered as i
 - The handlers: who may call each, that each passes on the real caller and what they sent, and the
   JSON that it returns. That includes the teacher's list of scores, and the wording of the advice.
 - That no other reply gives away a classmate's work or a bug's code.
-- That overdue runs are really taken back when they fall due, and that grading comes to an end.
+- That overdue runs are really taken back when they fall due, and that grading comes to an end,
+  even beside jobs that never do.
 - Removing a student or an exercise, races, crashes and the largest submission.
 
 Generated lessons, on generated exercises, are compared with a plain model after every step, and at

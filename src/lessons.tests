@@ -30,7 +30,7 @@ type Steps = List<Step> where it.size <= 24
 data Job { owner: Owner, name: Text, behavior: Behavior, bug: Int? }
 
 // A run stays here once it's no longer wanted, so that its result is sent late.
-data Taken { id: Text, job: Job, is_wanted: Bool = true }
+data Taken { id: Text, number: Int, job: Job, is_wanted: Bool = true }
 
 data World {
   teacher: TestClient,
@@ -40,6 +40,7 @@ data World {
   exercise_ids: [Text; 2],
   submissions: Map<Owner, Submission> = Map(),  // oldest first
   taken: List<Taken> = [],
+  run_count: Int = 0,
 }
 
 data NewBug { line: Int, replacement: Text, hint: Text }
@@ -111,7 +112,7 @@ fn World.cancel_pointless_runs(edit self) -> List<Text> {
 
 // A tie goes to the job that's listed first.
 fn World.next_job(self) -> Job? {
-  var waiting = List<((F64, Int), Job)>()
+  var waiting = List<((Int, F64, Int), Job)>()
   for owner, submission in @submissions {
     for t in submission.tests {
       for at in -1..submission.plan.bug_lines.size {
@@ -127,8 +128,13 @@ fn World.next_job(self) -> Job? {
   waiting.min_by(((rank, _)) => rank)?.1
 }
 
+fn World.test_of(self, job: Job) -> edit Test {
+  @submissions[job.owner].tests.first_where(t => t.name == job.name) else panic("the job is wanted")
+}
+
 // Returns false if the queue is empty.
 fn World.take_run(edit self) -> Bool {
+  wait(1ms)  // so that no two runs expire together
   (run, expected) = (@runner.post("/runs", ""), @next_job())
   expect run.status() == if expected is none { 204 } else { 201 }
   job = expected else return false
@@ -137,12 +143,14 @@ fn World.take_run(edit self) -> Bool {
   expect run.text_at("test_code") == json.encode(job.behavior)
   expect run.text_at("version") == if job.bug is none { "correct" } else { "broken" }
   expect run.text_at("program") == @plans[job.owner.exercise].program(job.bug)
-  @taken.push(Taken { id: run.text_at("id"), job })
+  @test_of(job).expired.retain(((bug, _)) => bug != job.bug)
+  @run_count += 1
+  @taken.push(Taken { id: run.text_at("id"), number: @run_count, job })
   true
 }
 
 fn World.finish(edit self, at: Int) {
-  Taken { id, job, is_wanted } = @taken.remove(at)
+  Taken { id, job, is_wanted, .. } = @taken.remove(at)
   does_fail = job.behavior.is_invalid or (job.bug is some(bug) and job.behavior.notices_bug[bug])
   outcome = json.object()
     .put("outcome", if does_fail { "failed" } else { "passed" })
@@ -154,10 +162,7 @@ fn World.finish(edit self, at: Int) {
   expect sent.status() == status
   if not is_wanted { return }
 
-  for edit t in @submissions[job.owner].tests {
-    if t.name == job.name { t.finished.push(job.bug) }
-  }
-
+  @test_of(job).finished.push(job.bug)
   canceled = @cancel_pointless_runs()
   expect json.decode<List<Text>>(sent.json_at("canceled")).sorted() == canceled.sorted()
 }
@@ -186,6 +191,10 @@ fn World.play(edit self, number: Int, step: Step) {
     :runners_stall => {
       move_clock(6m)
       wait(3s)
+      for run in @taken.filter(run => run.is_wanted) {
+        @test_of(run.job).expired.push((run.job.bug, run.number))
+      }
+
       for edit run in @taken { run.is_wanted = false }
     }
     :crash => {

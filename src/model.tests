@@ -27,7 +27,13 @@ pub fn Behavior.could_catch(self, plan: Plan, bug: Int) -> Bool {
 }
 
 // `finished` is its runs that have had a result: none for the trial, and otherwise the bug.
-pub data Test { name: Text, behavior: Behavior, finished: List<Int?> = [] }
+// `expired` is its jobs that are waiting again, each with the number of the run that it had.
+pub data Test {
+  name: Text,
+  behavior: Behavior,
+  finished: List<Int?> = [],
+  expired: List<(Int?, Int)> = [],
+}
 
 fn Test.is_tried(self) -> Bool { @finished.has(none) }
 fn Test.caught(self, bug: Int) -> Bool { @finished.has(bug) and @behavior.notices_bug[bug] }
@@ -45,11 +51,12 @@ pub fn Submission.wants(self, t: Test, with_bug: Int?) -> Bool {
 }
 
 // The lowest goes first.
-pub fn Submission.rank(self, t: Test, with_bug: Int?) -> (F64, Int) {
-  bug = with_bug else return (-1.0, 0)
+pub fn Submission.rank(self, t: Test, with_bug: Int?) -> (Int, F64, Int) {
+  turn = t.expired.first_where(((job, _)) => job == with_bug)?.1 else 0
+  bug = with_bug else return (turn, -1.0, 0)
   catches = @plan.bugs().count(other => t.caught(other))
   misses = @plan.bugs().count(other => t.missed(other)) + @tests.count(other => other.missed(bug))
-  (-F64(catches + 1) / F64(catches + misses + 2), t.behavior.lines().size)
+  (turn, -F64(catches + 1) / F64(catches + misses + 2), t.behavior.lines().size)
 }
 
 pub data Catch { bug: Int, by: Text }

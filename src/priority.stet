@@ -1,13 +1,24 @@
 // Which of a suite's jobs should run next.
-import ./suite { Job, Suite, Test }
+import ./suite { Job, Pairing, Suite, Test, Trial }
 import ./verdicts
 
 // A job's place in the queue, where the lowest goes first. `miss_chance` is in millionths. Of two
 // tests with the same chance, the one that reaches fewer lines is more likely aimed at the bug's.
-pub data Rank is Ordered { miss_chance: Int, lines_reached: Int }
+//
+// A job whose run has expired may have hung its runner, and may do so again. So it goes behind
+// those that haven't, and takes turns with those that have, by `expired_at` in microseconds.
+pub data Rank is Ordered { expired_at: Int, miss_chance: Int, lines_reached: Int }
 
-// Trials go ahead of all pairings, since a test that's still unknown may be the likeliest of all.
-const trial_rank = Rank { miss_chance: 0, lines_reached: 0 }
+const not_expired = Int.min_value()
+
+// Trials go ahead of pairings, since a test that's still unknown may be the likeliest of all.
+fn trial_rank(trial: Trial) -> Rank {
+  Rank {
+    expired_at: if trial is :expired(time) { time.micros() } else { not_expired },
+    miss_chance: 0,
+    lines_reached: 0,
+  }
+}
 
 data TrackRecord { catches: Size, misses: Size, lines_reached: Size }
 
@@ -25,8 +36,9 @@ fn escapes_of(suite: Suite, bug: Int) -> Size {
 }
 
 // The test's own misses count against a pairing, and so do the bug's escapes from other tests.
-fn pairing_rank(record: TrackRecord, escapes: Size) -> Rank {
+fn pairing_rank(pairing: Pairing, record: TrackRecord, escapes: Size) -> Rank {
   Rank {
+    expired_at: if pairing is :expired(time) { time.micros() } else { not_expired },
     miss_chance: miss_chance(record.catches, record.misses + escapes),
     lines_reached: record.lines_reached,
   }
@@ -50,19 +62,20 @@ spec fn exact_miss_chance(catches: Int, misses: Int) -> Int {
 pub data Choice { job: Job, rank: Rank }
 
 // A job's rank, worked out apart from the code that's checked against it.
-spec fn exact_rank(suite: Suite, job: Job) -> (Int, Int) {
-  claim (result.0 > 0) == (job is :pairing(_, _))
+spec fn exact_rank(suite: Suite, job: Job) -> (Int, Int, Int) {
+  claim (result.1 > 0) == (job is :pairing(_, _))
 
-  :pairing(at, bug) = job else return (0, 0)
-  t = suite.tests.get(at) else return (1, 0)
+  expired_at: Int = suite.expiry_of(job)?.micros() else not_expired
+  :pairing(at, bug) = job else return (expired_at, 0, 0)
+  t = suite.tests.get(at) else return (expired_at, 1, 0)
   catches = t.pairings.count(pairing => pairing is :caught)
   misses = t.pairings.count(pairing => pairing is :missed)
     + suite.tests.count(other => other.pairings.get(bug) is some(:missed))
   lines_reached: Int = if t.trial is :passed(lines) { lines } else { 0 }
-  (exact_miss_chance(catches, misses), lines_reached)
+  (expired_at, exact_miss_chance(catches, misses), lines_reached)
 }
 
-spec fn Rank.exact(self) -> (Int, Int) { (@miss_chance, @lines_reached) }
+spec fn Rank.exact(self) -> (Int, Int, Int) { (@expired_at, @miss_chance, @lines_reached) }
 
 // Whether `choice` goes no later than `job`, if that's waiting. A tie goes to the earlier test, and
 // then to the earlier bug.
@@ -82,18 +95,26 @@ pub fn next(suite: Suite) -> Choice? {
       and every bug in 0..suite.bug_lines.size { is_ahead_of(suite, result, :pairing(at, bug)) }
   }
 
-  if suite.tests.find_where(t => t.trial is :untried) is some(at) {
-    return Choice { job: :trial(at), rank: trial_rank }
+  // A job is only tried again once every other that's waiting has had a turn since.
+  claim if result is some(best) and suite.expiry_of(best.job) is some(time) {
+    every other: Job {
+      if suite.is_waiting(other) { suite.expiry_of(other) is some(later) and time <= later }
+    }
   }
 
   is_caught = List.filled_by(suite.bug_lines.size, bug => suite.is_caught(bug))
   escapes = List.filled_by(suite.bug_lines.size, bug => escapes_of(suite, bug))
   var best: Choice? = none
   for at, t in suite.tests {
-    invariant if best is some(leader) { leader.job.position() < (at, 0) }
+    invariant if best is some(leader) { leader.job.position() < (at, -1) }
+
+    if t.trial is :untried | :expired(_) {
+      best = first_of(best, Choice { job: :trial(at), rank: trial_rank(t.trial) })
+    }
 
     record = record_of(t)
     for bug, pairing in t.pairings {
+      invariant every i in 0..=at { is_ahead_of(suite, best, :trial(i)) }
       invariant every i in 0..at {
         every j in 0..suite.bug_lines.size { is_ahead_of(suite, best, :pairing(i, j)) }
       }
@@ -101,14 +122,18 @@ pub fn next(suite: Suite) -> Choice? {
       invariant if best is some(leader) { leader.job.position() < (at, bug) }
       invariant every j in 0..bug { is_ahead_of(suite, best, :pairing(at, j)) }
 
-      if pairing is not :untried or is_caught[bug] { continue }
-      rank = pairing_rank(record, escapes[bug])
-      if best is some(leader) and leader.rank <= rank { continue }
-      best = Choice { job: :pairing(at, bug), rank }
+      if pairing is :untried | :expired(_) and not is_caught[bug] {
+        rank = pairing_rank(pairing, record, escapes[bug])
+        best = first_of(best, Choice { job: :pairing(at, bug), rank })
+      }
     }
   }
 
   best
+}
+
+fn first_of(best: Choice?, later: Choice) -> Choice {
+  if best is some(leader) and leader.rank <= later.rank { leader } else { later }
 }
 
 // While a bug is undecided, there's a job to hand out, or a runner has one that bears on it.

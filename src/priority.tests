@@ -13,8 +13,10 @@ test "with no results yet, the test that reaches fewer lines goes first" {
   var suite = sample()
   suite.record_trial(0, passes([1, 2, 3]))
   suite.record_trial(1, passes([1, 2]))
-  expect next(suite)
-    == Choice { job: :pairing(1, 0), rank: Rank { miss_chance: 500_000, lines_reached: 2 } }
+  expect next(suite) == Choice {
+    job: :pairing(1, 0),
+    rank: Rank { expired_at: not_expired, miss_chance: 500_000, lines_reached: 2 },
+  }
 }
 
 test "a test that has caught a bug overtakes a narrower one" {

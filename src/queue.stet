@@ -85,10 +85,10 @@ fn first_in_queue(state: State) -> (Text, Text)? {
 }
 
 // A submission's place in the queue, if it has a job that's waiting.
-spec fn place_of(state: State, key: (Text, Text)) -> (Int, Int, Moment)? {
+spec fn place_of(state: State, key: (Text, Text)) -> (Int, Int, Int, Moment)? {
   submission = try state.submissions.row(key)
   rank = (try priority.next(submission.suite)).rank
-  (rank.miss_chance, rank.lines_reached, submission.submitted_at)
+  (rank.expired_at, rank.miss_chance, rank.lines_reached, submission.submitted_at)
 }
 
 spec fn is_first(state: State, key: (Text, Text)) -> Bool {

@@ -19,11 +19,17 @@ pub data Run { id: Text, runner: Text, expires_at: Moment }
 
 pub data Failure { timed_out: Bool, output: Text }
 
-// A test's run on the correct program. A test is valid once it has passed this.
-pub type Trial = untried | running(Run) | passed(lines_reached: Size) | failed(Failure)
+// A test's run on the correct program. A test is valid once it has passed this. A trial or a
+// pairing that has `expired` is waiting again, since its last run had no result by that time.
+pub type Trial =
+  | untried
+  | running(Run)
+  | passed(lines_reached: Size)
+  | failed(Failure)
+  | expired(Moment)
 
 // A test's run on one bug's copy. It's `unreached` unless the test is valid and reaches that line.
-pub type Pairing = unreached | untried | running(Run) | missed | caught
+pub type Pairing = unreached | untried | running(Run) | missed | caught | expired(Moment)
 
 pub data Test { id: TestId, trial: Trial, pairings: List<Pairing> }
 
@@ -162,8 +168,8 @@ spec fn Suite.has_tests_of(self, other: Suite) -> Bool {
     and every at, t in @tests { t.id == other.tests[at].id }
 }
 
-pub fn Trial.is_open(self) -> Bool { self is :untried | :running(_) }
-pub fn Pairing.is_open(self) -> Bool { self is :untried | :running(_) }
+pub fn Trial.is_open(self) -> Bool { self is :untried | :running(_) | :expired(_) }
+pub fn Pairing.is_open(self) -> Bool { self is :untried | :running(_) | :expired(_) }
 
 pub spec fn Suite.has_catch(self, bug: Int) -> Bool {
   any t in @tests {
@@ -206,9 +212,10 @@ pub spec fn Job.position(self) -> (Int, Int) {
 // Whether the job is worth running, and no runner has it.
 pub spec fn Suite.is_waiting(self, job: Job) -> Bool {
   match job {
-    :trial(at) => at < @tests.size and @tests[at].trial is :untried
-    :pairing(at, bug) =>
-      at < @tests.size and @tests[at].pairings.get(bug) is some(:untried) and not @has_catch(bug)
+    :trial(at) => at < @tests.size and @tests[at].trial is :untried | :expired(_)
+    :pairing(at, bug) => at < @tests.size
+      and @tests[at].pairings.get(bug) is some(:untried | :expired(_))
+      and not @has_catch(bug)
   }
 }
 
@@ -218,6 +225,19 @@ pub spec fn Suite.run_of(self, job: Job) -> Run? {
     :pairing(at, bug) => if at < @tests.size
         and @tests[at].pairings.get(bug) is some(:running(run)) {
       run
+    } else {
+      none
+    }
+  }
+}
+
+// When the job's last run expired, if it hasn't been handed out since.
+pub spec fn Suite.expiry_of(self, job: Job) -> Moment? {
+  match job {
+    :trial(at) => if at < @tests.size and @tests[at].trial is :expired(time) { time } else { none }
+    :pairing(at, bug) => if at < @tests.size
+        and @tests[at].pairings.get(bug) is some(:expired(time)) {
+      time
     } else {
       none
     }
@@ -277,7 +297,11 @@ pub spec fn Suite.is_started_from(self, earlier: Suite, job: Job, run: Run) -> B
   earlier.is_waiting(job)
     and @has_results_of(earlier)
     and @run_of(job) == run
-    and every other: Job { other == job or @run_of(other) == earlier.run_of(other) }
+    and every other: Job { other == job or @keeps_job_of(earlier, other) }
+}
+
+spec fn Suite.keeps_job_of(self, earlier: Suite, job: Job) -> Bool {
+  @run_of(job) == earlier.run_of(job) and @expiry_of(job) == earlier.expiry_of(job)
 }
 
 pub fn Suite.release_overdue(edit self, now: Moment) {
@@ -288,15 +312,17 @@ pub fn Suite.release_overdue(edit self, now: Moment) {
     invariant @has_results_of(old self)
     invariant every i, earlier in runs {
       if i < done and earlier.run.expires_at <= now {
-        @run_of(earlier.job) is none
+        @expiry_of(earlier.job) == earlier.run.expires_at
       } else {
         @run_of(earlier.job) == earlier.run
       }
     }
 
-    invariant every job: Job { @run_of(job) is none or old @run_of(job) is not none }
+    invariant every job: Job {
+      if old @run_of(job) is none { @keeps_job_of(old self, job) }
+    }
 
-    if running.run.expires_at <= now { @release(running.job) }
+    if running.run.expires_at <= now { @release(running.job, running.run.expires_at) }
   }
 }
 
@@ -304,22 +330,22 @@ pub fn Suite.release_overdue(edit self, now: Moment) {
 pub spec fn Suite.is_released_from(self, earlier: Suite, now: Moment) -> Bool {
   @has_results_of(earlier) and every job: Job {
     if earlier.run_of(job) is some(run) and run.expires_at <= now {
-      @is_waiting(job)
+      @is_waiting(job) and @expiry_of(job) == run.expires_at
     } else {
-      @run_of(job) == earlier.run_of(job)
+      @keeps_job_of(earlier, job)
     }
   }
 }
 
 // Takes a job back from its runner, without a result.
-fn Suite.release(edit self, job: Job) {
+fn Suite.release(edit self, job: Job, expired_at: Moment) {
   proved require @run_of(job) is not none
-  claim @is_waiting(job) and @has_results_of(old self)
-  claim every other: Job { other == job or @run_of(other) == old @run_of(other) }
+  claim @is_waiting(job) and @expiry_of(job) == expired_at and @has_results_of(old self)
+  claim every other: Job { other == job or @keeps_job_of(old self, other) }
 
   match job {
-    :trial(at) => @tests[at].trial = :untried
-    :pairing(at, bug) => @tests[at].pairings[bug] = :untried
+    :trial(at) => @tests[at].trial = :expired(expired_at)
+    :pairing(at, bug) => @tests[at].pairings[bug] = :expired(expired_at)
   }
 }
 
@@ -335,9 +361,9 @@ pub fn Test.has_results_of(self, other: Test) -> Bool {
 
 // Whether this has every result that `earlier` had. Until a test's trial has ended, it has none.
 pub spec fn Test.keeps_results_of(self, earlier: Test) -> Bool {
-  earlier.trial is :untried | :running(_)
+  earlier.trial is :untried | :running(_) | :expired(_)
     or (@trial == earlier.trial and every bug, pairing in earlier.pairings {
-      pairing is :untried | :running(_) or @pairings.get(bug) == pairing
+      pairing is :untried | :running(_) | :expired(_) or @pairings.get(bug) == pairing
     })
 }
 
