@@ -18,6 +18,22 @@ test "a line may have several bugs, but not the same one twice" {
   expect planted("a\nb", [(1, "x"), (1, "x")]) fails BadBug { position: 1, flaw: :planted_twice }
 }
 
+test "a statement that's added after one line, and before the next, is one bug" {
+  expect planted("a\nb", [(1, "a\nx"), (2, "x\nb")]) fails BadBug {
+    position: 1,
+    flaw: :planted_twice,
+  }
+}
+
+test "a line ending that's pasted along with its line isn't a change" {
+  expect planted("a\nb", [each((1, "a\r"), (2, "b\n"))]) fails BadBug {
+    position: 0,
+    flaw: :changes_nothing,
+  }
+
+  expect planted("a\nb", [(1, "x"), (1, "x\r")]) fails BadBug { position: 1, flaw: :planted_twice }
+}
+
 test "a broken copy differs only on its bug's line, and keeps the line endings" {
   expect planted("a\nb\n", [(1, "x"), (2, "y")]).broken_program(1) == "a\ny\n"
   expect planted("a\r\nb", [(1, "")]).broken_program(0) == "\r\nb"
