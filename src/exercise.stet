@@ -24,6 +24,15 @@ pub data BadBug { position: Int, flaw: Flaw }
 pub fn Exercise.new(take title: Title, take program: Program, take bugs: Bugs) -> Exercise {
   claim if succeeds { result.program == old program and result.bugs == old bugs }
 
+  // No point is out of reach because its copy is correct, and no copy is worth two points.
+  claim if succeeds {
+    every i in 0..result.bugs.size {
+      result.broken_program(i).lines() != result.program.lines() and every j in 0..i {
+        result.broken_program(i).lines() != result.broken_program(j).lines()
+      }
+    }
+  }
+
   // It's refused just when a bug is on no line, leaves its line as it is, or is listed twice.
   claim succeeds == every i, bug in old bugs {
     bug.changes_a_line_of(old program) and every j in 0..i {
