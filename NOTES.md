@@ -35,8 +35,8 @@
 9. A result is final, for as long as its test stays in the submission unchanged.
 
 ## Other rules
-- A program is one file, and a bug replaces one of its lines. A bug that changes nothing, or has the
-  same line and replacement as another, is refused.
+- A program is one file, and a bug replaces one of its lines, with one or several. A bug is refused
+  if its copy has the same lines as the program, or as another bug's copy, whatever their endings.
 - A line ends at LF or CR LF. A broken copy keeps that ending, and any byte order mark.
 - An exercise can't be edited. Removing it, or a student, removes their tests and results.
 - Runs on the correct program go first, oldest submission first.

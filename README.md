@@ -126,9 +126,10 @@ cover calls that return, so they don't rule out a panic. Rules are numbered as i
 
 **Proved of an exercise**
 
-- It's refused exactly when a bug is on no line, leaves its line as it is, or is listed twice.
-- Each bug's copy differs from the program, and is the program with that line's text replaced and
-  every other byte kept (8).
+- Each bug of a newly published exercise is on one of its lines, and no copy has the same lines as
+  the program or as another copy (3). It's refused only for a missing line, or for two versions that
+  compare equal. That the comparison ignores just line endings and a byte order mark is only tested.
+- Each bug's copy is the program with that line's text replaced, and every other byte kept (8).
 
 **Proved of the stored data, for every route and job**
 

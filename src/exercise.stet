@@ -33,30 +33,39 @@ pub fn Exercise.new(take title: Title, take program: Program, take bugs: Bugs) -
     }
   }
 
-  // It's refused just when a bug is on no line, leaves its line as it is, or is listed twice.
-  claim succeeds == every i, bug in old bugs {
-    bug.changes_a_line_of(old program) and every j in 0..i {
-      (old bugs)[j].line != bug.line or (old bugs)[j].replacement != bug.replacement
-    }
-  }
+  // It's refused just when a bug is on no line, or its copy reads as the program or another does.
+  claim succeeds == every i, bug in old bugs { bug.is_new(old program, earlier: (old bugs)[..i]) }
 
-  lines = program.lines()
+  line_count = program.lines().size
+  correct = with_plain_endings(program)
+  var copies = List<Text>()
   for position, bug in bugs {
-    if bug.flaw(lines, earlier: bugs[..position]) is some(flaw) { fail BadBug { position, flaw } }
+    invariant copies.size == position
+      and every j in 0..position { copies[j] == with_plain_endings(bugs[j].planted_in(program)) }
+
+    invariant every j in 0..position { bugs[j].is_new(program, earlier: bugs[..j]) }
+    invariant every i in 0..position {
+      copies[i] != correct and every j in 0..i { copies[i] != copies[j] }
+    }
+
+    if bug.line > line_count { fail BadBug { position, flaw: :no_such_line } }
+    broken = with_plain_endings(bug.planted_in(program))
+    if broken == correct { fail BadBug { position, flaw: :changes_nothing } }
+    if copies.has(broken) { fail BadBug { position, flaw: :planted_twice } }
+    copies.push(broken)
   }
 
   Exercise { title, program, bugs }
 }
 
-spec fn Bug.changes_a_line_of(self, program: Str) -> Bool {
-  program.lines().get(@line - 1) is some(original) and original != @replacement
-}
+// Drops what isn't part of any line: a byte order mark, the CR of each CR LF, and the last ending.
+fn with_plain_endings(program: Str) -> Text { program.lines().join("\n") }
 
-fn Bug.flaw(self, lines: [Str], earlier: [Bug]) -> Flaw? {
-  original = lines.get(@line - 1) else return :no_such_line
-  if original == @replacement { return :changes_nothing }
-  is_repeat = earlier.any(other => other.line == @line and other.replacement == @replacement)
-  if is_repeat { :planted_twice } else { none }
+spec fn Bug.is_new(self, program: Str, earlier: [Bug]) -> Bool {
+  if @line > program.lines().size { return false }
+  broken = with_plain_endings(@planted_in(program))
+  broken != with_plain_endings(program)
+    and every other in earlier { broken != with_plain_endings(other.planted_in(program)) }
 }
 
 pub fn Exercise.line_count(self) -> Size { @program.lines().size }
@@ -98,13 +107,13 @@ pub fn Exercise.broken_program(self, bug: Size) -> Text {
         == @program.bytes[..from] + @bugs[bug].replacement + @program.bytes[from + original.size..]
   }
 
-  // No student is asked to catch a copy that's correct.
-  claim if @bugs[bug].changes_a_line_of(@program) { result != @program }
+  @bugs[bug].planted_in(@program)
+}
 
-  Bug { line, replacement, .. } = @bugs[bug]
-  start = start_of_line(@program, line)
-  end = start + @program.lines()[line - 1].size
-  "{@program[..start]}{replacement}{@program[end..]}"
+fn Bug.planted_in(self, program: Str) -> Text {
+  start = start_of_line(program, @line)
+  end = start + program.lines()[@line - 1].size
+  "{program[..start]}{@replacement}{program[end..]}"
 }
 
 const byte_order_mark = "\u{feff}"

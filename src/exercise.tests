@@ -59,13 +59,20 @@ test "in every small program, an accepted bug changes its line and no other" {
     exercise = planted(program, [(line, replacement)]) catch refused {
       original = program.lines().get(line - 1)
       expect refused.flaw == if original is none { :no_such_line } else { :changes_nothing }
-      expect original is none or original == replacement
+      if original is some(text) {
+        var parts: List<Text> = program.split('\n').map(piece => copy piece)
+        edit own = parts[line - 1]
+        mark = if line == 1 and own.starts_with("\u{feff}") { 3 } else { 0 }
+        own = "{own[..mark]}{replacement}{own[mark + text.size..]}"
+        expect parts.join("\n").lines() == program.lines()
+      }
+
       continue
     }
 
     broken = exercise.broken_program(0)
     (was, now) = (program.split('\n').list(), broken.split('\n').list())
-    expect broken != program and now.size == was.size + replacement.count("\n")
+    expect broken.lines() != program.lines() and now.size == was.size + replacement.count("\n")
     expect now.first_items(line - 1) == was.first_items(line - 1)
     expect now.last_items(was.size - line) == was.last_items(was.size - line)
   }

@@ -37,6 +37,19 @@ fn largest_exercise() -> Exercise {
   }
 }
 
+// This is the one that takes longest to check.
+fn exercise_with_most_lines() -> Exercise {
+  Exercise {
+    title: "t",
+    program: "\n".repeat(200_000),
+    bugs: List.filled_by(bug_count, at => Bug {
+      line: 200_000,
+      replacement: at.zero_pad(4_000),
+      hint: "",
+    }),
+  }
+}
+
 fn largest_submission() -> Submission {
   Submission {
     tests: List.filled_by(test_count, at => Test {
@@ -100,6 +113,7 @@ fn main() {
   )
   student = web.Client { site: web.site(url), auth: web.bearer_from_secret(copy joined.token, url) }
 
+  _ = teacher.post_json<Published>("/exercises", json.encode(exercise_with_most_lines()))
   id = teacher.post_json<Published>("/exercises", json.encode(largest_exercise())).id
   tests = json.encode(largest_submission())
   _ = student.request("/exercises/{id}/tests", web.Request { method: "PUT", body: :json(tests) })

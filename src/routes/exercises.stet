@@ -27,7 +27,12 @@ fn summary_of(id: Str, exercise: Exercise) -> Summary {
 
 fn publish(teacher: Staff<Text>, request: Request, new: NewExercise) -> Response {
   bugs = new.bugs.map(bug => Bug { line: bug.line, replacement: bug.replacement, hint: bug.hint })
-  exercise = Exercise(new.title, new.program, bugs) catch bad { fail refusal(bad) }
+
+  // This makes every bug's copy of the program.
+  exercise = request.compute(() => {
+    Exercise(new.title, new.program, bugs) catch bad { fail refusal(bad) }
+  })
+
   database.write(request, teacher, (state, tx) => {
     id = tx.new_id()
     state.exercises.insert(id, exercise)
