@@ -35,3 +35,17 @@ test "a new submission's report gives nothing away, and only its student has one
     expect join("bobur").get("{exercise}/report").status() == 404
   })
 }
+
+test "submitting again and again under new idempotency keys stores nothing more" {
+  with_server(() => {
+    (exercise, aziza) = (publish(log_in("teacher")), join("aziza"))
+    var row_counts = Set<Int>()
+    for n in 0..3 {
+      client = aziza.with_header("idempotency-key", n.zero_pad(32))
+      expect classroom.submit(client, exercise, [("a", "x")]).status() == 200
+      row_counts.add(stored_rows().size)
+    }
+
+    expect row_counts.size == 1
+  })
+}
