@@ -2,6 +2,7 @@
 import json { Json }
 import server/http { Created, Reply, Request, Response, SignedIn }
 import server/jobs
+import server/rules
 import server/verbs { Verbs }
 import ../access
 import ../queue { RunResult }
@@ -28,7 +29,8 @@ pub fn add_routes(edit router: http.Router<Text>) {
 }
 
 fn take_run(runner: SignedIn<Text>, request: Request) -> Response {
-  database.write(request, runner, (state, tx) => {
+  // A run whose reply is lost just expires. Keeping each reply would keep a program for each run.
+  database.write(request, rules.caller(runner).ignore_idempotency_key(), (state, tx) => {
     assignment = queue.hand_out(edit state, edit tx) else return http.empty(204)
     Created(assignment).respond()
   })

@@ -1,6 +1,6 @@
 import json
 import tasks
-import server/scenarios { move_clock, power_loss, start, wait }
+import server/scenarios { move_clock, power_loss, start, stored_rows, wait }
 import ../classroom { add_runner, failed, join, passed, reached, start_lesson, submit, with_server }
 
 with scenarios
@@ -57,6 +57,17 @@ test "only a runner can take a run, and only until its key is revoked" {
     for client in [lesson.student, lesson.teacher, lesson.runner] {
       expect client.post("/runs", "").status() == 401
     }
+  })
+}
+
+test "a runner's idempotency key doesn't have a copy of the program stored" {
+  with_server(() => {
+    lesson = start_lesson()
+    lesson.submit(["a"])
+    row_count = stored_rows().size
+    runner = lesson.runner.with_header("idempotency-key", "k".repeat(32))
+    for status in [201, 204] { expect runner.post("/runs", "").status() == status }
+    expect stored_rows().size == row_count
   })
 }
 

@@ -2,6 +2,7 @@
 import error
 import json { Json }
 import server/http { Request, Response, SignedIn, Staff }
+import server/rules
 import server/verbs { Verbs }
 import ../report { Report }
 import ../state { State, database }
@@ -24,7 +25,10 @@ data NewSuite is Json { tests: NewTests }
 fn submit(student: SignedIn<Text>, request: Request, id: Str, new: NewSuite) -> Response {
   code: Map<Text, Text> = Map.of(new.tests, t => (t.name, t.code))
   error.check(code.size == new.tests.size, "two tests have the same name", code: "same_name")
-  database.write(request, student, (state, tx) => {
+
+  // This is safe to repeat, and a report that was kept for each key would let a student fill
+  // memory.
+  database.write(request, rules.caller(student).ignore_idempotency_key(), (state, tx) => {
     state.submit(tx, id, code)
     http.json_of(200, report_for(state, id, tx.user_id))
   })
