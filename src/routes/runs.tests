@@ -135,6 +135,16 @@ test "a pass on the correct program needs lines that the program has" {
   })
 }
 
+test "a result's lines and output may each be null" {
+  with_server(() => {
+    lesson = start_lesson()
+    lesson.submit(["a"])
+    lesson.run_next(reached([2]))
+    lesson.run_next(`{"outcome":"timed_out","` + each("lines", "output") + `":null}`)
+    expect lesson.report().int_at("score") == 1
+  })
+}
+
 test "a run takes one result, from the runner that has it" {
   with_server(() => {
     lesson = start_lesson()
