@@ -145,6 +145,23 @@ test "a result's lines and output may each be null" {
   })
 }
 
+test "a result counts the same whatever its output is" {
+  set_time_limit(120s)
+  with_server(() => {
+    (is_trial, outcome) = (each(true, false), each("passed", "failed", "timed_out"))
+    output = each("null", `""`, json.quote(awkward(100_000)))
+    lesson = start_lesson()
+    lesson.submit(["a"])
+    if not is_trial { lesson.run_next(reached([2])) }
+    lesson.run_next(`{"outcome":"` + outcome + `","lines":[],"output":` + output + "}")
+
+    report = lesson.report()
+    expect report.json_at("finished") == "true"
+    expect report.int_at("score") == Int(not is_trial and outcome != "passed")
+    expect report.int_at("invalid_tests.size") == Int(is_trial and outcome != "passed")
+  })
+}
+
 test "a run takes one result, from the runner that has it" {
   with_server(() => {
     lesson = start_lesson()
