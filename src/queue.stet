@@ -154,7 +154,7 @@ fn not_wanted() -> error.Error {
 }
 
 pub type Ending = passed | failed | timed_out
-pub data RunResult is Json { outcome: Ending, lines: List<Line>?, output: Text = "" }
+pub data RunResult is Json { outcome: Ending, lines: List<Line>?, output: Text? }
 
 // Saves the calling runner's result, and returns the ids of the runs that it cancels.
 pub fn record(edit state: State, tx: Tx, run_id: Str, sent: RunResult) -> List<Text> {
@@ -240,14 +240,14 @@ fn RunResult.to_outcome(self) -> Outcome {
 
   claim if result is :failed(failure) {
     failure.timed_out == (@outcome is :timed_out)
-      and @output.ends_with(failure.output)
+      and (@output else "").ends_with(failure.output)
       and failure.output.size <= 1_000
   }
 
   if @outcome is :passed { return :passed(Set.of(@lines else [])) }
   :failed(Failure {
     timed_out: @outcome is :timed_out,
-    output: @output.last_bytes(output_bytes_kept),
+    output: (@output else "").last_bytes(output_bytes_kept),
   })
 }
 

@@ -44,7 +44,7 @@ fn grade_with_one_runner(edit state: State, class: Class) {
     tries.increment(job)
     if tries[job] <= fate.silences.count { continue }
     outcome: Ending = if fate.does_fail { :failed } else { :passed }
-    _ = record(edit state, tx, run.id, RunResult { outcome, lines: [1] })
+    _ = record(edit state, tx, run.id, RunResult { outcome, lines: [1], output: none })
   }
 }
 
