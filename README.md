@@ -81,7 +81,11 @@ A run has an `id`, the `exercise`'s id, a `version` (`correct` or `broken`), tha
 - `outcome`: `passed`, `failed` or `timed_out`. A test that crashes has `failed`.
 - `lines`: the program's lines that the test reached, if it passed on the correct version. List every
   line of a statement that spans several, since a bug may be on any of them.
-- `output`, if you like: the student sees its end if their test didn't pass on the correct version.
+- `output`, if you like: the student sees its last 1,000 bytes if their test didn't pass on the
+  correct version. Send just the end, since a bug can make a test print without stopping.
+
+A result has to be valid Unicode, and fit in 5 MiB. After a 400 or a 413 the run is still open, so
+mend the result and send it again.
 
 A 410 means that the run is no longer wanted, so go on to the next. If the fault is the runner's own,
 send nothing, and the job is queued again when it expires, behind all the others. So stop a test
@@ -117,9 +121,9 @@ cover calls that return, so they don't rule out a panic. Rules are numbered as i
   submission. Jobs that have expired come last, in the order that they did (5). No run stays open on
   a bug that's caught (4).
 - It's sent that job's test, with the correct program or that bug's copy.
-- A result is saved for the job that its runner was given, and changes no other result. It's refused
-  only if the run is over, overdue or another runner's, or for its `lines`, and then nothing changes.
-  `canceled` is exactly the other runs that it ended.
+- A result is saved for the job that its runner was given, and changes no other result. Once its
+  JSON has been read, it's refused only if the run is over, overdue or another runner's, or for its
+  `lines`, and then nothing changes. `canceled` is exactly the other runs that it ended.
 - While a bug is undecided, a job is waiting or a runner has one that bears on it. A runner gets no
   job only if none is waiting. A submission falls due by the time that any of its runs expires, and
   taking back then requeues just the overdue ones, and changes no result (5).

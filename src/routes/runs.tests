@@ -162,6 +162,17 @@ test "a result counts the same whatever its output is" {
   })
 }
 
+test "a result whose output is too long, or isn't Unicode, can be sent again without it" {
+  with_server(() => {
+    lesson = start_lesson()
+    lesson.submit(["a"])
+    run = lesson.take_run()
+    (output, status) = if each(true, false) { ("x".repeat(5 << 20), 413) } else { (`\udcff`, 400) }
+    expect lesson.finish(run, `{"outcome":"failed","output":"` + output + `"}`).status() == status
+    expect lesson.finish(run, failed).status() == 200
+  })
+}
+
 test "a run takes one result, from the runner that has it" {
   with_server(() => {
     lesson = start_lesson()
