@@ -30,6 +30,14 @@ test "the list of students has those who haven't submitted, and not the teacher"
   })
 }
 
+test "a teacher who tries their own exercise gets a report, and isn't among the scores" {
+  with_server(() => {
+    lesson = start_lesson()
+    expect submit(lesson.teacher, lesson.exercise, [("a", "code")]).status() == 200
+    expect lesson.teacher.get("{lesson.exercise}/scores").int_at("items.size") == 0
+  })
+}
+
 test "a removed student's tests and runs go, and nobody else's do" {
   with_server(() => {
     lesson = start_lesson()
