@@ -1,4 +1,5 @@
-import server/scenarios { becomes_true, stored_rows }
+import json { Json }
+import server/scenarios { TestClient, becomes_true, stored_rows }
 import ../classroom { failed, join, reached, start_lesson, submit, with_server }
 
 with scenarios
@@ -35,6 +36,39 @@ test "a teacher who tries their own exercise gets a report, and isn't among the 
     lesson = start_lesson()
     expect submit(lesson.teacher, lesson.exercise, [("a", "code")]).status() == 200
     expect lesson.teacher.get("{lesson.exercise}/scores").int_at("items.size") == 0
+  })
+}
+
+data Listed { name: Text?, student: Student? }
+data Listing is Json { items: List<Listed>, next: Text? }
+
+fn names_on_every_page(teacher: TestClient, path: Str, limit: Int) -> List<Text> {
+  var names = List<Text>(), from = ""
+  loop {
+    page = json.decode<Listing>(teacher.get("{path}?limit={limit}&from={from}").body)
+    names += page.items.filter_map(item => item.student?.name else item.name)
+    from = page.next else return names
+  }
+}
+
+test "the scores are those of just the listed students who have submitted, in pages of any size" {
+  with_server(() => {
+    (lesson, limit) = (start_lesson(), each(1..=3))
+    var submitters = List<Text>()
+    for (name, client) in [
+      ("teacher", lesson.teacher),
+      ("aziza", lesson.student),
+      ("bobur", join("bobur")),
+    ] {
+      if each(true, false) { continue }
+      _ = submit(client, lesson.exercise, [("a", "code")])
+      submitters.push(name)
+    }
+
+    students = names_on_every_page(lesson.teacher, "/students", limit)
+    expect students == ["aziza", "bobur"]
+    expect names_on_every_page(lesson.teacher, "{lesson.exercise}/scores", limit)
+      == students.filter(name => submitters.has(name))
   })
 }
 
