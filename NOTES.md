@@ -53,6 +53,7 @@
 - A bug's line and hint are shown only while it's marked as surviving.
 - A student sees the last 1,000 bytes of an invalid test's output. A broken copy's output is never
   kept, since it could show the bug.
+- The teacher may submit tests and read their own report, and isn't listed among the scores.
 - Submitting tests and taking a run ignore an `idempotency-key`, so a repeat is done again.
 - A class has up to 200 accounts and 100 runners' keys. An exercise has 1 to 100 bugs, and a
   submission 1 to 200 tests with different names.

@@ -2,7 +2,7 @@
 import error
 import json { Json }
 import server/http { Request, Response, Staff }
-import server/members
+import server/members { Member }
 import server/verbs { Verbs }
 import ../access
 import ../state { State, database }
@@ -18,13 +18,13 @@ pub fn add_routes(edit router: http.Router<Text>) {
 
 data Student is Json { id: Text, name: Text }
 
+fn as_student(member: Member) -> Student? {
+  if access.is_student(member) { Student { id: member.id, name: member.name } } else { none }
+}
+
 fn list(_: Staff<Text>, wanted: Paging) -> Page<Student> {
   page = database.members().list(wanted.from, wanted.limit)
-  students = page.items.filter(member => member.role < access.teacher_role)
-  Page {
-    items: students.map(member => Student { id: member.id, name: member.name }),
-    next: page.next,
-  }
+  Page { items: page.items.filter_map(member => as_student(member)), next: page.next }
 }
 
 data Score is Json {
@@ -41,9 +41,8 @@ fn scores(_: Staff<Text>, request: Request, id: Str, wanted: Paging) -> Page<Sco
     if not state.exercises.has(id) { fail error.not_found() }
     rows = state.submissions.all().under(id)
     Page.of(rows.page(wanted.from, wanted.limit, ((_, student_id), submission) => {
-      member = try class.get(student_id)
       Score {
-        student: Student { id: member.id, name: member.name },
+        student: try as_student(try class.get(student_id)),
         score: submission.suite.score(),
         out_of: submission.suite.bug_lines.size,
         finished: verdicts.is_finished(submission.suite),
