@@ -141,7 +141,11 @@ cover calls that return, so they don't rule out a panic. Rules are numbered as i
   code that runners are sent (8). This isn't tested again on data that's read from the disk.
 - A result never changes while its test stays in the submission (9).
 - Only the teacher adds or removes an exercise, nobody edits one, and nobody changes another's tests
-  while their exercise exists. These three are also checked on every change.
+  while their exercise exists. These three are also checked on every change. The teacher can still
+  remove a student, whose tests are then deleted in that student's name.
+
+**Proved of removals:** deleting an exercise, or a removed student's work, takes all of their tests
+and results, and no others.
 
 **Checked on every change, but not proved:** only a runner adds a result.
 
@@ -152,7 +156,8 @@ cover calls that return, so they don't rule out a panic. Rules are numbered as i
 - That no other reply gives away a classmate's work or a bug's code.
 - That overdue runs are really taken back when they fall due, and that grading comes to an end,
   even beside jobs that never do.
-- Removing a student or an exercise, races, crashes and the largest submission.
+- That removing a student sets off the deletion of their work.
+- Races, crashes and the largest submission.
 
 Generated lessons, on generated exercises, are compared with a plain model after every step, and at
 the end with running every test on every bug. Nothing checks that a runner is honest, that a bug

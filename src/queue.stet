@@ -242,6 +242,7 @@ fn RunResult.to_outcome(self) -> Outcome {
     failure.timed_out == (@outcome is :timed_out)
       and (@output else "").ends_with(failure.output)
       and failure.output.size <= 1_000
+      and ((@output else "").size > 1_000 or failure.output == (@output else ""))
   }
 
   if @outcome is :passed { return :passed(Set.of(@lines else [])) }

@@ -39,6 +39,13 @@ pub SubmissionIndexes is store.Indexes<(Text, Text), Submission> {
       }
     }
 
+    // It's never due when there's nothing to take back.
+    claim every due: Moment {
+      if @expiry.index.has(due) and not old @expiry.index.has(due) {
+        any job: Job { submission.suite.run_of(job)?.expires_at == due }
+      }
+    }
+
     if priority.next(submission.suite) is some(next) {
       @queue.add((next.rank, submission.submitted_at))
     }
@@ -77,9 +84,7 @@ pub fn State.submit(edit self, tx: Tx, exercise_id: Str, code: Map<Text, Text>) 
   claim succeeds == (old @exercises.row(exercise_id) is not none)
   claim identical(@exercises, old @exercises)
   claim every other: (Text, Text) {
-    (succeeds and other == own)
-      or (identical(@submissions.row(other), old @submissions.row(other))
-        and identical(@test_code.row(other), old @test_code.row(other)))
+    (succeeds and other == own) or @keeps_work_of(old self, other)
   }
 
   claim if succeeds {
@@ -98,6 +103,11 @@ pub fn State.submit(edit self, tx: Tx, exercise_id: Str, code: Map<Text, Text>) 
   @test_code.put(key, code)
 }
 
+spec fn State.keeps_work_of(self, earlier: State, key: (Text, Text)) -> Bool {
+  identical(@submissions.row(key), earlier.submissions.row(key))
+    and identical(@test_code.row(key), earlier.test_code.row(key))
+}
+
 // Whether the two differ only in one submission's suite.
 pub spec fn State.differs_only_in_results(self, earlier: State, key: (Text, Text)) -> Bool {
   identical(@exercises, earlier.exercises)
@@ -112,6 +122,12 @@ pub fn State.code_of(self, key: (Text, Text), test_name: Str) -> Text {
 }
 
 pub fn State.remove_exercise(edit self, id: Str) {
+  claim succeeds == (old @exercises.row(id) is not none)
+  claim @exercises.row(id) is none and @exercises.differs_only_at(old @exercises, id)
+
+  // Nobody loses their work on another exercise.
+  claim every key: (Text, Text) { key.0 == id or @keeps_work_of(old self, key) }
+
   if not @exercises.has(id) { fail error.not_found() }
   @exercises.remove(id)
   _ = @submissions.remove_range(:under(id))
@@ -120,6 +136,14 @@ pub fn State.remove_exercise(edit self, id: Str) {
 
 // The library calls this as the student, once their account is gone.
 pub fn State.remove_student(edit self, edit tx: Tx, _student_id: Str) {
+  claim every key: (Text, Text) {
+    if key.1 == tx.user_id and @exercises.row(key.0) is not none {
+      @submissions.row(key) is none and @test_code.row(key) is none
+    } else {
+      @keeps_work_of(old self, key)
+    }
+  }
+
   State { exercises, submissions: _, test_code: _ } = self  // A new table has to be listed here.
   for exercise_id in exercises.all().keys() {
     @submissions.remove((exercise_id, tx.user_id))
