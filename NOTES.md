@@ -1,6 +1,15 @@
 # Notes
 
 ## Open questions
+- **Should students take turns?** Trials go before pairings in the whole class, and submitting has no
+  limit. So a student who keeps sending new tests holds up everyone's pairings until they stop or are
+  removed. Turns would bend "likeliest first", and a quota would refuse some honest work.
+- **What about a test that reads the program's source?** One that reaches every line and compares the
+  source with the correct program's gets full marks, and others could spell out a bug's code by
+  passing or failing, in spite of rule 7. Only a runner can prevent that. The teacher has no route
+  for reading a student's tests.
+- **What about a runner that sent wrong results?** They stand after its key is revoked, until the
+  student changes those tests. The teacher could be given a way to grade again.
 - **What makes a catch likely?** The spec doesn't say. A pairing's chance is estimated from that
   student's own results, and not from the rest of the class's.
 - **What is a redundant test?** Pairings stop at the first catch, so nobody knows all that a test
@@ -18,7 +27,10 @@
   is accepted, and survives for everyone. Two that are worded differently count as two, even if they
   do the same thing.
 - **What about a forgotten password?** There's no mail, and so no reset. The teacher removes the
-  student, who joins and submits again.
+  student, who joins and submits again. A new `TEACHER_PASSWORD` does nothing. A new `TEACHER_NAME`
+  adds a second teacher, who can't remove the first, so a leaked password can't be withdrawn.
+- **Does the class share the teacher's address?** Then a student who keeps guessing the teacher's
+  password keeps them from logging in, though a session that's open still works.
 
 ## Rules that must always hold
 1. A test that fails on the correct program never earns a catch.

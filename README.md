@@ -90,7 +90,7 @@ mend the result and send it again.
 A 410 means that the run is no longer wanted, so go on to the next. If the fault is the runner's own,
 send nothing, and the job is queued again when it expires, behind all the others. So stop a test
 well before `expires_at`, and send `timed_out`. Students' code is untrusted: give each run a fresh
-sandbox, with no network and no way to read the runner's key.
+sandbox, with no network, and no way for a test to read the runner's key or the program's source.
 
 ## What's proved, and what isn't
 
