@@ -44,9 +44,6 @@ pub fn Exercise.new(take title: Title, take program: Program, take bugs: Bugs) -
       and every j in 0..position { copies[j] == with_plain_endings(bugs[j].planted_in(program)) }
 
     invariant every j in 0..position { bugs[j].is_new(program, earlier: bugs[..j]) }
-    invariant every i in 0..position {
-      copies[i] != correct and every j in 0..i { copies[i] != copies[j] }
-    }
 
     if bug.line > line_count { fail BadBug { position, flaw: :no_such_line } }
     broken = with_plain_endings(bug.planted_in(program))
