@@ -4,33 +4,10 @@
 - **Should students take turns?** Trials go before pairings in the whole class, and submitting has no
   limit. So a student who keeps sending new tests holds up everyone's pairings until they stop or are
   removed. Turns would bend "likeliest first", and a quota would refuse some honest work.
-- **What about a test that reads the program's source?** One that reaches every line and compares the
-  source with the correct program's gets full marks, and others could spell out a bug's code by
-  passing or failing, in spite of rule 7. Only a runner can prevent that. The teacher has no route
-  for reading a student's tests.
-- **What about a runner that sent wrong results?** They stand after its key is revoked, until the
-  student changes those tests. The teacher could be given a way to grade again.
-- **What makes a catch likely?** The spec doesn't say. A pairing's chance is estimated from that
-  student's own results, and not from the rest of the class's.
-- **What is a redundant test?** Pairings stop at the first catch, so nobody knows all that a test
-  could catch. Here it's a valid test that has caught nothing and has no run left. All of those can
-  go together, but the rest may not be the fewest tests that would do.
-- **Is a timeout a catch?** Here it is, since the test finished on the correct program.
-- **May a student submit again?** Here they may, as often as they like. Their score is that of
-  their latest tests, and not their best. So one weak test gets them every survivor's line and hint.
-- **What about a flaky test?** Each is tried once on the correct program, so one that fails at random
-  can earn catches that it doesn't deserve.
 - **What about a test that kills every runner that takes it?** Silence is neither a catch nor a miss,
   so it's handed out again whenever nothing else is waiting, and its student's report stays
   unfinished without saying why. It could instead count as a timeout after a few tries.
-- **What about a bug that no test could catch?** Bugs are compared as text. One that only adds a space
-  is accepted, and survives for everyone. Two that are worded differently count as two, even if they
-  do the same thing.
-- **What about a forgotten password?** There's no mail, and so no reset. The teacher removes the
-  student, who joins and submits again. A new `TEACHER_PASSWORD` does nothing. A new `TEACHER_NAME`
-  adds a second teacher, who can't remove the first, so a leaked password can't be withdrawn.
-- **Does the class share the teacher's address?** Then a student who keeps guessing the teacher's
-  password keeps them from logging in, though a session that's open still works.
+- **Can a leaked teacher's password be withdrawn?** A new `TEACHER_PASSWORD` does nothing.
 
 ## Rules that must always hold
 1. A test that fails on the correct program never earns a catch.
@@ -49,12 +26,18 @@
 ## Other rules
 - A program is one file, and a bug replaces one of its lines, with one or several. A bug is refused
   if its copy has the same lines as the program, or as another bug's copy, whatever their endings.
+  Any other difference counts, even one of spaces alone.
 - A line ends at LF or CR LF. A broken copy keeps that ending, and any byte order mark.
 - An exercise can't be edited. Removing it, or a student, removes their tests and results.
 - Runs on the correct program go first, oldest submission first.
 - A pairing's chance is (c + 1) / (c + m + 2), where c is the test's catches, and m is its misses plus
-  the student's other tests' misses of that bug. A tie goes to the test that reaches fewer lines, and
-  then to the older submission, the earlier test and the earlier bug.
+  the student's other tests' misses of that bug. Classmates' results play no part. A tie goes to the
+  test that reaches fewer lines, and then to the older submission, the earlier test and the earlier bug.
+- A timeout on a broken copy is a catch, since the test finished on the correct program.
+- A redundant test is a valid one that has caught nothing and has no run left. All of those can go
+  together, but the rest may not be the fewest tests that would do.
+- A student may submit as often as they like. Their score is that of their latest tests, and not
+  their best. So one weak test gets them every survivor's line and hint.
 - A job whose run has expired goes behind every trial and pairing that hasn't. Among such jobs, the
   one that expired first goes first.
 - A test that's submitted again with the same name and code keeps its results and its runs. Any other
@@ -67,6 +50,20 @@
   kept, since it could show the bug.
 - The teacher may submit tests and read their own report, and isn't listed among the scores.
 - Submitting tests and taking a run ignore an `idempotency-key`, so a repeat is done again.
+
+## Limits
+- Each test is tried once on the correct program and once on a bug, so a flaky one can earn catches
+  that it doesn't deserve.
+- So can a test that reads the program's source, and it could spell out a bug's code by passing or
+  failing, in spite of rule 7. Only a runner can prevent that. The teacher can't read a student's tests.
+- A runner's results stand after its key is revoked, until the student changes those tests.
+- Bugs are compared as text. One that no test could catch is accepted, and survives for everyone. Two
+  that are worded differently count as two, even if they do the same thing.
+- A student's forgotten password can't be reset. The teacher removes them, and they join and submit
+  again.
+- A new `TEACHER_NAME` adds a second teacher, and neither can remove the other.
+- A student who shares the teacher's address, and keeps guessing their password, keeps them from
+  logging in. A session that's open still works.
 - A class has up to 200 accounts and 100 runners' keys. An exercise has 1 to 100 bugs, and a
   submission 1 to 200 tests with different names.
 - In bytes, a program may have 200,000, a title 400, a replacement 4,000, a hint 2,000, a test's name

@@ -7,6 +7,9 @@ gets a score, their redundant tests and hints about the bugs that survived.
 
 It never runs any code itself, so the class can use any language.
 
+**A score can be too high.** A flaky test, or one that can read the program's source, may earn catches
+that it doesn't deserve, and the service can't tell. NOTES.md has its other limits.
+
 ## Running it
 
     stet build
