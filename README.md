@@ -134,8 +134,8 @@ cover calls that return, so they don't rule out a panic. Rules are numbered as i
 **Proved of an exercise**
 
 - Each bug of a newly published exercise is on one of its lines, and no copy has the same lines as
-  the program or as another copy (3). It's refused only for a missing line, or for two versions that
-  compare equal. That the comparison ignores just line endings and a byte order mark is only tested.
+  the program or as another copy (3). It's refused only for a missing line, or for two versions with
+  the same lines, where an empty copy counts as one empty line. So a change of spaces is accepted.
 - Each bug's copy is the program with that line's text replaced, and every other byte kept (8).
 
 **Proved of the stored data, for every route and job**

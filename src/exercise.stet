@@ -33,7 +33,7 @@ pub fn Exercise.new(take title: Title, take program: Program, take bugs: Bugs) -
     }
   }
 
-  // It's refused just when a bug is on no line, or its copy reads as the program or another does.
+  // It's refused just when a bug is on no line, or its copy has the program's lines or another's.
   claim succeeds == every i, bug in old bugs { bug.is_new(old program, earlier: (old bugs)[..i]) }
 
   line_count = program.lines().size
@@ -56,13 +56,32 @@ pub fn Exercise.new(take title: Title, take program: Program, take bugs: Bugs) -
 }
 
 // Drops what isn't part of any line: a byte order mark, the CR of each CR LF, and the last ending.
-fn with_plain_endings(program: Str) -> Text { program.lines().join("\n") }
+fn with_plain_endings(program: Str) -> Text {
+  claim every other: Str {
+    (result == other.lines().join("\n")) == has_same_lines(program, other)
+  } by {
+    joining_keeps_lines(program.lines())
+    joining_keeps_lines(other.lines())
+  }
+
+  program.lines().join("\n")
+}
 
 spec fn Bug.is_new(self, program: Str, earlier: [Bug]) -> Bool {
   if @line > program.lines().size { return false }
-  broken = with_plain_endings(@planted_in(program))
-  broken != with_plain_endings(program)
-    and every other in earlier { broken != with_plain_endings(other.planted_in(program)) }
+  broken = @planted_in(program)
+  not has_same_lines(broken, program)
+    and every other in earlier { not has_same_lines(broken, other.planted_in(program)) }
+}
+
+// Every byte of a line counts, even a space. An empty program is taken for one empty line.
+spec fn has_same_lines(a: Str, b: Str) -> Bool {
+  a.lines() == b.lines() or a.lines() + b.lines() == [""]
+}
+
+proof fn joining_keeps_lines(lines: [[u8]]) {
+  require every line in lines { not line.has('\n') }
+  claim lines.is_empty() or lines.join("\n").parts('\n') == lines
 }
 
 pub fn Exercise.line_count(self) -> Size { @program.lines().size }

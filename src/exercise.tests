@@ -34,6 +34,18 @@ test "a line ending that's pasted along with its line isn't a change" {
   expect planted("a\nb", [(1, "x"), (1, "x\r")]) fails BadBug { position: 1, flaw: :planted_twice }
 }
 
+test "wrong indentation is a bug, and each depth is another" {
+  expect planted("if x:\n  a()\n  b()\n", [(3, "b()"), (3, " b()")]).bug_count() == 2
+}
+
+test "one more character anywhere in a line is a change, however blank it looks" {
+  (line, at, extra) = (each(1..=2), each(0..=3), each(" ", "\t", "\u{a0}", "\u{200b}"))
+  original = "a b"
+  changed = original[..at] + extra + original[at..]
+  expect planted("a b\na b\n", [(line, changed)]).bug_count() == 1
+  expect planted("x\nx\n", [(line, original), (line, changed)]).bug_count() == 2
+}
+
 test "a broken copy differs only on its bug's line, and keeps the line endings" {
   expect planted("a\nb\n", [(1, "x"), (2, "y")]).broken_program(1) == "a\ny\n"
   expect planted("a\r\nb", [(1, "")]).broken_program(0) == "\r\nb"

@@ -62,3 +62,12 @@ test "a removed exercise's tests and runs go, and no other exercise's do" {
     expect lesson.take_run().text_at("test_name") == "kept"
   })
 }
+
+test "bugs that only change a line's indentation are published" {
+  with_server(() => {
+    form = `{"title":"Indent","program":"if x:\n  a()\n  b()\n",`
+      + `"bugs":[{"line":3,"replacement":"b()"},{"line":3,"replacement":" b()"}]}`
+    published = log_in("teacher").post("/exercises", form)
+    expect published.status() == 201 and published.int_at("bugs") == 2
+  })
+}
