@@ -81,3 +81,25 @@ pub const failed = `{"outcome":"failed"}`
 pub fn reached(lines: List<Int>) -> Text {
   json.object().put("outcome", "passed").put("lines", lines).finish()
 }
+
+// A lesson on the program "a\nb\n", with bug 0 on line 1, and bug 1 on line 2.
+pub fn start_short_lesson() -> Lesson {
+  var lesson = start_lesson()
+  form = `{"title":"Short","program":"a\nb\n",`
+    + `"bugs":[{"line":1,"replacement":"0"},{"line":2,"replacement":"1"}]}`
+  lesson.exercise = "/exercises/{lesson.teacher.post("/exercises", form).text_at("id")}"
+  lesson
+}
+
+// The same lesson, as a new student has it.
+pub fn Lesson.joined_by(self, name: Str) -> Lesson { Lesson { ..self, student: join(name) } }
+
+// Says which job of a short lesson this run is.
+pub fn job_of(run: Reply) -> Text {
+  name = run.text_at("test_name")
+  match run.text_at("program") {
+    "0\nb\n" => "{name} on bug 0"
+    "a\n1\n" => "{name} on bug 1"
+    else => "{name}'s trial"
+  }
+}
