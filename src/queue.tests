@@ -63,3 +63,73 @@ test "whichever jobs hang their runner, all the others get their results" (class
     }
   }
 }
+
+type Student = Int where 0 <= it <= 2
+type TestCount = Int where 1 <= it <= 3
+
+type Event =
+  | submit(Student, TestCount, is_new_code: Bool)
+  | take_run
+  | take_and_answer(does_fail: Bool)
+  | answer_oldest(does_fail: Bool)
+  | time_passes
+
+fn awaits_a_first_run(state: State, student: Str) -> Bool {
+  suite = state.submissions.get(("e", student))?.suite else return false
+  suite.tests.any(t => {
+    t.trial is :untried
+      or [0, 1].any(bug => t.pairings[bug] is :untried and not suite.is_caught(bug))
+  })
+}
+
+// The run may be over by now.
+fn answer(edit state: State, tx: Tx, run_id: Str, does_fail: Bool) {
+  outcome: Ending = if does_fail { :failed } else { :passed }
+  sent = RunResult { outcome, lines: [1], output: none }
+  _ = record(edit state, tx, run_id, sent) catch error.Error { status: 410, .. } { [] }
+}
+
+test "whatever anyone submits, nobody gets two runs while another waits for one" (
+  class: Class,
+  events: List<Event>,
+) {
+  var state = state_of(class), now = Moment.epoch(), unanswered = Deque<Text>()
+
+  // Each is a student who is waiting, and one who has had a run meanwhile.
+  var overtaken = Set<(Text, Text)>()
+  for n, event in events {
+    var tx = saved_state.fake_tx("key:lab", now)
+    match event {
+      :submit(student, count, is_new_code) => {
+        suffix = if is_new_code { ".{n}" } else { "" }
+        code = Map.of_pairs(List.filled_by(count, at => ("{at}", "{student}{suffix}")))
+        state.submit(saved_state.fake_tx("{student}", now), "e", code)
+      }
+      :take_run | :take_and_answer(_) => {
+        waiting = ["0", "1", "2"].filter(student => awaits_a_first_run(state, student))
+        run = hand_out(edit state, edit tx) else continue
+        served = run.test_code[..1]
+        overtaken.retain(((student, _)) => student != served)
+        for student in waiting.filter(student => student != served) {
+          expect not overtaken.has((student, served))
+          overtaken.add((student, served))
+        }
+
+        if event is :take_and_answer(does_fail) {
+          answer(edit state, tx, run.id, does_fail)
+        } else {
+          unanswered.push_back(run.id)
+        }
+      }
+      :answer_oldest(does_fail) =>
+        answer(edit state, tx, unanswered.pop_front() else continue, does_fail)
+      :time_passes => {
+        now += 5m
+        tx = saved_state.fake_tx("", now)
+        for key in state.submissions.all().keys() { take_back_overdue(edit state, edit tx, key) }
+      }
+    }
+
+    overtaken.retain(((student, _)) => awaits_a_first_run(state, student))
+  }
+}
