@@ -1,9 +1,6 @@
 # Notes
 
 ## Open questions
-- **Should students take turns?** Trials go before pairings in the whole class, and submitting has no
-  limit. So a student who keeps sending new tests holds up everyone's pairings until they stop or are
-  removed. Turns would bend "likeliest first", and a quota would refuse some honest work.
 - **What about a test that kills every runner that takes it?** Silence is neither a catch nor a miss,
   so it's handed out again whenever nothing else is waiting, and its student's report stays
   unfinished without saying why. It could instead count as a timeout after a few tries.
@@ -13,8 +10,8 @@
 1. A test that fails on the correct program never earns a catch.
 2. A bug is marked as surviving only after every valid test reaching its line has run.
 3. Each bug counts once toward a student's score.
-4. A runner is given only pairings that could still catch a bug, likeliest first unless they've
-   expired, and a catch cancels the others for that bug.
+4. A runner is given only pairings that could still catch a bug, likeliest first within a submission
+   unless they've expired, and a catch cancels the others for that bug.
 5. Grading never stalls: while a bug is undecided, a run is waiting or a runner has one. A job
    that hangs its runner can't keep the others from their turns.
 6. A student who deletes every test that's called redundant keeps their score.
@@ -22,6 +19,9 @@
 8. A runner is sent the code that its result will count for. A bug's copy differs from the correct
    program on the bug's line, and nowhere else.
 9. A result is final, for as long as its test stays in the submission unchanged.
+10. While a submission has a waiting job that hasn't expired, no other submission is given two runs
+    before it gets one, whatever anyone submits.
+11. Taking turns changes no final score, and with one runner that answers every run, no final report.
 
 ## Other rules
 - A program is one file, and a bug replaces one of its lines, with one or several. A bug is refused
@@ -29,17 +29,22 @@
   Any other difference counts, even one of spaces alone.
 - A line ends at LF or CR LF. A broken copy keeps that ending, and any byte order mark.
 - An exercise can't be edited. Removing it, or a student, removes their tests and results.
-- Runs on the correct program go first, oldest submission first.
+- Submissions (one student's tests for one exercise) stand in one line. One goes to the back when it's
+  first made, and whenever a runner is given one of its jobs, even an expired one. Nothing else moves
+  it. The line survives a restart, and submissions in older data line up by `submitted_at`.
+- A runner is served from the first in line that has a waiting job that hasn't expired. Within it,
+  trials go first, in the tests' order, and then the likeliest pairing.
 - A pairing's chance is (c + 1) / (c + m + 2), where c is the test's catches, and m is its misses plus
   the student's other tests' misses of that bug. Classmates' results play no part. A tie goes to the
-  test that reaches fewer lines, and then to the older submission, the earlier test and the earlier bug.
+  test that reaches fewer lines, and then to the earlier test and the earlier bug.
 - A timeout on a broken copy is a catch, since the test finished on the correct program.
 - A redundant test is a valid one that has caught nothing and has no run left. All of those can go
   together, but the rest may not be the fewest tests that would do.
 - A student may submit as often as they like. Their score is that of their latest tests, and not
   their best. So one weak test gets them every survivor's line and hint.
-- A job whose run has expired goes behind every trial and pairing that hasn't. Among such jobs, the
-  one that expired first goes first.
+- A job whose run has expired goes behind every trial and pairing in the class that hasn't. Among such
+  jobs, the one that expired first goes first. A tie goes to a trial, then to the likelier pairing,
+  and then to the older `submitted_at`.
 - A test that's submitted again with the same name and code keeps its results and its runs. Any other
   starts afresh, and a dropped test's catches go with it.
 - The first catch to be reported gets the credit, so with several runners, which of a student's tests

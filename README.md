@@ -2,8 +2,9 @@
 
 An HTTP service that measures students' tests against bugs that their teacher has planted. Outside
 runners try each test on the correct program, and say which lines it reached. The service then hands
-out only the pairings of test and bug that could still catch something, likeliest first. Each student
-gets a score, their redundant tests and hints about the bugs that survived.
+out only the pairings of test and bug that could still catch something. Submissions take turns,
+and each one's likeliest pairing goes first. Each student gets a score, their redundant tests and
+hints about the bugs that survived.
 
 It never runs any code itself, so the class can use any language.
 
@@ -119,10 +120,12 @@ cover calls that return, so they don't rule out a panic. Rules are numbered as i
 
 **Proved of the queue**
 
-- A runner is given a job that has no result, whose bug isn't caught, and that has no other ahead of
-  it in the whole class: trials first, then by estimated chance, lines reached, and the age of the
-  submission. Jobs that have expired come last, in the order that they did (5). No run stays open on
-  a bug that's caught (4).
+- A runner is given a job that has no result, and whose bug isn't caught. It's from the first
+  submission in line with a waiting job that hasn't expired, and is that one's first: trials, then by
+  estimated chance and lines reached. Jobs that have expired come last in the whole class, in the
+  order that they did (5). No run stays open on a bug that's caught (4).
+- The submission that's served goes behind all the others, and no other moves. So it can't be served
+  again before one that it left waiting with a job that hasn't expired (10).
 - It's sent that job's test, with the correct program or that bug's copy.
 - A result is saved for the job that its runner was given, and changes no other result. Once its
   JSON has been read, it's refused only if the run is over, overdue or another runner's, or for its
@@ -143,6 +146,8 @@ cover calls that return, so they don't rule out a panic. Rules are numbered as i
 - Each submission has its exercise, and that exercise's bug lines. Each test's hash is that of the
   code that runners are sent (8). This isn't tested again on data that's read from the disk.
 - A result never changes while its test stays in the submission (9).
+- A new submission joins the back of the line. After that it moves only to the back, and only as one
+  of its jobs is given a run (10).
 - Only the teacher adds or removes an exercise, nobody edits one, and nobody changes another's tests
   while their exercise exists. These three are also checked on every change. The teacher can still
   remove a student, whose tests are then deleted in that student's name.
@@ -159,6 +164,7 @@ and results, and no others.
 - That no other reply gives away a classmate's work or a bug's code.
 - That overdue runs are really taken back when they fall due, and that grading comes to an end,
   even beside jobs that never do.
+- That taking turns changes no final score, and with one runner no final report (11).
 - That removing a student sets off the deletion of their work.
 - Races, crashes and the largest submission.
 

@@ -38,7 +38,7 @@ data World {
   runner: TestClient,
   plans: [Plan; 2],
   exercise_ids: [Text; 2],
-  submissions: Map<Owner, Submission> = Map(),  // oldest first
+  submissions: Map<Owner, Submission> = Map(),  // in line, from the front
   taken: List<Taken> = [],
   run_count: Int = 0,
 }
@@ -73,7 +73,6 @@ fn World.read_report(self, owner: Owner) -> Reply {
 fn World.tests_of(self, owner: Owner) -> List<Test> { @submissions.get(owner)?.tests else [] }
 
 fn World.send_tests(edit self, owner: Owner, tests: List<Test>) {
-  wait(1ms)  // so that no two submissions are equally old
   coded = tests.map(t => (t.name, json.encode(t.behavior)))
   sent = submit(
     @students[Int(owner.student)],
@@ -87,7 +86,6 @@ fn World.send_tests(edit self, owner: Owner, tests: List<Test>) {
     earlier.first_where(known => known.name == t.name and known.behavior == t.behavior) else t
   })
 
-  @submissions.retain((other, _) => other != owner)
   @submissions[owner] = Submission { plan: @plans[owner.exercise], tests: kept }
   _ = @cancel_pointless_runs()
 }
@@ -110,22 +108,30 @@ fn World.cancel_pointless_runs(edit self) -> List<Text> {
   canceled
 }
 
-// A tie goes to the job that's listed first.
+// Expired jobs go last, and the others by their submission's place in line, and then their rank. A
+// tie goes to the job that's listed first.
 fn World.next_job(self) -> Job? {
-  var waiting = List<((Int, F64, Int), Job)>()
-  for owner, submission in @submissions {
+  var waiting = List<((Int, Int, (F64, Int)), Job)>()
+  for place, owner in @submissions.keys() {
+    submission = @submissions[owner]
     for t in submission.tests {
       for at in -1..submission.plan.bug_lines.size {
         bug: Int? = if at < 0 { none } else { at }
         job = Job { owner, name: t.name, behavior: t.behavior, bug }
         if submission.wants(t, bug) and not @taken.any(run => run.is_wanted and run.job == job) {
-          waiting.push((submission.rank(t, bug), job))
+          waiting.push(((t.expired_run(bug) else 0, place, submission.rank(t, bug)), job))
         }
       }
     }
   }
 
-  waiting.min_by(((rank, _)) => rank)?.1
+  waiting.min_by(((order, _)) => order)?.1
+}
+
+fn World.send_to_back(edit self, owner: Owner) {
+  submission = @submissions[owner]
+  @submissions.retain((other, _) => other != owner)
+  @submissions[owner] = submission
 }
 
 fn World.test_of(self, job: Job) -> edit Test {
@@ -144,6 +150,7 @@ fn World.take_run(edit self) -> Bool {
   expect run.text_at("version") == if job.bug is none { "correct" } else { "broken" }
   expect run.text_at("program") == @plans[job.owner.exercise].program(job.bug)
   @test_of(job).expired.retain(((bug, _)) => bug != job.bug)
+  @send_to_back(job.owner)
   @run_count += 1
   @taken.push(Taken { id: run.text_at("id"), number: @run_count, job })
   true
@@ -270,7 +277,7 @@ test "the queue goes in the model's order, and gives the marks that running ever
   with_server(() => {
     var world = World(plans)
 
-    // The keys of their rows are in the other order, so only its age puts Bobur's first.
+    // The keys of their rows are in the other order, so only its place puts Bobur's first.
     world.submit(Owner { student: :bobur, exercise: 0 }, first)
     world.submit(Owner { student: :aziza, exercise: 0 }, second)
     for number, step in steps {

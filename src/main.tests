@@ -31,9 +31,17 @@ fn set_up_customer(name: Str) -> Customer {
   }
 }
 
+// A job that was left waiting would be first in line, and get a result meant for the next student.
+fn set_up_and_empty_the_queue(name: Str) -> Customer {
+  customer = set_up_customer(name)
+  runner = customer.staff[1]
+  while runner.post("/runs", "").status() == 201 {}
+  customer
+}
+
 test "each route keeps students apart" {
   set_time_limit(5m)
-  access_test.run(with_server, set_up_customer, [
+  access_test.run(with_server, set_up_and_empty_the_queue, [
     // The whole class uses each exercise.
     :shared_input("/exercises/:id/*", "id"),
     :shared("GET /exercises"),

@@ -39,6 +39,11 @@ fn Test.is_tried(self) -> Bool { @finished.has(none) }
 fn Test.caught(self, bug: Int) -> Bool { @finished.has(bug) and @behavior.notices_bug[bug] }
 fn Test.missed(self, bug: Int) -> Bool { @finished.has(bug) and not @behavior.notices_bug[bug] }
 
+// The number of the job's run that expired, if one has.
+pub fn Test.expired_run(self, with_bug: Int?) -> Int? {
+  @expired.first_where(((job, _)) => job == with_bug)?.1
+}
+
 pub data Submission { plan: Plan, tests: List<Test> }
 
 // Whether this run is still worth having, whether or not a runner has it.
@@ -50,13 +55,12 @@ pub fn Submission.wants(self, t: Test, with_bug: Int?) -> Bool {
     and not @tests.any(other => other.caught(bug))
 }
 
-// The lowest goes first.
-pub fn Submission.rank(self, t: Test, with_bug: Int?) -> (Int, F64, Int) {
-  turn = t.expired.first_where(((job, _)) => job == with_bug)?.1 else 0
-  bug = with_bug else return (turn, -1.0, 0)
+// Among this submission's jobs, the lowest goes first.
+pub fn Submission.rank(self, t: Test, with_bug: Int?) -> (F64, Int) {
+  bug = with_bug else return (-1.0, 0)
   catches = @plan.bugs().count(other => t.caught(other))
   misses = @plan.bugs().count(other => t.missed(other)) + @tests.count(other => other.missed(bug))
-  (turn, -F64(catches + 1) / F64(catches + misses + 2), t.behavior.lines().size)
+  (-F64(catches + 1) / F64(catches + misses + 2), t.behavior.lines().size)
 }
 
 pub data Catch { bug: Int, by: Text }

@@ -2,7 +2,7 @@
 import ./suite { Job, Pairing, Suite, Test, Trial }
 import ./verdicts
 
-// A job's place in the queue, where the lowest goes first. `miss_chance` is in millionths. Of two
+// A job's place in its suite, where the lowest goes first. `miss_chance` is in millionths. Of two
 // tests with the same chance, the one that reaches fewer lines is more likely aimed at the bug's.
 //
 // A job whose run has expired may have hung its runner, and may do so again. So it goes behind
@@ -10,6 +10,8 @@ import ./verdicts
 pub data Rank is Ordered { expired_at: Int, miss_chance: Int, lines_reached: Int }
 
 const not_expired = Int.min_value()
+
+pub fn Rank.has_expired(self) -> Bool { @expired_at != not_expired }
 
 // Trials go ahead of pairings, since a test that's still unknown may be the likeliest of all.
 fn trial_rank(trial: Trial) -> Rank {
@@ -93,6 +95,10 @@ pub fn next(suite: Suite) -> Choice? {
   claim every at in 0..suite.tests.size {
     is_ahead_of(suite, result, :trial(at))
       and every bug in 0..suite.bug_lines.size { is_ahead_of(suite, result, :pairing(at, bug)) }
+  }
+
+  claim if result is some(best) {
+    best.rank.has_expired() == (suite.expiry_of(best.job) is not none)
   }
 
   // A job is only tried again once every other that's waiting has had a turn since.

@@ -1,5 +1,5 @@
-// The class's one queue of jobs. It isn't stored: it's an index of the submissions, by the rank of
-// each one's next job.
+// The class's one queue of jobs. Submissions stand in a line and take turns, and jobs that have
+// expired come after all the others.
 import error
 import json { Json }
 import server/saved_state { Tx }
@@ -23,19 +23,20 @@ pub data Assignment is Json {
 
 const time_for_a_run = 5m
 
-// Gives the first job in the queue to the calling runner.
+// Gives the first job in the queue to the calling runner, and sends its submission to the back.
 pub fn hand_out(edit state: State, edit tx: Tx) -> Assignment? {
   claim if result is none { identical(state, old state) }
   claim if result is none {
-    every other: (Text, Text) { place_of(old state, other) is none }
+    every other: (Text, Text) { turn_of(old state, other) is none }
   }
 
   claim if result is some(given) {
     any first: (Text, Text) {
       is_first(old state, first)
-        and state.differs_only_in_results(old state, first)
+        and state.differs_only_in_grading(old state, first)
         and (old state).submissions.row(first) is some(was)
         and state.submissions.row(first) is some(now)
+        and (old state).is_all_ahead_of(now.place())
         and priority.next(was.suite) is some(chosen)
         and now.suite.is_started_from(was.suite, chosen.job, Run {
           id: given.id,
@@ -46,6 +47,19 @@ pub fn hand_out(edit state: State, edit tx: Tx) -> Assignment? {
     }
   }
 
+  // A submission that's passed over was no further forward than the one that's served, and is now
+  // ahead of it. Nothing else moves them (`State.keeps_line_of`), so that can't happen twice.
+  claim every waiting: (Text, Text) {
+    if (old state).submissions.row(waiting) is some(own) and has_unexpired_job(own.suite) {
+      result is not none and any served: (Text, Text) {
+        state.differs_only_in_grading(old state, served)
+          and (old state).submissions.row(served) is some(was)
+          and state.submissions.row(served) is some(now)
+          and was.place() <= own.place() < now.place()
+      }
+    }
+  }
+
   claim if result is some(given) { given.expires_at == tx.now + 5m }
 
   key = try first_in_queue(state)
@@ -53,6 +67,7 @@ pub fn hand_out(edit state: State, edit tx: Tx) -> Assignment? {
   next = priority.next(submission.suite) else panic("a queued submission has a job")
   run = Run { id: tx.new_id(), runner: tx.user_id, expires_at: tx.now + time_for_a_run }
   submission.suite.start(next.job, run)
+  submission.saved_place = state.back_of_line()
 
   exercise = exercise_of(state, key)
   (at, version, program) = match next.job {
@@ -77,23 +92,29 @@ pub fn hand_out(edit state: State, edit tx: Tx) -> Assignment? {
 fn first_in_queue(state: State) -> (Text, Text)? {
   claim if result is some(key) { is_first(state, key) }
   claim if result is none {
-    every key: (Text, Text) { place_of(state, key) is none }
+    every key: (Text, Text) { turn_of(state, key) is none }
   }
 
-  [key] = state.submissions.all_by(it => it.queue).limit(1).keys() else return none
+  if state.submissions.all_by(it => it.ready).limit(1).keys() is [key] { return key }
+  [key] = state.submissions.all_by(it => it.retries).limit(1).keys() else return none
   key
 }
 
-// A submission's place in the queue, if it has a job that's waiting.
-spec fn place_of(state: State, key: (Text, Text)) -> (Int, Int, Int, Moment)? {
+spec fn has_unexpired_job(suite: Suite) -> Bool {
+  any job: Job { suite.is_waiting(job) and suite.expiry_of(job) is none }
+}
+
+// When a submission is served, if it has a job that's waiting. The lowest goes first.
+spec fn turn_of(state: State, key: (Text, Text)) -> (Int, Int, Int, Int)? {
   submission = try state.submissions.row(key)
   rank = (try priority.next(submission.suite)).rank
-  (rank.expired_at, rank.miss_chance, rank.lines_reached, submission.submitted_at)
+  if not rank.has_expired() { return (rank.expired_at, submission.place(), 0, 0) }
+  (rank.expired_at, rank.miss_chance, rank.lines_reached, submission.submitted_at.micros())
 }
 
 spec fn is_first(state: State, key: (Text, Text)) -> Bool {
-  place_of(state, key) is some(place) and every other: (Text, Text) {
-    if place_of(state, other) is some(later) { place <= later }
+  turn_of(state, key) is some(turn) and every other: (Text, Text) {
+    if turn_of(state, other) is some(later) { turn <= later }
   }
 }
 

@@ -94,11 +94,11 @@ test "whatever anyone submits, nobody gets two runs while another waits for one"
   events: List<Event>,
 ) {
   var state = state_of(class), now = Moment.epoch(), unanswered = Deque<Text>()
+  var tx = saved_state.fake_tx("key:lab", now)
 
   // Each is a student who is waiting, and one who has had a run meanwhile.
   var overtaken = Set<(Text, Text)>()
   for n, event in events {
-    var tx = saved_state.fake_tx("key:lab", now)
     match event {
       :submit(student, count, is_new_code) => {
         suffix = if is_new_code { ".{n}" } else { "" }
@@ -125,11 +125,33 @@ test "whatever anyone submits, nobody gets two runs while another waits for one"
         answer(edit state, tx, unanswered.pop_front() else continue, does_fail)
       :time_passes => {
         now += 5m
-        tx = saved_state.fake_tx("", now)
+        tx = saved_state.fake_tx("key:lab", now)
         for key in state.submissions.all().keys() { take_back_overdue(edit state, edit tx, key) }
       }
     }
 
     overtaken.retain(((student, _)) => awaits_a_first_run(state, student))
+  }
+}
+
+fn submit_at(edit state: State, student: Str, time: Moment) {
+  code: Map<Text, Text> = Map.of_pairs([("a", student), ("b", student)])
+  state.submit(saved_state.fake_tx(student, time), "e", code)
+}
+
+test "submissions in older data line up by age, and stay there when they're submitted again" {
+  var state = State {}
+  state.exercises.insert("e", Exercise("Title", "0", [Bug { line: 1, replacement: "1" }]))
+  for (student, time) in [("second", 2h), ("third", 3h), ("first", 1h)] {
+    submit_at(edit state, student, Moment.epoch() + time)
+    expect state.submissions.update(("e", student), row => row.saved_place = none)
+  }
+
+  // The clock may have been set back since.
+  now = Moment.epoch() + each(0h, 4h)
+  for student in ["new", "first"] { submit_at(edit state, student, now) }
+  var tx = saved_state.fake_tx("key:lab", now)
+  for student in ["first", "second", "third", "new", "first"] {
+    expect hand_out(edit state, edit tx)?.test_code == student
   }
 }

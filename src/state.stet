@@ -8,23 +8,43 @@ import ./exercise { Exercise }
 import ./priority { Rank }
 import ./suite { Job, Running, Suite, Test, TestId }
 
-// A student's latest tests for an exercise.
-pub data Submission { suite: Suite, submitted_at: Moment }
+// A student's latest tests for an exercise. Older data has no `saved_place`.
+pub data Submission { suite: Suite, submitted_at: Moment, saved_place: Int? = none }
 
+// Where it stands in the line of submissions, whose front is the lowest.
+pub fn Submission.place(self) -> Int { @saved_place else @submitted_at.micros() }
+
+// `line` has every submission. `ready` has those with a waiting job that hasn't expired, and
+// `retries` has those whose waiting jobs all have.
 pub data SubmissionIndexes {
-  queue: store.Index<(Rank, Moment)>,
+  line: store.Index<Int>,
+  ready: store.Index<Int>,
+  retries: store.Index<(Rank, Moment)>,
   run: store.Index<Text>,
   expiry: store.Due,
 }
 
 pub SubmissionIndexes is store.Indexes<(Text, Text), Submission> {
   fn add_keys(edit self, _key: (Text, Text), submission: Submission) {
-    // A submission is queued just when it has a job waiting, and by that job's rank.
-    claim every place: (Rank, Moment) {
-      @queue.has(place)
-        == (old @queue.has(place)
-          or (priority.next(submission.suite)?.rank == place.0
-            and submission.submitted_at == place.1))
+    claim every place: Int {
+      @line.has(place) == (old @line.has(place) or submission.place() == place)
+    }
+
+    // A submission is queued just when it has a job waiting: by its place, or if that job has
+    // expired, by the job's rank.
+    claim every place: Int {
+      @ready.has(place)
+        == (old @ready.has(place)
+          or (priority.next(submission.suite)?.rank.has_expired() == false
+            and submission.place() == place))
+    }
+
+    claim every turn: (Rank, Moment) {
+      @retries.has(turn)
+        == (old @retries.has(turn)
+          or (priority.next(submission.suite)?.rank == turn.0
+            and turn.0.has_expired()
+            and submission.submitted_at == turn.1))
     }
 
     // Each run can be found by its id, and no other id leads here.
@@ -46,8 +66,13 @@ pub SubmissionIndexes is store.Indexes<(Text, Text), Submission> {
       }
     }
 
+    @line.add(submission.place())
     if priority.next(submission.suite) is some(next) {
-      @queue.add((next.rank, submission.submitted_at))
+      if next.rank.has_expired() {
+        @retries.add((next.rank, submission.submitted_at))
+      } else {
+        @ready.add(submission.place())
+      }
     }
 
     runs = submission.suite.running()
@@ -95,12 +120,36 @@ pub fn State.submit(edit self, tx: Tx, exercise_id: Str, code: Map<Text, Text>) 
       and now.suite.carries_over(tests_of(old @submissions.row(own)))
   }
 
+  // A new submission joins the back of the line, and submitting again doesn't move it.
+  claim if succeeds and @submissions.row(own) is some(now) {
+    if old @submissions.row(own) is some(was) {
+      now.place() == was.place()
+    } else {
+      (old self).is_all_ahead_of(now.place())
+    }
+  }
+
   bug_lines = error.found(@exercises.read(exercise_id, found => found.bug_lines()))
   key: (Text, Text) = (exercise_id, tx.user_id)
-  var suite = @submissions.get(key)?.suite else Suite(bug_lines)
+  earlier = @submissions.get(key)
+  place = earlier?.place() else @back_of_line()
+  var suite = earlier?.suite else Suite(bug_lines)
   suite.submit(code.map((name, text) => TestId { name, digest: sha256.sha256(text) }))
-  @submissions.put(key, Submission { suite, submitted_at: tx.now })
+  @submissions.put(key, Submission { suite, submitted_at: tx.now, saved_place: place })
   @test_code.put(key, code)
+}
+
+pub fn State.back_of_line(self) -> Int {
+  claim @is_all_ahead_of(result)
+
+  [last] = @submissions.all_by(it => it.line).reversed().limit(1).values() else return 0
+  last.place() + 1
+}
+
+pub spec fn State.is_all_ahead_of(self, place: Int) -> Bool {
+  every key: (Text, Text) {
+    if @submissions.row(key) is some(submission) { submission.place() < place }
+  }
 }
 
 spec fn State.keeps_work_of(self, earlier: State, key: (Text, Text)) -> Bool {
@@ -110,6 +159,12 @@ spec fn State.keeps_work_of(self, earlier: State, key: (Text, Text)) -> Bool {
 
 // Whether the two differ only in one submission's suite.
 pub spec fn State.differs_only_in_results(self, earlier: State, key: (Text, Text)) -> Bool {
+  @differs_only_in_grading(earlier, key)
+    and @submissions.row(key)?.place() == earlier.submissions.row(key)?.place()
+}
+
+// The same, except that its place in line may differ too.
+pub spec fn State.differs_only_in_grading(self, earlier: State, key: (Text, Text)) -> Bool {
   identical(@exercises, earlier.exercises)
     and identical(@test_code, earlier.test_code)
     and @submissions.differs_only_at(earlier.submissions, key)
@@ -190,6 +245,7 @@ pub State is saved_state.Stored {
     if not tx.skips_proof {
       proved require if before.is_consistent() { after.is_consistent() }
       proved require after.keeps_results_of(before)
+      proved require after.keeps_line_of(before)
     }
   }
 }
@@ -223,6 +279,23 @@ spec fn State.keeps_results_of(self, before: State) -> Bool {
     if before.submissions.row(key) is some(was) and @submissions.row(key) is some(now) {
       every earlier in was.suite.tests {
         every t in now.suite.tests { t.id != earlier.id or t.keeps_results_of(earlier) }
+      }
+    }
+  }
+}
+
+// Nobody jumps the line, or loses their place without getting a run.
+spec fn State.keeps_line_of(self, before: State) -> Bool {
+  every key: (Text, Text) {
+    if @submissions.row(key) is some(now) {
+      is_at_back = before.is_all_ahead_of(now.place())
+      if before.submissions.row(key) is some(was) {
+        now.place() == was.place()
+          or (is_at_back and any job: Job {
+            was.suite.is_waiting(job) and now.suite.run_of(job) is not none
+          })
+      } else {
+        is_at_back
       }
     }
   }

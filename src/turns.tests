@@ -1,5 +1,5 @@
 // Submissions take turns.
-import server/scenarios { kill, start }
+import server/scenarios { kill, move_clock, start, wait }
 import ./classroom { Lesson, failed, job_of, reached, start_short_lesson, with_server }
 
 with scenarios
@@ -69,5 +69,22 @@ test "a submission keeps its place while it has nothing to run" {
     aziza.joined_by("charos").submit(["c1"])
     aziza.submit(["a2"])
     expect pass_next(aziza, 3) == ["a2's trial", "b3's trial", "c1's trial"]
+  })
+}
+
+test "expired jobs go last, by when they expired and not by their places in line" {
+  with_server(() => {
+    (aziza, bobur) = two_students()
+    _ = aziza.take_run()
+    wait(1s)
+    _ = bobur.take_run()
+    aziza.submit(["a1", "a2"])
+    move_clock(6m)
+    wait(3s)
+
+    // Once it has had a2's trial, Aziza's submission is at the back.
+    bobur.submit(["b1"])
+    jobs = ["a2's trial", "a1's trial", "b1's trial"]
+    for job in jobs { expect job_of(aziza.take_run()) == job }
   })
 }

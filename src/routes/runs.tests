@@ -224,14 +224,14 @@ test "when two tests catch a bug at the same time, it counts once" {
   })
 }
 
-test "the likeliest catch in the class goes first, and one student's catch isn't another's" {
+test "a likelier catch doesn't jump the line, and one student's catch isn't another's" {
   with_server(() => {
     lesson = start_lesson()
     lesson.submit(["narrow"])
     wait(1s)
     _ = submit(join("bobur"), lesson.exercise, [("wide", "code")])
     for outcome in [reached([4]), reached([1, 4])] { lesson.run_next(outcome) }
-    for name in ["narrow", "wide", "wide", "narrow"] {
+    for name in ["narrow", "wide", "narrow", "wide"] {
       run = lesson.take_run()
       expect run.text_at("test_name") == name
       _ = lesson.finish(run, if name == "wide" { failed } else { passed })
