@@ -1,0 +1,88 @@
+// A report names the tests whose runs have expired.
+import server/scenarios { kill, move_clock, start, wait }
+import ./classroom { Lesson, failed, job_of, reached, start_short_lesson, with_server }
+
+with scenarios
+
+fn skip_ahead(time: Duration) {
+  move_clock(time)
+  wait(3s)  // for the server to notice
+}
+
+fn stalled(lesson: Lesson) -> Text { lesson.report().json_at("stalled_tests") }
+
+test "a test whose trial has expired is listed until that has a result" {
+  with_server(() => {
+    lesson = start_short_lesson()
+    lesson.submit(["hangs", "quick"])
+    expect job_of(lesson.take_run()) == "hangs's trial"
+    skip_ahead(4m)
+    expect stalled(lesson) == "[]"
+    skip_ahead(2m)
+    expect stalled(lesson) == `["hangs"]`
+    kill()
+    start([])
+    expect stalled(lesson) == `["hangs"]`
+
+    quick = lesson.take_run()
+    expect job_of(quick) == "quick's trial" and lesson.finish(quick, failed).status() == 200
+    again = lesson.take_run()
+    expect job_of(again) == "hangs's trial" and stalled(lesson) == `["hangs"]`
+
+    expect lesson.finish(again, `{"outcome":"timed_out"}`).status() == 200
+    expect stalled(lesson) == "[]" and lesson.report().int_at("invalid_tests.size") == 2
+    expect lesson.report().json_at("finished") == "true"
+  })
+}
+
+// Both tests reach only line 1, and the run of p on bug 0 has expired.
+fn lesson_with_expired_pairing() -> Lesson {
+  lesson = start_short_lesson()
+  lesson.submit(["p", "q"])
+  for _ in 0..2 { lesson.run_next(reached([1])) }
+  expect job_of(lesson.take_run()) == "p on bug 0"
+  skip_ahead(6m)
+  lesson
+}
+
+test "a test whose pairing has expired is listed until another catches that bug" {
+  with_server(() => {
+    lesson = lesson_with_expired_pairing()
+    expect stalled(lesson) == `["p"]`
+    run = lesson.take_run()
+    expect job_of(run) == "q on bug 0" and lesson.finish(run, failed).status() == 200
+    expect stalled(lesson) == "[]"
+    expect lesson.report().json_at("finished") == "true" and lesson.report().int_at("score") == 1
+  })
+}
+
+test "it's listed again if the catch is dropped, whether or not that canceled a second run" {
+  with_server(() => {
+    lesson = lesson_with_expired_pairing()
+    catching = lesson.take_run()
+    if each(false, true) { expect job_of(lesson.take_run()) == "p on bug 0" }
+    _ = lesson.finish(catching, failed)
+    expect stalled(lesson) == "[]"
+    lesson.submit(["p"])
+    expect stalled(lesson) == `["p"]`
+  })
+}
+
+test "each is listed once, in the submission's order, and stays unless it's edited" {
+  with_server(() => {
+    lesson = start_short_lesson()
+    lesson.submit(["p", "q"])
+    lesson.run_next(reached([1, 2]))
+    for _ in 0..3 { _ = lesson.take_run() }
+    skip_ahead(6m)
+    if each(false, true) {
+      for _ in 0..3 { _ = lesson.take_run() }
+    }
+
+    expect stalled(lesson) == `["p","q"]`
+    lesson.submit(["q", "new", "p"])
+    expect stalled(lesson) == `["q","p"]`
+    _ = classroom.submit(lesson.student, lesson.exercise, [("q", "edited"), ("p", "p")])
+    expect stalled(lesson) == `["p"]`
+  })
+}
