@@ -149,7 +149,6 @@ fn World.take_run(edit self) -> Bool {
   expect run.text_at("test_code") == json.encode(job.behavior)
   expect run.text_at("version") == if job.bug is none { "correct" } else { "broken" }
   expect run.text_at("program") == @plans[job.owner.exercise].program(job.bug)
-  @test_of(job).expired.retain(((bug, _)) => bug != job.bug)
   @send_to_back(job.owner)
   @run_count += 1
   @taken.push(Taken { id: run.text_at("id"), number: @run_count, job })

@@ -27,7 +27,7 @@ pub fn Behavior.could_catch(self, plan: Plan, bug: Int) -> Bool {
 }
 
 // `finished` is its runs that have had a result: none for the trial, and otherwise the bug.
-// `expired` is its jobs that are waiting again, each with the number of the run that it had.
+// `expired` is its jobs' runs that have expired, each by its number, oldest first.
 pub data Test {
   name: Text,
   behavior: Behavior,
@@ -39,9 +39,9 @@ fn Test.is_tried(self) -> Bool { @finished.has(none) }
 fn Test.caught(self, bug: Int) -> Bool { @finished.has(bug) and @behavior.notices_bug[bug] }
 fn Test.missed(self, bug: Int) -> Bool { @finished.has(bug) and not @behavior.notices_bug[bug] }
 
-// The number of the job's run that expired, if one has.
+// The number of the job's last run that expired, if one has.
 pub fn Test.expired_run(self, with_bug: Int?) -> Int? {
-  @expired.first_where(((job, _)) => job == with_bug)?.1
+  @expired.last_where(((job, _)) => job == with_bug)?.1
 }
 
 pub data Submission { plan: Plan, tests: List<Test> }
@@ -75,6 +75,7 @@ pub data Report is Json {
   survivors: List<Survivor>,
   redundant_tests: List<Text>,
   invalid_tests: List<InvalidTest>,
+  stalled_tests: List<Text>,
 }
 
 pub fn Submission.report(self) -> Report {
@@ -94,6 +95,7 @@ pub fn Submission.report(self) -> Report {
 
   tried = @tests.filter(t => t.is_tried())
   idle = tried.filter(t => not bugs.any(bug => t.caught(bug) or @wants(t, bug)))
+  stalled = @tests.filter(t => t.expired.any(((job, _)) => @wants(t, job)))
   Report {
     finished: are_all_tried and open_bugs.is_empty(),
     score: catches.size,
@@ -102,5 +104,6 @@ pub fn Submission.report(self) -> Report {
     survivors,
     redundant_tests: idle.filter(t => not t.behavior.is_invalid).map(t => t.name),
     invalid_tests: tried.filter(t => t.behavior.is_invalid).map(t => InvalidTest { name: t.name }),
+    stalled_tests: stalled.map(t => t.name),
   }
 }
