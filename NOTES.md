@@ -1,9 +1,6 @@
 # Notes
 
 ## Open questions
-- **What about a test that kills every runner that takes it?** Silence is neither a catch nor a miss,
-  so it's handed out again whenever nothing else is waiting, and its student's report stays
-  unfinished without saying why. It could instead count as a timeout after a few tries.
 - **Can a leaked teacher's password be withdrawn?** A new `TEACHER_PASSWORD` does nothing.
 
 ## Rules that must always hold
@@ -22,6 +19,7 @@
 10. While a submission has a waiting job that hasn't expired, no other submission is given two runs
     before it gets one, whatever anyone submits.
 11. Taking turns changes no final score, and with one runner that answers every run, no final report.
+12. A runner's silence never counts as a result.
 
 ## Other rules
 - A program is one file, and a bug replaces one of its lines, with one or several. A bug is refused
@@ -50,6 +48,11 @@
 - The first catch to be reported gets the credit, so with several runners, which of a student's tests
   is called redundant can depend on how busy they are. The final score can't.
 - A canceled run's result is refused, and so is any that comes at or after its `expires_at`.
+- A report's `stalled_tests` names each test with a job that has expired at least once and is still
+  wanted, from within a few seconds of `expires_at`. Such a job is handed out again without limit.
+- A catch cancels an expired job, but doesn't make it new. If the catching test is dropped, the job
+  goes last again, and its test is listed again.
+- In older data, a job that a runner had been given again isn't known to have expired before.
 - A bug's line and hint are shown only while it's marked as surviving.
 - A student sees the last 1,000 bytes of an invalid test's output. A broken copy's output is never
   kept, since it could show the bug.

@@ -51,8 +51,12 @@ call $student GET /exercises/$exercise/report
  "catches": [{"bug": 1, "by": "five"}],
  "survivors": [{"bug": 0, "line": 3, "missed_by": [], "hint": "Think below zero.",
                 "advice": "No valid test reaches line 3. Write one that does."}],
- "redundant_tests": ["six"], "invalid_tests": []}
+ "redundant_tests": ["six"], "invalid_tests": [], "stalled_tests": []}
 ```
+
+A test is in `stalled_tests` if a runner took one of its jobs and didn't answer in time. The fault may
+be the test's, as when it hangs or kills its runner, or it may be the runner's. The test stays listed
+until each such job has a result or is canceled, even while a runner is trying it again.
 
 ## Routes
 
@@ -112,6 +116,8 @@ cover calls that return, so they don't rule out a panic. Rules are numbered as i
 - It calls a test invalid exactly when its trial failed, and redundant exactly when it's valid, has
   caught nothing and can't catch a bug that's left. Submitting again without the redundant tests
   loses no point (6).
+- `stalled_tests` has just the tests with a job that has been taken back from a runner and is still
+  wanted, once each and in order. A finished report has none.
 - Submitting saves the code that was given, and touches no other submission. A test with the same
   name as before, and the same hash of its code, keeps its results. Any other starts afresh.
 - Given the student's own results, the report or refusal that they get on reading or submitting is
@@ -132,7 +138,7 @@ cover calls that return, so they don't rule out a panic. Rules are numbered as i
   `lines`, and then nothing changes. `canceled` is exactly the other runs that it ended.
 - While a bug is undecided, a job is waiting or a runner has one that bears on it. A runner gets no
   job only if none is waiting. A submission falls due by the time that any of its runs expires, and
-  taking back then requeues just the overdue ones, and changes no result (5).
+  taking back then requeues just the overdue ones, and changes no result (5, 12).
 
 **Proved of an exercise**
 
@@ -145,7 +151,8 @@ cover calls that return, so they don't rule out a panic. Rules are numbered as i
 
 - Each submission has its exercise, and that exercise's bug lines. Each test's hash is that of the
   code that runners are sent (8). This isn't tested again on data that's read from the disk.
-- A result never changes while its test stays in the submission (9).
+- A result never changes while its test stays in the submission (9). Nor is it forgotten that a
+  job has expired, until it has a result.
 - A new submission joins the back of the line. After that it moves only to the back, and only as one
   of its jobs is given a run (10).
 - Only the teacher adds or removes an exercise, nobody edits one, and nobody changes another's tests

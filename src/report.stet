@@ -18,6 +18,7 @@ pub data Report is Json {
   survivors: List<Survivor>,
   redundant_tests: List<Text>,
   invalid_tests: List<InvalidTest>,
+  stalled_tests: List<Text>,
 }
 
 // This isn't given the exercise, so it can't show a bug's code.
@@ -26,6 +27,7 @@ pub fn Report.new(hints: [Hint?], suite: Suite) -> Report {
   claim result.finished == verdicts.is_finished(suite)
   claim result.redundant_tests == redundant_tests(suite)
   claim result.invalid_tests == invalid_tests(suite)
+  claim result.stalled_tests == stalled_tests(suite)
 
   // Each caught bug is listed once, for one point, and credited to a valid test that caught it.
   claim result.catches.size == result.score
@@ -50,6 +52,9 @@ pub fn Report.new(hints: [Hint?], suite: Suite) -> Report {
     every j in 0..i { result.survivors[j].bug < result.survivors[i].bug }
   }
 
+  // Silence is no result, so nobody is told that grading is over while a test has stalled.
+  claim if result.finished { result.stalled_tests.is_empty() }
+
   // No test is told both that it's invalid, or can go, and that it earned a point.
   claim every listed in result.catches {
     not result.redundant_tests.has(listed.by)
@@ -73,6 +78,7 @@ pub fn Report.new(hints: [Hint?], suite: Suite) -> Report {
     survivors,
     redundant_tests: redundant_tests(suite),
     invalid_tests: invalid_tests(suite),
+    stalled_tests: stalled_tests(suite),
   }
 }
 
@@ -121,6 +127,20 @@ fn redundant_tests(suite: Suite) -> List<Text> {
   var names = List<Text>()
   for at, t in suite.tests {
     if verdicts.on_test(suite, at) is :redundant { names.push(t.id.name) }
+  }
+
+  names
+}
+
+fn stalled_tests(suite: Suite) -> List<Text> {
+  // Each is listed once, in the submission's order.
+  claim result == range_list(0, suite.tests.size)
+    .filter(at => verdicts.is_stalled(suite, at))
+    .map(at => suite.tests[at].id.name)
+
+  var names = List<Text>()
+  for at, t in suite.tests {
+    if verdicts.is_stalled(suite, at) { names.push(t.id.name) }
   }
 
   names

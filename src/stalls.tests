@@ -65,6 +65,10 @@ test "it's listed again if the catch is dropped, whether or not that canceled a 
     expect stalled(lesson) == "[]"
     lesson.submit(["p"])
     expect stalled(lesson) == `["p"]`
+
+    // It's still an expired job, so it goes behind a newer submission's.
+    lesson.joined_by("bobur").submit(["b"])
+    expect job_of(lesson.take_run()) == "b's trial"
   })
 }
 

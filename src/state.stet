@@ -273,12 +273,15 @@ spec fn is_code_of(suite: Suite, code: Map<Text, Text>) -> Bool {
   }
 }
 
-// A result is final, for as long as its test stays in the submission.
+// A result is final, for as long as its test stays in the submission. So is a job's having expired,
+// until it has a result.
 spec fn State.keeps_results_of(self, before: State) -> Bool {
   every key: (Text, Text) {
     if before.submissions.row(key) is some(was) and @submissions.row(key) is some(now) {
       every earlier in was.suite.tests {
-        every t in now.suite.tests { t.id != earlier.id or t.keeps_results_of(earlier) }
+        every t in now.suite.tests {
+          t.id != earlier.id or (t.keeps_results_of(earlier) and t.keeps_expiries_of(earlier))
+        }
       }
     }
   }

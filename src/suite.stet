@@ -14,8 +14,9 @@ pub spec fn has_distinct_names(ids: [TestId]) -> Bool {
   }
 }
 
-// A trial or a pairing that a runner is working on.
-pub data Run { id: Text, runner: Text, expires_at: Moment }
+// A trial or a pairing that a runner is working on. It has a `last_expiry` if an earlier run of it
+// has expired.
+pub data Run { id: Text, runner: Text, expires_at: Moment, last_expiry: Moment? = none }
 
 pub data Failure { timed_out: Bool, output: Text }
 
@@ -128,10 +129,11 @@ pub fn Suite.record_pairing(edit self, at: Size, bug: Size, outcome: Outcome) {
     return
   }
 
-  // A canceled pairing is untried, so it's handed out again if the student drops the catching test.
+  // A canceled pairing is as it was before its run, so it's handed out again if the student drops
+  // the catching test.
   @tests[at].pairings[bug] = :caught
   for edit t in @tests {
-    if t.pairings[bug] is :running(_) { t.pairings[bug] = :untried }
+    if t.pairings[bug] is :running(run) { t.pairings[bug] = run.pairing_before() }
   }
 
   proof count_differs_at(
@@ -140,6 +142,13 @@ pub fn Suite.record_pairing(edit self, at: Size, bug: Size, outcome: Outcome) {
     b => @has_catch(b),
     b => (old self).has_catch(b),
   )
+}
+
+fn Run.pairing_before(self) -> Pairing {
+  claim result is :untried | :expired(_)
+  claim every time: Moment { (result == :expired(time)) == (@last_expiry == time) }
+
+  if @last_expiry is some(time) { :expired(time) } else { :untried }
 }
 
 // Only that pairing changes, except that a catch cancels that bug's other runs.
@@ -156,8 +165,10 @@ pub spec fn Suite.is_after_pairing(
     and @tests[at].pairings[bug] == (if outcome is :passed(_) { :missed } else { :caught })
     and every i, t in earlier.tests {
       @tests[i].trial == t.trial and every j, was in t.pairings {
-        is_canceled = j == bug and outcome is :failed(_) and was is :running(_)
-        (i == at and j == bug) or @tests[i].pairings[j] == if is_canceled { :untried } else { was }
+        is_caught = j == bug and outcome is :failed(_)
+        (i == at and j == bug)
+          or @tests[i].pairings[j]
+            == if is_caught and was is :running(run) { run.pairing_before() } else { was }
       }
     }
 }
@@ -170,6 +181,15 @@ spec fn Suite.has_tests_of(self, other: Suite) -> Bool {
 
 pub fn Trial.is_open(self) -> Bool { self is :untried | :running(_) | :expired(_) }
 pub fn Pairing.is_open(self) -> Bool { self is :untried | :running(_) | :expired(_) }
+
+// Whether it has no result yet, and one of its runs has expired.
+pub fn Trial.has_expired(self) -> Bool {
+  self is :expired(_) or (self is :running(run) and run.last_expiry is not none)
+}
+
+pub fn Pairing.has_expired(self) -> Bool {
+  self is :expired(_) or (self is :running(run) and run.last_expiry is not none)
+}
 
 pub spec fn Suite.has_catch(self, bug: Int) -> Bool {
   any t in @tests {
@@ -232,7 +252,7 @@ pub spec fn Suite.run_of(self, job: Job) -> Run? {
 }
 
 // When the job's last run expired, if it hasn't been handed out since.
-pub spec fn Suite.expiry_of(self, job: Job) -> Moment? {
+pub fn Suite.expiry_of(self, job: Job) -> Moment? {
   match job {
     :trial(at) => if at < @tests.size and @tests[at].trial is :expired(time) { time } else { none }
     :pairing(at, bug) => if at < @tests.size
@@ -242,6 +262,12 @@ pub spec fn Suite.expiry_of(self, job: Job) -> Moment? {
       none
     }
   }
+}
+
+// Whether the job has expired at least once, and is still wanted.
+pub spec fn Suite.is_stalled(self, job: Job) -> Bool {
+  (@is_waiting(job) and @expiry_of(job) is not none)
+    or (@run_of(job) is some(run) and run.last_expiry is not none)
 }
 
 pub spec fn Suite.has_run(self, id: Str) -> Bool {
@@ -286,9 +312,10 @@ pub fn Suite.start(edit self, job: Job, run: Run) {
   proved require @is_waiting(job)
   claim @is_started_from(old self, job, run)
 
+  started = Run { ..run, last_expiry: @expiry_of(job) }
   match job {
-    :trial(at) => @tests[at].trial = :running(run)
-    :pairing(at, bug) => @tests[at].pairings[bug] = :running(run)
+    :trial(at) => @tests[at].trial = :running(started)
+    :pairing(at, bug) => @tests[at].pairings[bug] = :running(started)
   }
 }
 
@@ -296,7 +323,7 @@ pub fn Suite.start(edit self, job: Job, run: Run) {
 pub spec fn Suite.is_started_from(self, earlier: Suite, job: Job, run: Run) -> Bool {
   earlier.is_waiting(job)
     and @has_results_of(earlier)
-    and @run_of(job) == run
+    and @run_of(job) == Run { ..run, last_expiry: earlier.expiry_of(job) }
     and every other: Job { other == job or @keeps_job_of(earlier, other) }
 }
 
@@ -305,11 +332,11 @@ spec fn Suite.keeps_job_of(self, earlier: Suite, job: Job) -> Bool {
 }
 
 pub fn Suite.release_overdue(edit self, now: Moment) {
-  claim @is_released_from(old self, now)
+  claim @is_released_from(old self, now) and @keeps_expiries_of(old self)
 
   runs = @running()
   for done, running in runs {
-    invariant @has_results_of(old self)
+    invariant @has_results_of(old self) and @keeps_expiries_of(old self)
     invariant every i, earlier in runs {
       if i < done and earlier.run.expires_at <= now {
         @expiry_of(earlier.job) == earlier.run.expires_at
@@ -341,6 +368,7 @@ pub spec fn Suite.is_released_from(self, earlier: Suite, now: Moment) -> Bool {
 fn Suite.release(edit self, job: Job, expired_at: Moment) {
   proved require @run_of(job) is not none
   claim @is_waiting(job) and @expiry_of(job) == expired_at and @has_results_of(old self)
+  claim @keeps_expiries_of(old self)
   claim every other: Job { other == job or @keeps_job_of(old self, other) }
 
   match job {
@@ -365,6 +393,21 @@ pub spec fn Test.keeps_results_of(self, earlier: Test) -> Bool {
     or (@trial == earlier.trial and every bug, pairing in earlier.pairings {
       pairing is :untried | :running(_) | :expired(_) or @pairings.get(bug) == pairing
     })
+}
+
+// Whether each job that had expired in `earlier` is still known to have, unless it has a result.
+pub spec fn Test.keeps_expiries_of(self, earlier: Test) -> Bool {
+  (if earlier.trial.has_expired() and @trial.is_open() { @trial.has_expired() })
+    and every bug, was in earlier.pairings {
+      if was.has_expired() {
+        @pairings.get(bug) is some(now) and (now.has_expired() or now is :missed | :caught)
+      }
+    }
+}
+
+spec fn Suite.keeps_expiries_of(self, earlier: Suite) -> Bool {
+  @tests.size == earlier.tests.size
+    and every at, t in @tests { t.keeps_expiries_of(earlier.tests[at]) }
 }
 
 pub spec fn Suite.has_results_of(self, other: Suite) -> Bool {

@@ -43,6 +43,20 @@ pub fn on_test(suite: Suite, at: Size) -> Standing {
   :redundant
 }
 
+pub fn is_stalled(suite: Suite, at: Size) -> Bool {
+  proved require at < suite.tests.size
+  claim result
+    == (suite.is_stalled(:trial(at))
+      or any bug in 0..suite.bug_lines.size { suite.is_stalled(:pairing(at, bug)) })
+
+  Test { trial, pairings, .. } = suite.tests[at]
+  for bug, pairing in pairings {
+    if pairing.has_expired() and not suite.is_caught(bug) { return true }
+  }
+
+  trial.has_expired()
+}
+
 pub fn is_finished(suite: Suite) -> Bool {
   claim result
     == ((every t in suite.tests { t.trial is :passed(_) | :failed(_) })

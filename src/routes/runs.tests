@@ -261,7 +261,7 @@ test "a silent runner's job goes to another after five minutes, even across a re
     skip_ahead(10s)
     expect lesson.take_run().text_at("program") == abandoned.text_at("program")
     expect lesson.finish(abandoned, failed).status() == 410
-    expect lesson.report().body == report
+    expect lesson.report().body == report.replace(`"stalled_tests":[]`, `"stalled_tests":["a"]`)
   })
 }
 
