@@ -1,7 +1,7 @@
 // The teacher's password comes from TEACHER_PASSWORD, at each start.
 import json
 import server/scenarios {
-  Reply, TestClient, anonymous, as_user, kill, start_command, start, stored_rows,
+  Reply, TestClient, anonymous, as_user, kill, power_loss, start_command, start, stored_rows,
 }
 import ./classroom { start_lesson, with_server }
 
@@ -53,5 +53,70 @@ test "a password that a new teacher couldn't have stops the start, and changes n
 
     restart("teacher", "teacher password")
     expect lesson.teacher.get("/students").status() == 200
+  })
+}
+
+// Aziza is a student. The others are teachers, once a start has named them and given a password.
+table Named   | setting: Str   | account: Str {
+  teacher     | "teacher"      | "teacher"
+  in_capitals | "TEACHER"      | "teacher"
+  colleague   | "t@example.uz" | "t@example.uz"
+  student     | "aziza"        | "aziza"
+  nobody      | ""             | ""
+}
+
+table Given | setting: Str {
+  first     | "teacher password"
+  second    | "a new password"
+  padded    | " a new password "
+  unset     | ""
+}
+
+type Starts = List<(Named, Given)> where it.size <= 5
+
+data Session { account: Text, client: TestClient, is_live: Bool = true }
+
+test "after any starts, an account opens only to its latest password, and tokens made since" (
+  starts: Starts,
+) {
+  set_time_limit(120s)
+  with_server(() => {
+    lesson = start_lesson()
+    var passwords: Map<Text, Text> =
+      Map.of_pairs([("teacher", "teacher password"), ("aziza", "aziza password")])
+    var sessions: List<Session> = [
+      Session { account: "teacher", client: lesson.teacher },
+      Session { account: "aziza", client: lesson.student },
+    ]
+
+    for (named, given) in starts {
+      power_loss()
+      restart(named.setting, given.setting)
+      if named is not :student | :nobody
+          and given is not :unset
+          and passwords.get(named.account) != given.setting {
+        passwords[named.account] = given.setting
+        for edit session in sessions {
+          if session.account == named.account { session.is_live = false }
+        }
+      }
+
+      for account, password in passwords {
+        login = try_to_log_in(account, password)
+        expect login.status() == 200
+        sessions.push(Session { account, client: as_user(account).with_login(login) })
+        for other in Given.all.filter(other => other is not :unset and other.setting != password) {
+          expect try_to_log_in(account, other.setting).status() == 401
+        }
+      }
+
+      for session in sessions {
+        if_live = if session.account == "aziza" { 403 } else { 200 }
+        expect session.client.get("/students").status()
+          == if session.is_live { if_live } else { 401 }
+      }
+
+      expect lesson.take_run().status() == 204
+    }
   })
 }
