@@ -1,7 +1,7 @@
 # Notes
 
 ## Open questions
-- **Can a leaked teacher's password be withdrawn?** A new `TEACHER_PASSWORD` does nothing.
+None.
 
 ## Rules that must always hold
 1. A test that fails on the correct program never earns a catch.
@@ -20,6 +20,8 @@
     before it gets one, whatever anyone submits.
 11. Taking turns changes no final score, and with one runner that answers every run, no final report.
 12. A runner's silence never counts as a result.
+13. Once the teacher's password is changed, neither the old one nor a token from it opens anything.
+    Runners' keys stay.
 
 ## Other rules
 - A program is one file, and a bug replaces one of its lines, with one or several. A bug is refused
@@ -56,6 +58,11 @@
 - A bug's line and hint are shown only while it's marked as surviving.
 - A student sees the last 1,000 bytes of an invalid test's output. A broken copy's output is never
   kept, since it could show the bug.
+- If `TEACHER_NAME` names an existing teacher, a start with a different `TEACHER_PASSWORD` makes that
+  their password, and ends their tokens. One that a new teacher couldn't have stops the start, with
+  the reason, and changes nothing. The same password, an empty one or none changes nothing.
+- On older data, the first start that gives a teacher's password logs them out, even if it's the same.
+- A start never touches a student's account, even if `TEACHER_NAME` names it.
 - The teacher may submit tests and read their own report, and isn't listed among the scores.
 - Submitting tests and taking a run ignore an `idempotency-key`, so a repeat is done again.
 
@@ -69,7 +76,8 @@
   that are worded differently count as two, even if they do the same thing.
 - A student's forgotten password can't be reset. The teacher removes them, and they join and submit
   again.
-- A new `TEACHER_NAME` adds a second teacher, and neither can remove the other.
+- A new `TEACHER_NAME` adds a second teacher, and neither can remove the other. If their password is
+  refused, the service starts without them and logs why, unless it has no accounts yet.
 - A student who shares the teacher's address, and keeps guessing their password, keeps them from
   logging in. A session that's open still works.
 - A class has up to 200 accounts and 100 runners' keys. An exercise has 1 to 100 bugs, and a

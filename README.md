@@ -18,6 +18,10 @@ that it doesn't deserve, and the service can't tell. NOTES.md has its other limi
 
 It listens on `HOST` and `PORT` (127.0.0.1:8080), and keeps its data in the folder `DATA` (data/).
 
+To change the teacher's password, restart with the same `TEACHER_NAME` and a new `TEACHER_PASSWORD`.
+That logs them out everywhere. **After a leak, check the runners' keys too,** since they keep working
+and can read bugs' code: list them with `GET /runners`, and revoke any that you didn't make.
+
 ## A lesson
 
 ```sh
@@ -173,6 +177,7 @@ and results, and no others.
   even beside jobs that never do.
 - That taking turns changes no final score, and with one runner no final report (11).
 - That removing a student sets off the deletion of their work.
+- That a new teacher's password shuts out the old one and its tokens, and touches no student (13).
 - Races, crashes and the largest submission.
 
 Generated lessons, on generated exercises, are compared with a plain model after every step, and at

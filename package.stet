@@ -9,5 +9,7 @@ limits src/main.stet
   // A bug's code goes only to runners.
   only src/queue may use src/exercise.Exercise.broken_program
   only src/routes/runs may use src/queue.hand_out
+  // Only a start may change a teacher's account.
+  only src/teacher may use members.allowed_by_app
   // A change that skipped its proof could break a rule in src/state.stet that's only proved.
   nobody may use saved_state.Tx.skip_proof

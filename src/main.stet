@@ -17,6 +17,7 @@ import ./routes/runs
 import ./routes/students
 import ./routes/submissions
 import ./state { database }
+import ./teacher
 
 // Removing an exercise removes each student's rows in one change, so the class's size is limited.
 const store_options = saved_state.Options { members: members.Options { max_members: 200 } }
@@ -50,7 +51,7 @@ fn main() {
   http_config.validate(host)
   with saved_state.Store = database.open(store_options),
       settings.Given = settings.give(class_code) {
-    members.add_admin_from_env("TEACHER_NAME", "TEACHER_PASSWORD", database, access.teacher_role)
+    teacher.set_up()
     cores.each(config.core_count(port), _ => {
       http.serve(
         host,

@@ -97,6 +97,10 @@ pub type State {
   pub submissions: store.Table<(Text, Text), Submission, store.InMemory, SubmissionIndexes> =
     store.Table(),
   pub test_code: store.Table<(Text, Text), Map<Text, Text>> = store.Table(),
+
+  // A hash of each teacher's password, by their id, so that a start can tell whether it has
+  // changed. The library doesn't show its own.
+  pub teacher_hashes: store.Table<Text, Text> = store.Table(),
 }
 
 pub State is store.Tables
@@ -167,6 +171,7 @@ pub spec fn State.differs_only_in_results(self, earlier: State, key: (Text, Text
 pub spec fn State.differs_only_in_grading(self, earlier: State, key: (Text, Text)) -> Bool {
   identical(@exercises, earlier.exercises)
     and identical(@test_code, earlier.test_code)
+    and identical(@teacher_hashes, earlier.teacher_hashes)
     and @submissions.differs_only_at(earlier.submissions, key)
     and @submissions.row(key)?.submitted_at == earlier.submissions.row(key)?.submitted_at
 }
@@ -199,7 +204,8 @@ pub fn State.remove_student(edit self, edit tx: Tx, _student_id: Str) {
     }
   }
 
-  State { exercises, submissions: _, test_code: _ } = self  // A new table has to be listed here.
+  // A new table has to be listed here.
+  State { exercises, submissions: _, test_code: _, teacher_hashes: _ } = self
   for exercise_id in exercises.all().keys() {
     @submissions.remove((exercise_id, tx.user_id))
     @test_code.remove((exercise_id, tx.user_id))
@@ -210,7 +216,7 @@ pub State is saved_state.Stored {
   keeps_members = true
 
   fn rules(before: State, after: State, edit tx: Tx) {
-    State { exercises, submissions, test_code } = after
+    State { exercises, submissions, test_code, teacher_hashes: _ } = after
 
     by_teacher = exercises.all_changes(before.exercises, (_, _, _) => access.is_by_teacher(tx))
     kept_by_teacher = tx.keeps_rule("only the teacher can add or remove an exercise", by_teacher)

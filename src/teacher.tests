@@ -56,6 +56,17 @@ test "a password that a new teacher couldn't have stops the start, and changes n
   })
 }
 
+test "whatever fails during the start, the password ends up changed" {
+  set_time_limit(120s)
+  with_server(() => {
+    lesson = start_lesson()
+    simulate(() => restart("teacher", "a new password"))
+    expect lesson.teacher.get("/students").status() == 401
+    expect try_to_log_in("teacher", "teacher password").status() == 401
+    expect try_to_log_in("teacher", "a new password").status() == 200
+  })
+}
+
 // Aziza is a student. The others are teachers, once a start has named them and given a password.
 table Named   | setting: Str   | account: Str {
   teacher     | "teacher"      | "teacher"
