@@ -252,7 +252,7 @@ pub spec fn Suite.run_of(self, job: Job) -> Run? {
 }
 
 // When the job's last run expired, if it hasn't been handed out since.
-pub fn Suite.expiry_of(self, job: Job) -> Moment? {
+pub spec fn Suite.expiry_of(self, job: Job) -> Moment? {
   match job {
     :trial(at) => if at < @tests.size and @tests[at].trial is :expired(time) { time } else { none }
     :pairing(at, bug) => if at < @tests.size
@@ -312,10 +312,17 @@ pub fn Suite.start(edit self, job: Job, run: Run) {
   proved require @is_waiting(job)
   claim @is_started_from(old self, job, run)
 
-  started = Run { ..run, last_expiry: @expiry_of(job) }
   match job {
-    :trial(at) => @tests[at].trial = :running(started)
-    :pairing(at, bug) => @tests[at].pairings[bug] = :running(started)
+    :trial(at) => {
+      edit trial = @tests[at].trial
+      last_expiry: Moment? = if trial is :expired(time) { time } else { none }
+      trial = :running(Run { ..run, last_expiry })
+    }
+    :pairing(at, bug) => {
+      edit pairing = @tests[at].pairings[bug]
+      last_expiry: Moment? = if pairing is :expired(time) { time } else { none }
+      pairing = :running(Run { ..run, last_expiry })
+    }
   }
 }
 
