@@ -176,6 +176,7 @@ and results, and no others.
 - That overdue runs are really taken back when they fall due, and that grading comes to an end,
   even beside jobs that never do.
 - That taking turns changes no final score, and with one runner no final report (11).
+- That submissions in older data line up by `submitted_at`.
 - That removing a student sets off the deletion of their work.
 - That a new teacher's password shuts out the old one and its tokens, and touches no student (13).
 - Races, crashes and the largest submission.

@@ -60,6 +60,7 @@ fn with_plain_endings(program: Str) -> Text {
   claim every other: Str {
     (result == other.lines().join("\n")) == has_same_lines(program, other)
   } by {
+    // Each side's lines can be read back from the joined text.
     joining_keeps_lines(program.lines())
     joining_keeps_lines(other.lines())
   }
