@@ -12,23 +12,45 @@ None.
 5. Grading never stalls: while a bug is undecided, a run is waiting or a runner has one. A job
    that hangs its runner can't keep the others from their turns.
 6. A student who deletes every test that's called redundant keeps their score.
-7. A student never sees a bug's code, or another student's tests or results.
+7. A student never sees a bug's code, even a withdrawn one's, or another student's tests or results,
+   or the class's counts.
 8. A runner is sent the code that its result will count for. A bug's copy differs from the correct
    program on the bug's line, and nowhere else.
-9. A result is final, for as long as its test stays in the submission unchanged.
+9. A result is final, for as long as its test stays in the submission unchanged. So a revision of the
+   bugs loses none, and a job that has one is never run again.
 10. While a submission has a waiting job that hasn't expired, no other submission is given two runs
     before it gets one, whatever anyone submits.
 11. Taking turns changes no final score, and with one runner that answers every run, no final report.
 12. A runner's silence never counts as a result.
 13. Once the teacher's password is changed, neither the old one nor a token from it opens anything.
     Runners' keys stay.
+14. However the bugs were revised, a student's finished report catches the same bugs as if the exercise
+    had been published with just those that now count. That supposes tests that always give the same
+    answer, and leaves older data aside.
+15. A bug's number, line and replacement never change, nor do an exercise's title and program.
 
 ## Other rules
 - A program is one file, and a bug replaces one of its lines, with one or several. A bug is refused
   if its copy has the same lines as the program, or as another bug's copy, whatever their endings.
   Any other difference counts, even one of spaces alone.
 - A line ends at LF or CR LF. A broken copy keeps that ending, and any byte order mark.
-- An exercise can't be edited. Removing it, or a student, removes their tests and results.
+- Removing an exercise, or a student, removes their tests and results.
+- The teacher may revise an exercise: add a bug, withdraw or restore one, or change a hint. Each
+  revision takes effect for the whole class together, and changes no `submitted_at`.
+- An added bug gets the next number. It's refused as in publishing, also if it repeats a withdrawn
+  bug. An exercise that's full gets `too_many_bugs`, even for a bug that has another fault too.
+- Each valid test is paired with an added bug if its trial reported that line, and no trial is run
+  again. So a finished report may reopen, and a test may stop being redundant.
+- A withdrawn bug doesn't count in a report, in the scores or in an exercise's number of `bugs`. Its
+  jobs are canceled, as by a catch, and make no test stalled. The last bug that counts can't be
+  withdrawn.
+- Results on a withdrawn bug are kept, but play no part in a pairing's chance, or in whether a test is
+  redundant. So a student who drops such a test won't have its catch if the bug is restored.
+- A restored bug counts again, with the results of the tests that are unchanged, and is paired with
+  those that passed their trials meanwhile. A canceled run stays over, and its job waits again. A job
+  that had expired is still an expired one, even if it hadn't yet been taken back from its runner.
+- A new hint shows in reports at once. A request to change one has to have `hint`, even if it's null.
+- A bug's counts are of the students who are listed in the scores, and are all 0 while it's withdrawn.
 - Submissions (one student's tests for one exercise) stand in one line. One goes to the back when it's
   first made, and whenever a runner is given one of its jobs, even an expired one. Nothing else moves
   it. The line survives a restart, and submissions in older data line up by `submitted_at`.
@@ -72,15 +94,16 @@ None.
 - So can a test that reads the program's source, and it could spell out a bug's code by passing or
   failing, in spite of rule 7. Only a runner can prevent that. The teacher can't read a student's tests.
 - A runner's results stand after its key is revoked, until the student changes those tests.
-- Bugs are compared as text. One that no test could catch is accepted, and survives for everyone. Two
-  that are worded differently count as two, even if they do the same thing.
+- Bugs are compared as text. One that no test could catch is accepted, and survives for everyone until
+  it's withdrawn. Two that are worded differently count as two, even if they do the same thing.
+- A valid test in older data, whose lines weren't kept, is taken to reach every added bug.
 - A student's forgotten password can't be reset. The teacher removes them, and they join and submit
   again.
 - A new `TEACHER_NAME` adds a second teacher, and neither can remove the other. If their password is
   refused, the service starts without them and logs why, unless it has no accounts yet.
 - A student who shares the teacher's address, and keeps guessing their password, keeps them from
   logging in. A session that's open still works.
-- A class has up to 200 accounts and 100 runners' keys. An exercise has 1 to 100 bugs, and a
-  submission 1 to 200 tests with different names.
+- A class has up to 200 accounts and 100 runners' keys. An exercise has 1 to 100 bugs, counting
+  withdrawn ones, and a submission 1 to 200 tests with different names.
 - In bytes, a program may have 200,000, a title 400, a replacement 4,000, a hint 2,000, a test's name
   200 and its code 20,000. A whole submission's JSON may have 5 MiB.
