@@ -6,9 +6,11 @@ limits src/main.stet
   may read $BACKUP_SENT
   // `including` lets an operator link a subfolder to another disk, which they name in MORE_DATA.
   may edit ($DATA or data) including $MORE_DATA
-  // A bug's code goes only to runners.
+  // A bug's code goes only to runners and the teacher.
   only src/queue may use src/exercise.Exercise.broken_program
   only src/routes/runs may use src/queue.hand_out
+  only src/review may use src/exercise.Exercise.bugs_with_code
+  only src/routes/bugs may use src/review.entries
   // Only a start may change a teacher's account.
   only src/teacher may use members.allowed_by_app
   // A change that skipped its proof could break a rule in src/state.stet that's only proved.

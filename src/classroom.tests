@@ -91,6 +91,15 @@ pub fn start_short_lesson() -> Lesson {
   lesson
 }
 
+// A lesson on the program "a\nb\nc\n". Bug 0 puts "x" on line 1, and bug 1 puts "y" on line 2.
+pub fn start_abc_lesson() -> Lesson {
+  var lesson = start_lesson()
+  form = `{"title":"ABC","program":"a\nb\nc\n",`
+    + `"bugs":[{"line":1,"replacement":"x"},{"line":2,"replacement":"y"}]}`
+  lesson.exercise = "/exercises/{lesson.teacher.post("/exercises", form).text_at("id")}"
+  lesson
+}
+
 // The same lesson, as a new student has it.
 pub fn Lesson.joined_by(self, name: Str) -> Lesson { Lesson { ..self, student: join(name) } }
 

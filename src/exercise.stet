@@ -113,6 +113,9 @@ pub fn Exercise.hints(self) -> List<Hint?> {
   @bugs.map(bug => bug.hint)
 }
 
+// package.stet says who may ask for these.
+pub fn Exercise.bugs_with_code(self) -> List<Bug> { @bugs }
+
 // The copy of the program that has this bug. package.stet says who may ask for it.
 pub fn Exercise.broken_program(self, bug: Size) -> Text {
   // It's the program with all of that line's text replaced, and every other byte kept.

@@ -3,7 +3,7 @@
 import json { Json }
 import server/scenarios { Reply, TestClient, kill, move_clock, start, wait }
 import ./classroom { add_runner, join, log_in, submit, with_server }
-import ./model { Behavior, Plan, Report, Submission, Test }
+import ./model { Behavior, Entry, Plan, Report, Submission, Test }
 
 with scenarios
 
@@ -231,6 +231,19 @@ fn World.check_reports(self) {
   }
 }
 
+fn World.entries(self, exercise: Which) -> List<Entry> {
+  reports = @submissions.filter_map((owner, submission) => {
+    if owner.exercise == exercise { some(submission.report()) } else { none }
+  })
+
+  @plans[exercise].bugs().map(bug => @plans[exercise].entry(bug, reports))
+}
+
+fn World.check_review(self, exercise: Which) {
+  listed = @teacher.get("/exercises/{@exercise_ids[exercise]}/bugs")
+  expect json.decode<List<Entry>>(listed.json_at("bugs")) == @entries(exercise)
+}
+
 // This many runners take a run before the first of them answers.
 fn World.finish_grading(edit self, runners: Int) {
   loop {
@@ -282,9 +295,11 @@ test "the queue goes in the model's order, and gives the marks that running ever
     for number, step in steps {
       world.play(number, step)
       world.check_reports()
+      world.check_review(0)
     }
 
     world.finish_grading(runners)
+    for exercise in 0..2 { world.check_review(exercise) }
     for owner in world.submissions.keys() { world.check_final_marks(owner) }
   })
 }

@@ -11,6 +11,7 @@ import server/saved_state
 import ./access
 import ./privacy
 import ./routes/accounts
+import ./routes/bugs
 import ./routes/exercises
 import ./routes/runners
 import ./routes/runs
@@ -25,6 +26,7 @@ const store_options = saved_state.Options { members: members.Options { max_membe
 fn add_routes(edit router: http.Router<Text>) {
   accounts.add_routes(edit router)
   exercises.add_routes(edit router)
+  bugs.add_routes(edit router)
   submissions.add_routes(edit router)
   runners.add_routes(edit router)
   runs.add_routes(edit router)

@@ -25,6 +25,7 @@ fn set_up_customer(name: Str) -> Customer {
       "/runners/*",
       "/runs/*",
       "/students/*",
+      "/exercises/:id/bugs/*",
       "/exercises/:id/scores",
       "/exercises/:id/reports/*",
     ],

@@ -107,3 +107,31 @@ pub fn Submission.report(self) -> Report {
     stalled_tests: stalled.map(t => t.name),
   }
 }
+
+// A bug as the teacher sees it.
+pub data Entry is Json {
+  bug: Int,
+  line: Int,
+  replacement: Text,
+  hint: Text?,
+  caught: Int,
+  missed: Int,
+  unreached: Int,
+  undecided: Int,
+}
+
+// This counts as the teacher would have to without it, by opening each student's report.
+pub fn Plan.entry(self, bug: Int, reports: [Report]) -> Entry {
+  caught = reports.count(report => report.catches.any(listed => listed.bug == bug))
+  survivals = reports.flat_map(report => report.survivors.filter(listed => listed.bug == bug))
+  Entry {
+    bug,
+    line: @bug_lines[bug],
+    replacement: "bug {bug}",
+    hint: "hint {bug}",
+    caught,
+    missed: survivals.count(listed => not listed.missed_by.is_empty()),
+    unreached: survivals.count(listed => listed.missed_by.is_empty()),
+    undecided: reports.size - caught - survivals.size,
+  }
+}

@@ -1,0 +1,50 @@
+import server/scenarios
+import ../classroom { Lesson, failed, passed, reached, start_abc_lesson, with_server }
+
+with scenarios
+
+// How many students have caught the bug, missed it, not reached it, and yet to find out.
+fn counts(lesson: Lesson, bug: Int) -> List<Int> {
+  listed = lesson.teacher.get("{lesson.exercise}/bugs")
+  ["caught", "missed", "unreached", "undecided"].map(name => listed.int_at("bugs.{bug}.{name}"))
+}
+
+test "the teacher reads the bugs back, by number" {
+  with_server(() => {
+    lesson = classroom.start_lesson()
+    listed = lesson.teacher.get("{lesson.exercise}/bugs")
+    nobody = `"caught":0,"missed":0,"unreached":0,"undecided":0}`
+    expect listed.int_at("bugs.size") == 3
+    expect listed.json_at("bugs.0")
+      == `{"bug":0,"line":2,"replacement":"  if n <= 0: return -1","hint":"Try the edge.",` + nobody
+    expect listed.json_at("bugs.2") == `{"bug":2,"line":4,"replacement":"  return 2",` + nobody
+    expect lesson.teacher.get("/exercises/unknown/bugs").status() == 404
+  })
+}
+
+test "a bug's counts are of the students who are listed in the scores" {
+  with_server(() => {
+    aziza = start_abc_lesson()
+    aziza.submit(["a"])
+    for outcome in [reached([1, 2]), failed, passed] { aziza.run_next(outcome) }
+    aziza.joined_by("bobur").submit(["b"])
+    for outcome in [reached([1]), passed] { aziza.run_next(outcome) }
+    Lesson { ..aziza, student: aziza.teacher }.submit(["t"])
+    for outcome in [reached([1, 2]), failed, failed] { aziza.run_next(outcome) }
+    aziza.joined_by("charos").submit(["c"])
+    expect counts(aziza, 0) == [1, 1, 0, 1] and counts(aziza, 1) == [0, 1, 1, 1]
+
+    charos = aziza.teacher.get("/students").text_at("items.2.id")
+    expect aziza.teacher.delete("/students/{charos}").status() == 204
+    expect counts(aziza, 0) == [1, 1, 0, 0] and counts(aziza, 1) == [0, 1, 1, 0]
+  })
+}
+
+test "only the teacher may use these routes" {
+  with_server(() => {
+    lesson = start_abc_lesson()
+    for (client, status) in [(lesson.student, 403), (lesson.runner, 401)] {
+      expect client.get("{lesson.exercise}/bugs").status() == status
+    }
+  })
+}
