@@ -75,6 +75,11 @@ pub fn Lesson.finish(self, run: Reply, outcome: Str) -> Reply {
 // Takes the next run and ends it this way.
 pub fn Lesson.run_next(self, outcome: Str) { expect @finish(@take_run(), outcome).status() == 200 }
 
+// `hint` is JSON.
+pub fn Lesson.set_hint(self, bug: Int, hint: Str) -> Reply {
+  @teacher.put("{@exercise}/bugs/{bug}/hint", `{"hint":` + hint + "}")
+}
+
 pub const passed = `{"outcome":"passed"}`
 pub const failed = `{"outcome":"failed"}`
 

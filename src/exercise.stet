@@ -113,6 +113,32 @@ pub fn Exercise.hints(self) -> List<Hint?> {
   @bugs.map(bug => bug.hint)
 }
 
+pub fn Exercise.set_hint(edit self, bug: Size, hint: Hint?) {
+  proved require bug < @bug_count()
+  claim @is_hinted_from(old self, bug, hint)
+
+  @bugs[bug].hint = hint
+}
+
+pub spec fn Exercise.is_hinted_from(self, earlier: Exercise, bug: Size, hint: Hint?) -> Bool {
+  @title == earlier.title
+    and @program == earlier.program
+    and @bugs.size == earlier.bugs.size
+    and every at, was in earlier.bugs {
+      @bugs[at] == if at == bug { Bug { ..was, hint } } else { was }
+    }
+}
+
+// Whether this has all the code that `earlier` had, so that results about that still stand.
+pub fn Exercise.keeps_code_of(self, earlier: Exercise) -> Bool {
+  @title == earlier.title
+    and @program == earlier.program
+    and @bugs.size == earlier.bugs.size
+    and every at, was in earlier.bugs {
+      @bugs[at].line == was.line and @bugs[at].replacement == was.replacement
+    }
+}
+
 // package.stet says who may ask for these.
 pub fn Exercise.bugs_with_code(self) -> List<Bug> { @bugs }
 

@@ -3,7 +3,7 @@
 import json { Json }
 import server/scenarios { Reply, TestClient, kill, move_clock, start, wait }
 import ./classroom { add_runner, join, log_in, submit, with_server }
-import ./model { Behavior, Entry, Plan, Report, Submission, Test }
+import ./model { Behavior, Draft, Entry, Plan, Report, Submission, Test }
 
 with scenarios
 
@@ -15,6 +15,9 @@ data Owner { student: Student, exercise: Which }
 
 type Behaviors = List<Behavior> where 1 <= it.size <= 4
 
+// The teacher revises the first exercise, and the second has to stay as it is. A u8 picks a bug.
+type Revision = set_hint(u8, is_removed: Bool)
+
 type Step =
   | submit(Owner, Behaviors)
   | add_test(Owner, Behavior)
@@ -24,6 +27,7 @@ type Step =
   | run_next
   | runners_stall
   | crash
+  | revise(Revision)
 
 type Steps = List<Step> where it.size <= 24
 
@@ -53,8 +57,9 @@ fn publish(teacher: TestClient, plan: Plan) -> Text {
   teacher.post("/exercises", json.encode(exercise)).text_at("id")
 }
 
-fn World.new(plans: [Plan; 2]) -> World {
+fn World.new(drafts: [Draft; 2]) -> World {
   teacher = log_in("teacher")
+  plans = [Plan(drafts[0]), Plan(drafts[1])]
   World {
     teacher,
     students: [join("aziza"), join("bobur")],
@@ -180,6 +185,18 @@ fn World.submit(edit self, owner: Owner, behaviors: Behaviors) {
   }))
 }
 
+fn World.revise(edit self, number: Int, revision: Revision) {
+  bugs = "/exercises/{@exercise_ids[0]}/bugs"
+  edit plan = @plans[0]
+  :set_hint(choice, is_removed) = revision
+  bug = Int(choice) % plan.bug_lines.size
+  plan.hints[bug] = if is_removed { none } else { "hint from step {number}" }
+  reply = @teacher.put("{bugs}/{bug}/hint", `{"hint":` + json.encode(plan.hints[bug]) + "}")
+
+  for owner, edit submission in @submissions { submission.plan = @plans[owner.exercise] }
+  expect json.decode<Entry>(reply.body) == @entries(0)[bug]
+}
+
 fn World.play(edit self, number: Int, step: Step) {
   match step {
     :submit(owner, behaviors) => @submit(owner, behaviors)
@@ -207,6 +224,7 @@ fn World.play(edit self, number: Int, step: Step) {
       kill()
       start([])
     }
+    :revise(revision) => @revise(number, revision)
   }
 }
 
@@ -279,7 +297,7 @@ fn World.check_final_marks(edit self, owner: Owner) {
 type Runners = Int where 1 <= it <= 4
 
 test "the queue goes in the model's order, and gives the marks that running everything would" (
-  plans: [Plan; 2],
+  drafts: [Draft; 2],
   first: Behaviors,
   second: Behaviors,
   steps: Steps,
@@ -287,7 +305,7 @@ test "the queue goes in the model's order, and gives the marks that running ever
 ) {
   set_time_limit(5m)
   with_server(() => {
-    var world = World(plans)
+    var world = World(drafts)
 
     // The keys of their rows are in the other order, so only its place puts Bobur's first.
     world.submit(Owner { student: :bobur, exercise: 0 }, first)
@@ -306,14 +324,14 @@ test "the queue goes in the model's order, and gives the marks that running ever
 
 // With several runners, a classmate's jobs can change which of two tests reports its catch first.
 test "with one runner, Aziza's report is the same whatever Bobur's tests do" (
-  plan: Plan,
+  draft: Draft,
   hers: Behaviors,
   his: Behaviors,
   is_he_first: Bool,
 ) {
   set_time_limit(5m)
   with_server(() => {
-    var world = World([plan, plan])
+    var world = World([draft, draft])
     (alone, in_class) =
       (Owner { student: :aziza, exercise: 0 }, Owner { student: :aziza, exercise: 1 })
     world.submit(alone, hers)

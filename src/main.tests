@@ -55,8 +55,9 @@ test "no sequence of requests breaks a rule" (seed: request_search.Seed) {
 }
 
 // two_worlds can't find these routes' ids by itself.
-fn try_removals(lesson: Lesson, student: TestClient) {
+fn try_teachers_routes(lesson: Lesson, student: TestClient) {
   expect student.delete(lesson.exercise).status() == 403
+  expect student.put("{lesson.exercise}/bugs/0/hint", `{"hint":"x"}`).status() == 403
   for list in ["/runners", "/students"] {
     expect student.delete("{list}/{lesson.teacher.get(list).text_at("items.0.id")}").status() == 403
   }
@@ -71,7 +72,7 @@ test "no other student can tell what Aziza submitted" {
       () => submit(lesson.student, lesson.exercise, [("a", "code")]),
     )
 
-    try_removals(lesson, bobur)
+    try_teachers_routes(lesson, bobur)
   })
 }
 
@@ -91,7 +92,7 @@ test "no other student can tell whether Aziza's test caught a bug" {
     )
 
     lesson.run_next(passed)
-    try_removals(lesson, bobur)
+    try_teachers_routes(lesson, bobur)
   })
 }
 
@@ -120,6 +121,6 @@ test "a student can't tell what a bug's code is, even if a runner sends it back"
     }
 
     expect lesson.report().int_at("score") == 1
-    try_removals(lesson, lesson.student)
+    try_teachers_routes(lesson, lesson.student)
   })
 }

@@ -2,10 +2,18 @@
 // and calls none of the grading code.
 import json { Json }
 
-// An exercise, whose program has four lines.
-pub data Plan { bug_lines: BugLines, uses_cr_lf: Bool, ends_with_line_break: Bool }
+// An exercise as it's published. Its program has four lines.
+pub data Draft { bug_lines: BugLines, uses_cr_lf: Bool, ends_with_line_break: Bool }
 pub type BugLines = List<Line> where 1 <= it.size <= 4
 pub type Line = Int where 1 <= it <= 4
+
+// An exercise as the teacher has revised it.
+pub data Plan { draft: Draft, bug_lines: List<Line>, hints: List<Text?> }
+
+pub fn Plan.new(draft: Draft) -> Plan {
+  hints = List.filled_by(draft.bug_lines.size, bug => some("hint {bug}"))
+  Plan { draft, bug_lines: draft.bug_lines, hints }
+}
 
 pub fn Plan.bugs(self) -> List<Int> { List.filled_by(@bug_lines.size, bug => bug) }
 
@@ -13,8 +21,8 @@ pub fn Plan.bugs(self) -> List<Int> { List.filled_by(@bug_lines.size, bug => bug
 pub fn Plan.program(self, with_bug: Int?) -> Text {
   var lines: List<Text> = ["one", "two", "", "four"]
   if with_bug is some(bug) { lines[@bug_lines[bug] - 1] = "bug {bug}" }
-  line_break = if @uses_cr_lf { "\r\n" } else { "\n" }
-  lines.join(line_break) + if @ends_with_line_break { line_break } else { "" }
+  line_break = if @draft.uses_cr_lf { "\r\n" } else { "\n" }
+  lines.join(line_break) + if @draft.ends_with_line_break { line_break } else { "" }
 }
 
 // How a test behaves. Its code is this, as JSON.
@@ -64,7 +72,7 @@ pub fn Submission.rank(self, t: Test, with_bug: Int?) -> (F64, Int) {
 }
 
 pub data Catch { bug: Int, by: Text }
-pub data Survivor { bug: Int, line: Int, missed_by: List<Text>, hint: Text }
+pub data Survivor { bug: Int, line: Int, missed_by: List<Text>, hint: Text? }
 pub data InvalidTest { name: Text }
 
 pub data Report is Json {
@@ -89,7 +97,12 @@ pub fn Submission.report(self) -> Report {
       catches.push(Catch { bug, by: catcher.name })
     } else if are_all_tried and not open_bugs.has(bug) {
       missed_by = @tests.filter(t => t.missed(bug)).map(t => t.name)
-      survivors.push(Survivor { bug, line: @plan.bug_lines[bug], missed_by, hint: "hint {bug}" })
+      survivors.push(Survivor {
+        bug,
+        line: @plan.bug_lines[bug],
+        missed_by,
+        hint: @plan.hints[bug],
+      })
     }
   }
 
@@ -128,7 +141,7 @@ pub fn Plan.entry(self, bug: Int, reports: [Report]) -> Entry {
     bug,
     line: @bug_lines[bug],
     replacement: "bug {bug}",
-    hint: "hint {bug}",
+    hint: @hints[bug],
     caught,
     missed: survivals.count(listed => not listed.missed_by.is_empty()),
     unreached: survivals.count(listed => listed.missed_by.is_empty()),

@@ -219,14 +219,17 @@ pub State is saved_state.Stored {
     State { exercises, submissions, test_code, teacher_hashes: _ } = after
 
     by_teacher = exercises.all_changes(before.exercises, (_, _, _) => access.is_by_teacher(tx))
-    kept_by_teacher = tx.keeps_rule("only the teacher can add or remove an exercise", by_teacher)
+    kept_by_teacher =
+      tx.keeps_rule("only the teacher can add, revise or remove an exercise", by_teacher)
     proved require kept_by_teacher
 
-    // Results are about one program and its bugs, so an edit would make them wrong.
-    is_unedited =
-      exercises.all_changes(before.exercises, (_, was, now) => was is none or now is none)
-    kept_is_unedited = tx.keeps_rule("an exercise is never edited", is_unedited)
-    proved require kept_is_unedited
+    // Results are about one program and its bugs, so an edit of those would make them wrong.
+    keeps_code = exercises.all_changes(before.exercises, (_, was, now) => {
+      if was is some(earlier) and now is some(later) { later.keeps_code_of(earlier) } else { true }
+    })
+
+    kept_code = tx.keeps_rule("a title, a program and a bug's code never change", keeps_code)
+    proved require kept_code
 
     only_own_code =
       test_code.all_changes(before.test_code, (key, _, _) => after.may_change(tx, key))

@@ -1,9 +1,10 @@
 // These tests break each rule in `State.rules` on purpose. The routes never do, so nothing else
 // would notice if a rule were weakened or removed.
 import ./exercise { Bug, Title }
+import ./revisions
 import ./samples { fails_outright }
 
-fn sample(title: Title) -> Exercise { Exercise(title, "a", [Bug { line: 1, replacement: "b" }]) }
+fn sample(title: Title) -> Exercise { Exercise(title, "a\na", [Bug { line: 1, replacement: "b" }]) }
 
 // Returns whether the rules let `user_id` make this edit to a State that has the exercise "e", for
 // which Dildora has one valid test.
@@ -25,8 +26,21 @@ test "only the teacher can add or remove an exercise" {
   expect not is_allowed("aziza", state => state.exercises.remove("e"))
 }
 
-test "an exercise is never edited" {
-  expect not is_allowed("teacher", state => state.exercises.put("e", sample("Second")))
+test "a title, a program and a bug's code never change" {
+  for edited in [
+    sample("Second"),
+    Exercise("First", "c\na", [Bug { line: 1, replacement: "b" }]),
+    Exercise("First", "a\na", [Bug { line: 2, replacement: "b" }]),
+    Exercise("First", "a\na", [Bug { line: 1, replacement: "c" }]),
+  ] {
+    expect not is_allowed("teacher", state => state.exercises.put("e", edited))
+  }
+}
+
+test "only the teacher can revise an exercise" {
+  user_id = each("teacher", "dildora", "key:lab", "")
+  is_teacher = user_id == "teacher"
+  expect is_allowed(user_id, state => revisions.set_hint(edit state, "e", 0, "hint")) == is_teacher
 }
 
 fn submit_as(edit state: State, student: Str) {

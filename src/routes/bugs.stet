@@ -1,15 +1,32 @@
-// The teacher reviews an exercise's bugs.
+// The teacher reviews and revises an exercise's bugs.
+import error
 import json { Json }
-import server/http { Request, Staff }
+import server/http { Request, Response, Staff }
 import server/verbs { Verbs }
+import ../exercise { Hint }
 import ../review { Entry }
+import ../revisions
 import ../state { database }
 
-pub fn add_routes(edit router: http.Router<Text>) { router.read("GET /exercises/:id/bugs", list) }
+pub fn add_routes(edit router: http.Router<Text>) {
+  router.read("GET /exercises/:id/bugs", list)
+  router.write("PUT /exercises/:id/bugs/:bug/hint", set_hint)
+}
 
 data Entries is Json { bugs: List<Entry> }
 
 fn list(_: Staff<Text>, request: Request, id: Str) -> Entries {
   class = database.members()
   database.read(request, state => Entries { bugs: review.entries(state, class, id) })
+}
+
+// Only a null removes the hint, and not a body that has left it out.
+data NewHint is Json { hint: Hint?? }
+
+fn set_hint(teacher: Staff<Text>, request: Request, id: Str, bug: Size, new: NewHint) -> Response {
+  hint = error.check_field("hint", new.hint, "is needed, and may be null")
+  database.write(request, teacher, (state, tx) => {
+    revisions.set_hint(edit state, id, bug, hint)
+    http.json_of(200, review.entries(state, tx.members, id)[bug])
+  })
 }

@@ -45,6 +45,48 @@ test "only the teacher may use these routes" {
     lesson = start_abc_lesson()
     for (client, status) in [(lesson.student, 403), (lesson.runner, 401)] {
       expect client.get("{lesson.exercise}/bugs").status() == status
+      expect client.put("{lesson.exercise}/bugs/0/hint", `{"hint":"x"}`).status() == status
+    }
+  })
+}
+
+test "a hint can be set, changed and removed, and shows at once, but only for a survivor" {
+  with_server(() => {
+    lesson = start_abc_lesson()
+    lesson.submit(["a"])
+    lesson.run_next(reached([1]))
+    for hint in ["old", "new", "h".repeat(2_000)] {
+      expect lesson.set_hint(0, `"undecided"`).text_at("hint") == "undecided"
+      entry = lesson.set_hint(1, json.quote(hint))
+      expect entry.status() == 200 and entry.int_at("unreached") == 1
+      expect entry.body == lesson.teacher.get("{lesson.exercise}/bugs").json_at("bugs.1")
+      expect lesson.report().text_at("survivors.0.hint") == hint
+      expect not lesson.report().body.contains("undecided")
+    }
+
+    expect not lesson.set_hint(1, "null").body.contains("hint")
+    expect not lesson.report().body.contains("hint")
+  })
+}
+
+test "a hint that's refused changes nothing" {
+  with_server(() => {
+    lesson = start_abc_lesson()
+    entry = lesson.set_hint(0, `"kept"`).body
+    for body in ["\{}", `{"hint":1}`, `{"hint":"` + "h".repeat(2_001) + `"}`] {
+      expect lesson.teacher.put("{lesson.exercise}/bugs/0/hint", body).status() == 400
+    }
+
+    expect lesson.teacher.get("{lesson.exercise}/bugs").json_at("bugs.0") == entry
+  })
+}
+
+test "an unknown exercise or bug gets 404" {
+  with_server(() => {
+    lesson = start_abc_lesson()
+    unknown = ["2", "-1", "x", "9".repeat(30)].map(bug => "{lesson.exercise}/bugs/{bug}")
+    for path in unknown + ["/exercises/unknown/bugs/0"] {
+      expect lesson.teacher.put("{path}/hint", `{"hint":"x"}`).status() == 404
     }
   })
 }

@@ -1,0 +1,26 @@
+// The teacher's changes to an exercise's bugs.
+import error
+import ./exercise { Exercise, Hint }
+import ./state { State }
+
+pub fn set_hint(edit state: State, id: Str, bug: Size, hint: Hint?) {
+  claim succeeds == (old state.exercises.row(id) is some(was) and bug < was.bug_count())
+  claim if fails { identical(state, old state) }
+  claim identical(state, State { ..old state, exercises: state.exercises })
+  claim state.exercises.differs_only_at(old state.exercises, id)
+  claim if succeeds {
+    old state.exercises.row(id) is some(was)
+      and state.exercises.row(id) is some(now)
+      and now.is_hinted_from(was, bug, hint)
+  }
+
+  var exercise = exercise_with(state, id, bug)
+  exercise.set_hint(bug, hint)
+  state.exercises.put(id, exercise)
+}
+
+fn exercise_with(state: State, id: Str, bug: Size) -> Exercise {
+  exercise = error.found(state.exercises.get(id))
+  if bug >= exercise.bug_count() { fail error.not_found() }
+  exercise
+}
