@@ -24,10 +24,11 @@ fn trial_rank(trial: Trial) -> Rank {
 
 data TrackRecord { catches: Size, misses: Size, lines_reached: Size }
 
-fn record_of(t: Test) -> TrackRecord {
+// Results on a withdrawn bug play no part.
+fn record_of(t: Test, counted_bugs: [Size]) -> TrackRecord {
   TrackRecord {
-    catches: t.pairings.count(pairing => pairing is :caught),
-    misses: t.pairings.count(pairing => pairing is :missed),
+    catches: counted_bugs.count(bug => t.pairings.get(bug) is some(:caught)),
+    misses: counted_bugs.count(bug => t.pairings.get(bug) is some(:missed)),
     lines_reached: if t.trial is :passed(lines) { lines } else { 0 },
   }
 }
@@ -70,8 +71,9 @@ spec fn exact_rank(suite: Suite, job: Job) -> (Int, Int, Int) {
   expired_at: Int = suite.expiry_of(job)?.micros() else not_expired
   :pairing(at, bug) = job else return (expired_at, 0, 0)
   t = suite.tests.get(at) else return (expired_at, 1, 0)
-  catches = t.pairings.count(pairing => pairing is :caught)
-  misses = t.pairings.count(pairing => pairing is :missed)
+  counted = range_list(0, suite.bug_lines.size).filter(other => not suite.withdrawn.has(other))
+  catches = counted.count(other => t.pairings.get(other) is some(:caught))
+  misses = counted.count(other => t.pairings.get(other) is some(:missed))
     + suite.tests.count(other => other.pairings.get(bug) is some(:missed))
   lines_reached: Int = if t.trial is :passed(lines) { lines } else { 0 }
   (expired_at, exact_miss_chance(catches, misses), lines_reached)
@@ -108,7 +110,8 @@ pub fn next(suite: Suite) -> Choice? {
     }
   }
 
-  is_caught = List.filled_by(suite.bug_lines.size, bug => suite.is_caught(bug))
+  counted_bugs = suite.counted_bugs()
+  is_sought = List.filled_by(suite.bug_lines.size, bug => suite.is_sought(bug))
   escapes = List.filled_by(suite.bug_lines.size, bug => escapes_of(suite, bug))
   var best: Choice? = none
   for at, t in suite.tests {
@@ -118,7 +121,7 @@ pub fn next(suite: Suite) -> Choice? {
       best = first_of(best, Choice { job: :trial(at), rank: trial_rank(t.trial) })
     }
 
-    record = record_of(t)
+    record = record_of(t, counted_bugs)
     for bug, pairing in t.pairings {
       invariant every i in 0..=at { is_ahead_of(suite, best, :trial(i)) }
       invariant every i in 0..at {
@@ -128,7 +131,7 @@ pub fn next(suite: Suite) -> Choice? {
       invariant if best is some(leader) { leader.job.position() < (at, bug) }
       invariant every j in 0..bug { is_ahead_of(suite, best, :pairing(at, j)) }
 
-      if pairing is :untried | :expired(_) and not is_caught[bug] {
+      if pairing is :untried | :expired(_) and is_sought[bug] {
         rank = pairing_rank(pairing, record, escapes[bug])
         best = first_of(best, Choice { job: :pairing(at, bug), rank })
       }

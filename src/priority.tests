@@ -40,3 +40,17 @@ test "nothing is left to run once each bug is caught or out of reach" {
   suite.record_pairing(0, 0, fails_outright)
   expect next(suite) is none
 }
+
+test "a withdrawn bug has no jobs, and its results neither help a test nor set it back" {
+  var suite = sample()
+  for at in 0..2 { suite.record_trial(at, passes([2, 4])) }
+  if each(true, false) {
+    suite.record_pairing(0, 0, passes([]))
+  } else {
+    suite.record_pairing(1, 0, fails_outright)
+  }
+
+  expect next(suite)?.job is some(:pairing(1, _))
+  suite.withdraw(0, Moment.epoch())
+  expect next(suite)?.job == :pairing(0, 1)
+}

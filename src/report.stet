@@ -19,20 +19,24 @@ pub data Report is Json {
   redundant_tests: List<Text>,
   invalid_tests: List<InvalidTest>,
   stalled_tests: List<Text>,
+  withdrawn_bugs: List<Size>,
 }
 
 // This isn't given the exercise, so it can't show a bug's code.
 pub fn Report.new(hints: [Hint?], suite: Suite) -> Report {
-  claim result.score == suite.score() and result.out_of == suite.bug_lines.size
+  claim result.score == suite.score() and result.out_of == suite.counted_bugs().size
+  claim result.withdrawn_bugs
+    == range_list(0, suite.bug_lines.size).filter(bug => suite.withdrawn.has(bug))
   claim result.finished == verdicts.is_finished(suite)
   claim result.redundant_tests == redundant_tests(suite)
   claim result.invalid_tests == invalid_tests(suite)
   claim result.stalled_tests == stalled_tests(suite)
 
-  // Each caught bug is listed once, for one point, and credited to a valid test that caught it.
+  // Each caught bug that counts is listed once, for one point, and credited to a valid test that
+  // caught it.
   claim result.catches.size == result.score
   claim result.catches.map(listed => Int(listed.bug))
-    == range_list(0, suite.bug_lines.size).filter(bug => suite.has_catch(bug))
+    == range_list(0, suite.bug_lines.size).filter(bug => suite.earns_point(bug))
   claim every listed in result.catches { listed.is_earned(suite) }
 
   // So nothing gives away a bug's line or its hint while it could still be caught.
@@ -61,24 +65,26 @@ pub fn Report.new(hints: [Hint?], suite: Suite) -> Report {
       and every invalid in result.invalid_tests { invalid.name != listed.by }
   }
 
-  var catches = List<Catch>(), survivors = List<Survivor>()
+  var catches = List<Catch>(), survivors = List<Survivor>(), withdrawn_bugs = List<Size>()
   for bug in 0..suite.bug_lines.size {
     match verdicts.on_bug(suite, bug) {
       :caught => catches.push(catch_of(suite, bug))
       :surviving => survivors.push(survivor_of(hints, suite, bug))
       :undecided => {}
+      :withdrawn => withdrawn_bugs.push(bug)
     }
   }
 
   Report {
     finished: verdicts.is_finished(suite),
     score: suite.score(),
-    out_of: suite.bug_lines.size,
+    out_of: suite.counted_bugs().size,
     catches,
     survivors,
     redundant_tests: redundant_tests(suite),
     invalid_tests: invalid_tests(suite),
     stalled_tests: stalled_tests(suite),
+    withdrawn_bugs,
   }
 }
 

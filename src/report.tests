@@ -39,3 +39,17 @@ test "a report isn't finished while a test awaits its trial, even if every bug i
   for bug in 0..3 { suite.record_pairing(0, bug, fails_outright) }
   expect report_on(suite).score == 3 and not report_on(suite).finished
 }
+
+test "a withdrawn bug is only listed as that, whether it was caught, missed or still to be run" {
+  var suite = sample()
+  suite.record_trial(0, passes([2, 4]))
+  suite.record_trial(1, passes([4]))
+  suite.record_pairing(1, 1, fails_outright)
+  if each(true, false) { suite.record_pairing(0, 0, each(fails_outright, passes([]))) }
+  for bug in [2, 0] { suite.withdraw(bug, Moment.epoch()) }
+
+  report = report_on(suite)
+  expect report.finished and report.score == 1 and report.out_of == 1
+  expect report.catches == [Catch { bug: 1, by: "b" }] and report.survivors == []
+  expect report.redundant_tests == ["a"] and report.withdrawn_bugs == [0, 2]
+}

@@ -19,20 +19,20 @@ pub data Entry is Json {
   undecided: Size,
 }
 
-// How one student has done on one bug.
+// How one student has done on one bug. There's none while the bug is withdrawn.
 type Finding = caught | missed | unreached | undecided
 
-fn finding_on(suite: Suite, bug: Size) -> Finding {
+fn finding_on(suite: Suite, bug: Size) -> Finding? {
   require bug < suite.bug_lines.size
   spec verdict = verdicts.on_bug(suite, bug)
   spec is_reached = any t in suite.tests {
     t.trial is :passed(_) and t.pairings[bug] is not :unreached
   }
 
-  claim (result is :caught) == (verdict is :caught)
-  claim (result is :missed) == (verdict is :surviving and is_reached)
-  claim (result is :unreached) == (verdict is :surviving and not is_reached)
-  claim (result is :undecided) == (verdict is :undecided)
+  claim (result is some(:caught)) == (verdict is :caught)
+  claim (result is some(:missed)) == (verdict is :surviving and is_reached)
+  claim (result is some(:unreached)) == (verdict is :surviving and not is_reached)
+  claim (result is some(:undecided)) == (verdict is :undecided)
 
   match verdicts.on_bug(suite, bug) {
     :caught => :caught
@@ -42,6 +42,7 @@ fn finding_on(suite: Suite, bug: Size) -> Finding {
       :unreached
     }
     :undecided => :undecided
+    :withdrawn => none
   }
 }
 
@@ -53,7 +54,7 @@ pub fn entries(state: State, class: Members, exercise_id: Str) -> List<Entry> {
     // The scores leave out a teacher, and a removed student whose work is still to be deleted.
     if not (class.get(row.key().1) is some(member) and access.is_student(member)) { continue }
     suite = row.value().suite
-    for bug in 0..bugs.size { findings[bug].push(finding_on(suite, bug)) }
+    for bug in 0..bugs.size { findings[bug].push(finding_on(suite, bug) else continue) }
   }
 
   List.filled_by(bugs.size, number => entry_of(number, bugs[number], findings[number]))

@@ -35,9 +35,15 @@ pub type Pairing = unreached | untried | running(Run) | missed | caught | expire
 pub data Test { id: TestId, trial: Trial, pairings: List<Pairing> }
 
 // A bug is known by its position in the exercise, which is also its position in `bug_lines` and in
-// each test's `pairings`.
-pub type Suite { pub readonly bug_lines: List<Line>, pub readonly tests: List<Test> = [] }
+// each test's `pairings`. One that's `withdrawn` is paired like any other and keeps its results, so
+// that it can be restored, but none of its jobs is wanted.
+pub type Suite {
+  pub readonly bug_lines: List<Line>,
+  pub readonly tests: List<Test> = [],
+  pub readonly withdrawn: List<Size> = [],
+}
   claim every t in @tests { t.pairings.size == @bug_lines.size }
+  claim every bug in @withdrawn { bug < @bug_lines.size }
 
   // allow(slow-guard): only the store reads a suite, and a submission has at most `max_tests`.
   claim every i in 0..@tests.size {
@@ -56,19 +62,40 @@ pub type Suite { pub readonly bug_lines: List<Line>, pub readonly tests: List<Te
       or every t in @tests { t.pairings.get(bug) is not some(:caught) }
   }
 
+  // Nor on one that has been withdrawn.
+  // allow(slow-guard): this looks at each pairing once at most.
+  claim every bug in @withdrawn {
+    every t in @tests { t.pairings.get(bug) is not some(:running(_)) }
+  }
+
 pub Suite is store.Row
 
-pub fn Suite.new(take bug_lines: List<Line>) -> Suite {
-  claim result.bug_lines == old bug_lines and result.tests.is_empty()
+pub fn Suite.new(take bug_lines: List<Line>, take withdrawn: List<Size> = []) -> Suite {
+  proved require every bug in withdrawn { bug < bug_lines.size }
+  claim result.bug_lines == old bug_lines and result.withdrawn == old withdrawn
+  claim result.tests.is_empty()
 
-  Suite { bug_lines }
+  Suite { bug_lines, withdrawn }
+}
+
+pub fn Suite.counts(self, bug: Size) -> Bool { not @withdrawn.has(bug) }
+
+pub fn Suite.counted_bugs(self) -> List<Size> {
+  claim result == range_list(0, @bug_lines.size).filter(bug => not @withdrawn.has(bug))
+
+  var counted = List<Size>()
+  for bug in 0..@bug_lines.size {
+    if @counts(bug) { counted.push(bug) }
+  }
+
+  counted
 }
 
 // Replaces the tests with these.
 pub fn Suite.submit(edit self, ids: [TestId]) {
   proved require has_distinct_names(ids)
 
-  claim @bug_lines == old @bug_lines and @tests.size == ids.size
+  claim @has_bugs_of(old self) and @tests.size == ids.size
   claim every at, t in @tests { t.id == ids[at] }
   claim @carries_over(old @tests)
 
@@ -119,6 +146,7 @@ pub spec fn Suite.is_after_trial(self, earlier: Suite, at: Size, outcome: Outcom
 
 pub fn Suite.record_pairing(edit self, at: Size, bug: Size, outcome: Outcome) {
   proved require at < @tests.size and bug < @bug_lines.size and @tests[at].pairings[bug].is_open()
+  proved require @counts(bug)
   claim @is_after_pairing(old self, at, bug, outcome)
 
   // A bug counts once, however many tests catch it.
@@ -139,8 +167,8 @@ pub fn Suite.record_pairing(edit self, at: Size, bug: Size, outcome: Outcome) {
   proof count_differs_at(
     range_list(0, @bug_lines.size),
     bug,
-    b => @has_catch(b),
-    b => (old self).has_catch(b),
+    b => @earns_point(b),
+    b => (old self).earns_point(b),
   )
 }
 
@@ -173,8 +201,12 @@ pub spec fn Suite.is_after_pairing(
     }
 }
 
+spec fn Suite.has_bugs_of(self, other: Suite) -> Bool {
+  @bug_lines == other.bug_lines and @withdrawn == other.withdrawn
+}
+
 spec fn Suite.has_tests_of(self, other: Suite) -> Bool {
-  @bug_lines == other.bug_lines
+  @has_bugs_of(other)
     and @tests.size == other.tests.size
     and every at, t in @tests { t.id == other.tests[at].id }
 }
@@ -204,16 +236,74 @@ pub fn Suite.is_caught(self, bug: Size) -> Bool {
   @tests.any(t => t.pairings[bug] is :caught)
 }
 
+pub spec fn Suite.earns_point(self, bug: Int) -> Bool {
+  @has_catch(bug) and not @withdrawn.has(bug)
+}
+
+// Whether a run on this bug could still earn a point.
+pub fn Suite.is_sought(self, bug: Size) -> Bool {
+  proved require bug < @bug_lines.size
+  claim result == (not @has_catch(bug) and not @withdrawn.has(bug))
+
+  @counts(bug) and not @is_caught(bug)
+}
+
 pub fn Suite.score(self) -> Size {
-  claim result == range_list(0, @bug_lines.size).count(bug => @has_catch(bug))
+  claim result == range_list(0, @bug_lines.size).count(bug => @earns_point(bug))
   claim result <= @bug_lines.size
 
   var caught = 0
   for bug in 0..@bug_lines.size {
-    if @is_caught(bug) { caught += 1 }
+    if @counts(bug) and @is_caught(bug) { caught += 1 }
   }
 
   caught
+}
+
+// ## Revisions
+
+// Stops the bug counting, and cancels its runs.
+pub fn Suite.withdraw(edit self, bug: Size, now: Moment) {
+  require bug < @bug_lines.size
+  claim @is_withdrawn_from(old self, bug, now)
+
+  for edit t in @tests {
+    if t.pairings[bug] is :running(run) { t.pairings[bug] = run.pairing_if_canceled_at(now) }
+  }
+
+  @withdrawn.push_unique(bug)
+}
+
+// A run that's overdue has expired, even if it hasn't been taken back yet.
+fn Run.pairing_if_canceled_at(self, now: Moment) -> Pairing {
+  claim result == if @expires_at <= now { :expired(@expires_at) } else { @pairing_before() }
+
+  if @expires_at <= now { :expired(@expires_at) } else { @pairing_before() }
+}
+
+// Nothing else changes.
+pub spec fn Suite.is_withdrawn_from(self, earlier: Suite, bug: Size, now: Moment) -> Bool {
+  @bug_lines == earlier.bug_lines
+    and (every b: Size { @withdrawn.has(b) == (b == bug or earlier.withdrawn.has(b)) })
+    and @tests.size == earlier.tests.size
+    and every i, t in earlier.tests {
+      @tests[i].id == t.id and @tests[i].trial == t.trial and every j, was in t.pairings {
+        @tests[i].pairings[j]
+          == if j == bug and was is :running(run) { run.pairing_if_canceled_at(now) } else { was }
+      }
+    }
+}
+
+pub fn Suite.restore(edit self, bug: Size) {
+  claim @is_restored_from(old self, bug)
+
+  @withdrawn.retain(other => other != bug)
+}
+
+pub spec fn Suite.is_restored_from(self, earlier: Suite, bug: Size) -> Bool {
+  @bug_lines == earlier.bug_lines
+    and @tests == earlier.tests
+    and every b: Size { @withdrawn.has(b) == (b != bug and earlier.withdrawn.has(b)) }
 }
 
 // ## Runs
@@ -236,6 +326,7 @@ pub spec fn Suite.is_waiting(self, job: Job) -> Bool {
     :pairing(at, bug) => at < @tests.size
       and @tests[at].pairings.get(bug) is some(:untried | :expired(_))
       and not @has_catch(bug)
+      and not @withdrawn.has(bug)
   }
 }
 
@@ -418,7 +509,7 @@ spec fn Suite.keeps_expiries_of(self, earlier: Suite) -> Bool {
 }
 
 pub spec fn Suite.has_results_of(self, other: Suite) -> Bool {
-  @bug_lines == other.bug_lines
+  @has_bugs_of(other)
     and @tests.size == other.tests.size
     and every at, t in @tests { t.has_results_of(other.tests[at]) }
 }

@@ -56,3 +56,27 @@ test "editing a test cancels its runs, and the others follow their test" {
   suite.submit([version("b", 2), version("a", 1)])
   expect suite.running() == [Running { job: :pairing(1, 1), run: run_named("a1") }]
 }
+
+test "a withdrawal cancels the runs on its bug, and only those" {
+  var suite = busy_sample()
+  suite.withdraw(1, Moment.epoch() - 1s)
+  expect run_ids(suite) == ["b2"] and suite.tests.all(t => t.pairings[1] is :untried)
+}
+
+test "a run that's overdue when its bug is withdrawn has expired" {
+  var suite = busy_sample()
+  suite.withdraw(1, Moment.epoch() + each(0s, 1s))
+  expect suite.tests.all(t => t.pairings[1] == :expired(Moment.epoch()))
+}
+
+test "a catch earns no point while its bug is withdrawn, however often that was asked for" {
+  var suite = sample()
+  suite.record_trial(0, passes([2]))
+  suite.record_pairing(0, 0, fails_outright)
+  before = suite
+  for _ in 0..2 { suite.withdraw(0, Moment.epoch()) }
+  expect suite.score() == 0 and suite.counted_bugs() == [1, 2]
+
+  suite.restore(0)
+  expect suite == before
+}

@@ -1,17 +1,21 @@
 // What a suite's results say about each bug and each test.
 import ./suite { Suite, Test, TestId, has_distinct_names }
 
-pub type Verdict = caught | surviving | undecided
+pub type Verdict = caught | surviving | undecided | withdrawn
 
 pub fn on_bug(suite: Suite, bug: Size) -> Verdict {
   proved require bug < suite.bug_lines.size
-  claim (result is :caught) == suite.has_catch(bug)
+  claim (result is :withdrawn) == suite.withdrawn.has(bug)
+  claim (result is :caught) == suite.earns_point(bug)
 
-  // It survives just when every test is invalid, doesn't reach its line, or has run and missed it.
-  claim (result is :surviving) == every t in suite.tests {
-    t.trial is :failed(_) or (t.trial is :passed(_) and t.pairings[bug] is :unreached | :missed)
-  }
+  // One that counts survives just when every test is invalid, doesn't reach its line, or has run
+  // and missed it.
+  claim (result is :surviving)
+    == (not suite.withdrawn.has(bug) and every t in suite.tests {
+      t.trial is :failed(_) or (t.trial is :passed(_) and t.pairings[bug] is :unreached | :missed)
+    })
 
+  if not suite.counts(bug) { return :withdrawn }
   if suite.is_caught(bug) { return :caught }
 
   // Until a test has had its trial, nobody knows which lines it reaches.
@@ -24,20 +28,28 @@ pub type Standing = useful | redundant | invalid | undecided
 pub fn on_test(suite: Suite, at: Size) -> Standing {
   proved require at < suite.tests.size
   claim (result is :invalid) == (suite.tests[at].trial is :failed(_))
-  claim (result is :useful) == suite.tests[at].pairings.has(:caught)
+  claim (result is :useful) == any bug, pairing in suite.tests[at].pairings {
+    pairing is :caught and not suite.withdrawn.has(bug)
+  }
 
-  // It's redundant just when it's valid, has caught nothing, and can't catch a bug that's left.
+  // It's redundant just when it's valid, and of the bugs that count, it has caught none and can't
+  // catch one that's left.
   claim (result is :redundant)
     == (suite.tests[at].trial is :passed(_) and every bug, pairing in suite.tests[at].pairings {
-      pairing is :unreached | :missed or (pairing is not :caught and suite.has_catch(bug))
+      suite.withdrawn.has(bug)
+        or pairing is :unreached | :missed
+        or (pairing is not :caught and suite.has_catch(bug))
     })
 
   Test { trial, pairings, .. } = suite.tests[at]
   if trial is :failed(_) { return :invalid }
   if trial.is_open() { return :undecided }
-  if pairings.has(:caught) { return :useful }
   for bug, pairing in pairings {
-    if pairing.is_open() and not suite.is_caught(bug) { return :undecided }
+    if pairing is :caught and suite.counts(bug) { return :useful }
+  }
+
+  for bug, pairing in pairings {
+    if pairing.is_open() and suite.is_sought(bug) { return :undecided }
   }
 
   :redundant
@@ -51,7 +63,7 @@ pub fn is_stalled(suite: Suite, at: Size) -> Bool {
 
   Test { trial, pairings, .. } = suite.tests[at]
   for bug, pairing in pairings {
-    if pairing.has_expired() and not suite.is_caught(bug) { return true }
+    if pairing.has_expired() and suite.is_sought(bug) { return true }
   }
 
   trial.has_expired()

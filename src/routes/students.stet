@@ -44,7 +44,7 @@ fn scores(_: Staff<Text>, request: Request, id: Str, wanted: Paging) -> Page<Sco
       Score {
         student: try as_student(try class.get(student_id)),
         score: submission.suite.score(),
-        out_of: submission.suite.bug_lines.size,
+        out_of: submission.suite.counted_bugs().size,
         finished: verdicts.is_finished(submission.suite),
         submitted_at: submission.submitted_at,
       }
