@@ -75,6 +75,14 @@ pub fn Lesson.finish(self, run: Reply, outcome: Str) -> Reply {
 // Takes the next run and ends it this way.
 pub fn Lesson.run_next(self, outcome: Str) { expect @finish(@take_run(), outcome).status() == 200 }
 
+pub fn Lesson.withdraw(self, bug: Int) -> Reply {
+  @teacher.post("{@exercise}/bugs/{bug}/withdraw", "")
+}
+
+pub fn Lesson.restore(self, bug: Int) -> Reply {
+  @teacher.post("{@exercise}/bugs/{bug}/restore", "")
+}
+
 // `hint` is JSON.
 pub fn Lesson.set_hint(self, bug: Int, hint: Str) -> Reply {
   @teacher.put("{@exercise}/bugs/{bug}/hint", `{"hint":` + hint + "}")
@@ -108,12 +116,12 @@ pub fn start_abc_lesson() -> Lesson {
 // The same lesson, as a new student has it.
 pub fn Lesson.joined_by(self, name: Str) -> Lesson { Lesson { ..self, student: join(name) } }
 
-// Says which job of a short lesson this run is.
+// Says which job of a short lesson, or an ABC one, this run is.
 pub fn job_of(run: Reply) -> Text {
   name = run.text_at("test_name")
   match run.text_at("program") {
-    "0\nb\n" => "{name} on bug 0"
-    "a\n1\n" => "{name} on bug 1"
+    "0\nb\n" | "x\nb\nc\n" => "{name} on bug 0"
+    "a\n1\n" | "a\ny\nc\n" => "{name} on bug 1"
     else => "{name}'s trial"
   }
 }

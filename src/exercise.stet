@@ -15,7 +15,17 @@ pub data Bug { line: Line, replacement: Replacement, hint: Hint? = none }
 pub type Bugs = List<Bug> where 1 <= it.size <= max_bugs
 
 // The bugs are private, so that a handler can't show their code to a student by mistake.
-pub type Exercise { pub readonly title: Title, pub readonly program: Program, bugs: Bugs }
+pub type Exercise {
+  pub readonly title: Title,
+  pub readonly program: Program,
+  bugs: Bugs,
+  pub readonly withdrawn: List<Size> = [],
+}
+  claim every bug in @withdrawn { bug < @bugs.size }
+
+  // At least one bug counts.
+  claim any bug in 0..@bugs.size { not @withdrawn.has(bug) }
+
 pub Exercise is store.Row
 
 pub type Flaw = no_such_line | changes_nothing | planted_twice
@@ -23,6 +33,7 @@ pub data BadBug { position: Int, flaw: Flaw }
 
 pub fn Exercise.new(take title: Title, take program: Program, take bugs: Bugs) -> Exercise {
   claim if succeeds { result.program == old program and result.bugs == old bugs }
+  claim if succeeds { result.withdrawn.is_empty() }
 
   // No point is out of reach because its copy is correct, and no copy is worth two points.
   claim if succeeds {
@@ -86,7 +97,20 @@ proof fn joining_keeps_lines(lines: [[u8]]) {
 }
 
 pub fn Exercise.line_count(self) -> Size { @program.lines().size }
+
+// The first includes the withdrawn bugs, and the second doesn't.
 pub fn Exercise.bug_count(self) -> Size { @bugs.size }
+
+pub fn Exercise.top_score(self) -> Size {
+  claim result == range_list(0, @bugs.size).count(bug => not @withdrawn.has(bug))
+
+  var count = 0
+  for bug in 0..@bugs.size {
+    if not @withdrawn.has(bug) { count += 1 }
+  }
+
+  count
+}
 
 pub fn Exercise.bug_lines(self) -> List<Line> {
   claim @has_bugs_on(result)
@@ -101,6 +125,7 @@ pub spec fn Exercise.has_bugs_on(self, lines: [Line]) -> Bool {
 pub spec fn Exercise.differs_only_in_bug_code(self, other: Exercise) -> Bool {
   @title == other.title
     and @program == other.program
+    and @withdrawn == other.withdrawn
     and @bugs.size == other.bugs.size
     and every at, bug in @bugs {
       bug.line == other.bugs[at].line and bug.hint == other.bugs[at].hint
@@ -123,9 +148,30 @@ pub fn Exercise.set_hint(edit self, bug: Size, hint: Hint?) {
 pub spec fn Exercise.is_hinted_from(self, earlier: Exercise, bug: Size, hint: Hint?) -> Bool {
   @title == earlier.title
     and @program == earlier.program
+    and @withdrawn == earlier.withdrawn
     and @bugs.size == earlier.bugs.size
     and every at, was in earlier.bugs {
       @bugs[at] == if at == bug { Bug { ..was, hint } } else { was }
+    }
+}
+
+pub fn Exercise.has_another_that_counts(self, bug: Size) -> Bool {
+  any other in 0..@bugs.size { other != bug and not @withdrawn.has(other) }
+}
+
+pub fn Exercise.set_withdrawn(edit self, bug: Size, is_withdrawn: Bool) {
+  proved require bug < @bug_count() and (not is_withdrawn or @has_another_that_counts(bug))
+  claim @is_set_from(old self, bug, is_withdrawn)
+
+  if is_withdrawn { @withdrawn.push_unique(bug) } else { @withdrawn.retain(other => other != bug) }
+}
+
+pub spec fn Exercise.is_set_from(self, earlier: Exercise, bug: Size, is_withdrawn: Bool) -> Bool {
+  @title == earlier.title
+    and @program == earlier.program
+    and @bugs == earlier.bugs
+    and every b: Size {
+      @withdrawn.has(b) == if b == bug { is_withdrawn } else { earlier.withdrawn.has(b) }
     }
 }
 

@@ -16,7 +16,7 @@ data Owner { student: Student, exercise: Which }
 type Behaviors = List<Behavior> where 1 <= it.size <= 4
 
 // The teacher revises the first exercise, and the second has to stay as it is. A u8 picks a bug.
-type Revision = set_hint(u8, is_removed: Bool)
+type Revision = withdraw(u8) | restore(u8) | set_hint(u8, is_removed: Bool)
 
 type Step =
   | submit(Owner, Behaviors)
@@ -188,12 +188,33 @@ fn World.submit(edit self, owner: Owner, behaviors: Behaviors) {
 fn World.revise(edit self, number: Int, revision: Revision) {
   bugs = "/exercises/{@exercise_ids[0]}/bugs"
   edit plan = @plans[0]
-  :set_hint(choice, is_removed) = revision
-  bug = Int(choice) % plan.bug_lines.size
-  plan.hints[bug] = if is_removed { none } else { "hint from step {number}" }
-  reply = @teacher.put("{bugs}/{bug}/hint", `{"hint":` + json.encode(plan.hints[bug]) + "}")
+  (bug, reply) = match revision {
+    :withdraw(choice) => {
+      chosen = Int(choice) % plan.bug_lines.size
+      sent = @teacher.post("{bugs}/{chosen}/withdraw", "")
+      if plan.counted() == [chosen] {
+        expect sent.status() == 409
+        return
+      }
+
+      plan.withdrawn.add(chosen)
+      (chosen, sent)
+    }
+    :restore(choice) => {
+      chosen = Int(choice) % plan.bug_lines.size
+      _ = plan.withdrawn.swap_remove(chosen)
+      (chosen, @teacher.post("{bugs}/{chosen}/restore", ""))
+    }
+    :set_hint(choice, is_removed) => {
+      chosen = Int(choice) % plan.bug_lines.size
+      plan.hints[chosen] = if is_removed { none } else { "hint from step {number}" }
+      form = `{"hint":` + json.encode(plan.hints[chosen]) + "}"
+      (chosen, @teacher.put("{bugs}/{chosen}/hint", form))
+    }
+  }
 
   for owner, edit submission in @submissions { submission.plan = @plans[owner.exercise] }
+  _ = @cancel_pointless_runs()
   expect json.decode<Entry>(reply.body) == @entries(0)[bug]
 }
 
@@ -276,13 +297,13 @@ fn World.finish_grading(edit self, runners: Int) {
 fn World.check_final_marks(edit self, owner: Owner) {
   Submission { plan, tests } = @submissions[owner]
   report = json.decode<Report>(@read_report(owner).body)
-  caught = plan.bugs().filter(
+  caught = plan.counted().filter(
     bug => tests.any(t => t.behavior.could_catch(plan, bug) and t.behavior.notices_bug[bug])
   )
   expect report.finished and report.score == caught.size
   expect report.catches.map(listed => listed.bug) == caught
   expect report.survivors.map(listed => listed.bug)
-    == plan.bugs().filter(bug => not caught.has(bug))
+    == plan.counted().filter(bug => not caught.has(bug))
   expect report.invalid_tests.size == tests.count(t => t.behavior.is_invalid)
 
   // Each point needs one test at most, and the rest can go.

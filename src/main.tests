@@ -58,6 +58,10 @@ test "no sequence of requests breaks a rule" (seed: request_search.Seed) {
 fn try_teachers_routes(lesson: Lesson, student: TestClient) {
   expect student.delete(lesson.exercise).status() == 403
   expect student.put("{lesson.exercise}/bugs/0/hint", `{"hint":"x"}`).status() == 403
+  for verb in ["withdraw", "restore"] {
+    expect student.post("{lesson.exercise}/bugs/0/{verb}", "").status() == 403
+  }
+
   for list in ["/runners", "/students"] {
     expect student.delete("{list}/{lesson.teacher.get(list).text_at("items.0.id")}").status() == 403
   }

@@ -8,7 +8,12 @@ pub type BugLines = List<Line> where 1 <= it.size <= 4
 pub type Line = Int where 1 <= it <= 4
 
 // An exercise as the teacher has revised it.
-pub data Plan { draft: Draft, bug_lines: List<Line>, hints: List<Text?> }
+pub data Plan {
+  draft: Draft,
+  bug_lines: List<Line>,
+  hints: List<Text?>,
+  withdrawn: Set<Int> = Set(),
+}
 
 pub fn Plan.new(draft: Draft) -> Plan {
   hints = List.filled_by(draft.bug_lines.size, bug => some("hint {bug}"))
@@ -16,6 +21,7 @@ pub fn Plan.new(draft: Draft) -> Plan {
 }
 
 pub fn Plan.bugs(self) -> List<Int> { List.filled_by(@bug_lines.size, bug => bug) }
+pub fn Plan.counted(self) -> List<Int> { @bugs().filter(bug => not @withdrawn.has(bug)) }
 
 // The correct program, or the copy that has this bug.
 pub fn Plan.program(self, with_bug: Int?) -> Text {
@@ -58,6 +64,7 @@ pub data Submission { plan: Plan, tests: List<Test> }
 pub fn Submission.wants(self, t: Test, with_bug: Int?) -> Bool {
   bug = with_bug else return not t.is_tried()
   t.is_tried()
+    and not @plan.withdrawn.has(bug)
     and t.behavior.could_catch(@plan, bug)
     and not t.finished.has(bug)
     and not @tests.any(other => other.caught(bug))
@@ -66,8 +73,9 @@ pub fn Submission.wants(self, t: Test, with_bug: Int?) -> Bool {
 // Among this submission's jobs, the lowest goes first.
 pub fn Submission.rank(self, t: Test, with_bug: Int?) -> (F64, Int) {
   bug = with_bug else return (-1.0, 0)
-  catches = @plan.bugs().count(other => t.caught(other))
-  misses = @plan.bugs().count(other => t.missed(other)) + @tests.count(other => other.missed(bug))
+  catches = @plan.counted().count(other => t.caught(other))
+  misses =
+    @plan.counted().count(other => t.missed(other)) + @tests.count(other => other.missed(bug))
   (-F64(catches + 1) / F64(catches + misses + 2), t.behavior.lines().size)
 }
 
@@ -84,10 +92,11 @@ pub data Report is Json {
   redundant_tests: List<Text>,
   invalid_tests: List<InvalidTest>,
   stalled_tests: List<Text>,
+  withdrawn_bugs: List<Int>,
 }
 
 pub fn Submission.report(self) -> Report {
-  bugs = @plan.bugs()
+  bugs = @plan.counted()
   are_all_tried = @tests.all(t => t.is_tried())
   open_bugs = bugs.filter(bug => @tests.any(t => @wants(t, bug)))
 
@@ -118,6 +127,7 @@ pub fn Submission.report(self) -> Report {
     redundant_tests: idle.filter(t => not t.behavior.is_invalid).map(t => t.name),
     invalid_tests: tried.filter(t => t.behavior.is_invalid).map(t => InvalidTest { name: t.name }),
     stalled_tests: stalled.map(t => t.name),
+    withdrawn_bugs: @plan.withdrawn.keys().sorted(),
   }
 }
 
@@ -127,6 +137,7 @@ pub data Entry is Json {
   line: Int,
   replacement: Text,
   hint: Text?,
+  withdrawn: Bool,
   caught: Int,
   missed: Int,
   unreached: Int,
@@ -142,9 +153,12 @@ pub fn Plan.entry(self, bug: Int, reports: [Report]) -> Entry {
     line: @bug_lines[bug],
     replacement: "bug {bug}",
     hint: @hints[bug],
+    withdrawn: @withdrawn.has(bug),
     caught,
     missed: survivals.count(listed => not listed.missed_by.is_empty()),
     unreached: survivals.count(listed => listed.missed_by.is_empty()),
-    undecided: reports.size - caught - survivals.size,
+    undecided: reports.count(report => not report.withdrawn_bugs.has(bug))
+      - caught
+      - survivals.size,
   }
 }

@@ -13,6 +13,7 @@ pub data Entry is Json {
   line: Int,
   replacement: Text,
   hint: Text?,
+  withdrawn: Bool,
   caught: Size,
   missed: Size,
   unreached: Size,
@@ -48,7 +49,8 @@ fn finding_on(suite: Suite, bug: Size) -> Finding? {
 
 // One for each of the exercise's bugs, by number.
 pub fn entries(state: State, class: Members, exercise_id: Str) -> List<Entry> {
-  bugs = error.found(state.exercises.read(exercise_id, found => found.bugs_with_code()))
+  exercise = error.found(state.exercises.get(exercise_id))
+  bugs = exercise.bugs_with_code()
   var findings = List.filled(bugs.size, List<Finding>())
   for row in state.submissions.all().under(exercise_id) {
     // The scores leave out a teacher, and a removed student whose work is still to be deleted.
@@ -57,15 +59,18 @@ pub fn entries(state: State, class: Members, exercise_id: Str) -> List<Entry> {
     for bug in 0..bugs.size { findings[bug].push(finding_on(suite, bug) else continue) }
   }
 
-  List.filled_by(bugs.size, number => entry_of(number, bugs[number], findings[number]))
+  List.filled_by(bugs.size, number => {
+    entry_of(number, bugs[number], exercise.withdrawn.has(number), findings[number])
+  })
 }
 
-fn entry_of(number: Size, bug: Bug, findings: [Finding]) -> Entry {
+fn entry_of(number: Size, bug: Bug, withdrawn: Bool, findings: [Finding]) -> Entry {
   Entry {
     bug: number,
     line: bug.line,
     replacement: bug.replacement,
     hint: bug.hint,
+    withdrawn,
     caught: findings.count(finding => finding is :caught),
     missed: findings.count(finding => finding is :missed),
     unreached: findings.count(finding => finding is :unreached),

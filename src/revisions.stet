@@ -1,7 +1,32 @@
-// The teacher's changes to an exercise's bugs.
+// The teacher's changes to an exercise's bugs. Each reaches every submission in the same change,
+// and moves none of them in line.
 import error
 import ./exercise { Exercise, Hint }
 import ./state { State }
+
+pub fn withdraw(edit state: State, id: Str, bug: Size, now: Moment) {
+  var exercise = exercise_with(state, id, bug)
+  if exercise.withdrawn.has(bug) { return }
+  if not exercise.has_another_that_counts(bug) {
+    fail error.conflict("that's the only bug that still counts", code: "last_bug")
+  }
+
+  exercise.set_withdrawn(bug, true)
+  state.exercises.put(id, exercise)
+  for key in state.submissions.keys_in(:under(id)) {
+    _ = state.submissions.update(key, submission => submission.suite.withdraw(bug, now))
+  }
+}
+
+pub fn restore(edit state: State, id: Str, bug: Size) {
+  var exercise = exercise_with(state, id, bug)
+  if not exercise.withdrawn.has(bug) { return }
+  exercise.set_withdrawn(bug, false)
+  state.exercises.put(id, exercise)
+  for key in state.submissions.keys_in(:under(id)) {
+    _ = state.submissions.update(key, submission => submission.suite.restore(bug))
+  }
+}
 
 pub fn set_hint(edit state: State, id: Str, bug: Size, hint: Hint?) {
   claim succeeds == (old state.exercises.row(id) is some(was) and bug < was.bug_count())

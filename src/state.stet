@@ -133,11 +133,12 @@ pub fn State.submit(edit self, tx: Tx, exercise_id: Str, code: Map<Text, Text>) 
     }
   }
 
-  bug_lines = error.found(@exercises.read(exercise_id, found => found.bug_lines()))
+  empty =
+    error.found(@exercises.read(exercise_id, found => Suite(found.bug_lines(), found.withdrawn)))
   key: (Text, Text) = (exercise_id, tx.user_id)
   earlier = @submissions.get(key)
   place = earlier?.place() else @back_of_line()
-  var suite = earlier?.suite else Suite(bug_lines)
+  var suite = earlier?.suite else empty
   suite.submit(code.map((name, text) => TestId { name, digest: sha256.sha256(text) }))
   @submissions.put(key, Submission { suite, submitted_at: tx.now, saved_place: place })
   @test_code.put(key, code)
@@ -266,6 +267,9 @@ pub spec fn State.is_consistent(self) -> Bool {
     if @submissions.row(key) is some(submission) {
       @exercises.row(key.0) is some(exercise)
         and exercise.has_bugs_on(submission.suite.bug_lines)
+        and (every bug: Size {
+          submission.suite.withdrawn.has(bug) == exercise.withdrawn.has(bug)
+        })
         and @test_code.row(key) is some(code)
         and is_code_of(submission.suite, code)
     } else {

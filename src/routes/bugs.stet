@@ -10,6 +10,8 @@ import ../state { database }
 
 pub fn add_routes(edit router: http.Router<Text>) {
   router.read("GET /exercises/:id/bugs", list)
+  router.write("POST /exercises/:id/bugs/:bug/withdraw", withdraw)
+  router.write("POST /exercises/:id/bugs/:bug/restore", restore)
   router.write("PUT /exercises/:id/bugs/:bug/hint", set_hint)
 }
 
@@ -18,6 +20,20 @@ data Entries is Json { bugs: List<Entry> }
 fn list(_: Staff<Text>, request: Request, id: Str) -> Entries {
   class = database.members()
   database.read(request, state => Entries { bugs: review.entries(state, class, id) })
+}
+
+fn withdraw(teacher: Staff<Text>, request: Request, id: Str, bug: Size) -> Response {
+  database.write(request, teacher, (state, tx) => {
+    revisions.withdraw(edit state, id, bug, tx.now)
+    http.json_of(200, review.entries(state, tx.members, id)[bug])
+  })
+}
+
+fn restore(teacher: Staff<Text>, request: Request, id: Str, bug: Size) -> Response {
+  database.write(request, teacher, (state, tx) => {
+    revisions.restore(edit state, id, bug)
+    http.json_of(200, review.entries(state, tx.members, id)[bug])
+  })
 }
 
 // Only a null removes the hint, and not a body that has left it out.

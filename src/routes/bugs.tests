@@ -13,7 +13,7 @@ test "the teacher reads the bugs back, by number" {
   with_server(() => {
     lesson = classroom.start_lesson()
     listed = lesson.teacher.get("{lesson.exercise}/bugs")
-    nobody = `"caught":0,"missed":0,"unreached":0,"undecided":0}`
+    nobody = `"withdrawn":false,"caught":0,"missed":0,"unreached":0,"undecided":0}`
     expect listed.int_at("bugs.size") == 3
     expect listed.json_at("bugs.0")
       == `{"bug":0,"line":2,"replacement":"  if n <= 0: return -1","hint":"Try the edge.",` + nobody
@@ -46,6 +46,9 @@ test "only the teacher may use these routes" {
     for (client, status) in [(lesson.student, 403), (lesson.runner, 401)] {
       expect client.get("{lesson.exercise}/bugs").status() == status
       expect client.put("{lesson.exercise}/bugs/0/hint", `{"hint":"x"}`).status() == status
+      for verb in ["withdraw", "restore"] {
+        expect client.post("{lesson.exercise}/bugs/0/{verb}", "").status() == status
+      }
     }
   })
 }
@@ -87,6 +90,26 @@ test "an unknown exercise or bug gets 404" {
     unknown = ["2", "-1", "x", "9".repeat(30)].map(bug => "{lesson.exercise}/bugs/{bug}")
     for path in unknown + ["/exercises/unknown/bugs/0"] {
       expect lesson.teacher.put("{path}/hint", `{"hint":"x"}`).status() == 404
+      for verb in ["withdraw", "restore"] {
+        expect lesson.teacher.post("{path}/{verb}", "").status() == 404
+      }
+    }
+  })
+}
+
+test "a withdrawn bug counts nobody, and its hint can still be changed" {
+  with_server(() => {
+    lesson = start_abc_lesson()
+    lesson.submit(["a"])
+    expect lesson.withdraw(0).body
+      == `{"bug":0,"line":1,"replacement":"x","withdrawn":true,`
+        + `"caught":0,"missed":0,"unreached":0,"undecided":0}`
+    expect lesson.set_hint(0, `"later"`).json_at("withdrawn") == "true"
+
+    for _ in 0..2 {
+      entry = lesson.restore(0)
+      expect entry.status() == 200 and entry.json_at("withdrawn") == "false"
+      expect entry.text_at("hint") == "later" and counts(lesson, 0) == [0, 0, 0, 1]
     }
   })
 }

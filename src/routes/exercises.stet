@@ -22,7 +22,7 @@ data NewExercise is Json { title: Title, program: Program, bugs: NewBugs }
 data Summary is Json { id: Text, title: Text, bugs: Int }
 
 fn summary_of(id: Str, exercise: Exercise) -> Summary {
-  Summary { id, title: exercise.title, bugs: exercise.bug_count() }
+  Summary { id, title: exercise.title, bugs: exercise.top_score() }
 }
 
 fn publish(teacher: Staff<Text>, request: Request, new: NewExercise) -> Response {
@@ -66,7 +66,7 @@ data Details is Json { id: Text, title: Text, bugs: Int, program: Text }
 
 fn show(_: SignedIn<Text>, request: Request, id: Str) -> Details {
   exercise = database.read(request, state => error.found(state.exercises.get(id)))
-  Details { id, title: exercise.title, bugs: exercise.bug_count(), program: exercise.program }
+  Details { id, title: exercise.title, bugs: exercise.top_score(), program: exercise.program }
 }
 
 fn remove(teacher: Staff<Text>, request: Request, id: Str) -> Response {
