@@ -1,5 +1,6 @@
 // The class's one queue of jobs. Submissions stand in a line and take turns, and jobs that have
 // expired come after all the others.
+import bitset { BitSet }
 import error
 import json { Json }
 import server/saved_state { Tx }
@@ -219,7 +220,11 @@ pub fn record(edit state: State, tx: Tx, run_id: Str, sent: RunResult) -> List<T
   running_before = run_ids(suite)
   match held.running.job {
     :trial(at) => {
-      if sent.outcome is :passed { check_lines(sent.lines, exercise_of(state, held.key)) }
+      if sent.outcome is :passed {
+        lines = checked_lines(sent.lines, exercise_of(state, held.key))
+        state.reached_lines.put((held.key.0, held.key.1, suite.tests[at].id.name), lines)
+      }
+
       suite.record_trial(at, sent.to_outcome())
     }
     :pairing(at, bug) => suite.record_pairing(at, bug, sent.to_outcome())
@@ -240,7 +245,7 @@ spec fn RunResult.is_allowed_for(self, job: Job, state: State, key: (Text, Text)
 }
 
 // A runner that forgot the lines, or sent another file's, would make bugs survive unfairly.
-fn check_lines(sent: List<Line>?, exercise: Exercise) {
+fn checked_lines(sent: List<Line>?, exercise: Exercise) -> BitSet {
   lines = error.check_field("lines", sent, "is needed when a test passes on the correct program")
   line_count = exercise.line_count()
   error.check(
@@ -248,6 +253,8 @@ fn check_lines(sent: List<Line>?, exercise: Exercise) {
     "a line is past the program's last",
     code: "no_such_line",
   )
+
+  BitSet.of(lines.map(line => Size(line)))
 }
 
 // A test framework usually puts the reason for a failure last.

@@ -1,4 +1,5 @@
 // The stored data, and the rules that every change has to follow.
+import bitset { BitSet }
 import error
 import sha256
 import server/saved_state { Tx }
@@ -98,6 +99,10 @@ pub type State {
     store.Table(),
   pub test_code: store.Table<(Text, Text), Map<Text, Text>> = store.Table(),
 
+  // The lines that each valid test's trial reported, to pair it with a bug that's added later. The
+  // key is its submission's, and then its name. A test that passed in older data has no row.
+  pub reached_lines: store.Table<(Text, Text, Text), BitSet> = store.Table(),
+
   // A hash of each teacher's password, by their id, so that a start can tell whether it has
   // changed. The library doesn't show its own.
   pub teacher_hashes: store.Table<Text, Text> = store.Table(),
@@ -138,10 +143,19 @@ pub fn State.submit(edit self, tx: Tx, exercise_id: Str, code: Map<Text, Text>) 
   key: (Text, Text) = (exercise_id, tx.user_id)
   earlier = @submissions.get(key)
   place = earlier?.place() else @back_of_line()
+  ids = code.map((name, text) => TestId { name, digest: sha256.sha256(text) })
+  @forget_lines(key, tests_of(earlier), kept: ids)
   var suite = earlier?.suite else empty
-  suite.submit(code.map((name, text) => TestId { name, digest: sha256.sha256(text) }))
+  suite.submit(ids)
   @submissions.put(key, Submission { suite, submitted_at: tx.now, saved_place: place })
   @test_code.put(key, code)
+}
+
+// A test's lines go with its other results, when it's edited or dropped.
+fn State.forget_lines(edit self, key: (Text, Text), earlier: [Test], kept: [TestId]) {
+  for t in earlier {
+    if not kept.has(t.id) { @reached_lines.remove((key.0, key.1, t.id.name)) }
+  }
 }
 
 pub fn State.back_of_line(self) -> Int {
@@ -160,6 +174,16 @@ pub spec fn State.is_all_ahead_of(self, place: Int) -> Bool {
 spec fn State.keeps_work_of(self, earlier: State, key: (Text, Text)) -> Bool {
   identical(@submissions.row(key), earlier.submissions.row(key))
     and identical(@test_code.row(key), earlier.test_code.row(key))
+    and @keeps_lines_of(earlier, key)
+}
+
+spec fn State.keeps_lines_of(self, earlier: State, key: (Text, Text)) -> Bool {
+  every name: Text {
+    identical(
+      @reached_lines.row((key.0, key.1, name)),
+      earlier.reached_lines.row((key.0, key.1, name)),
+    )
+  }
 }
 
 // Whether the two differ only in one submission's suite.
@@ -193,6 +217,7 @@ pub fn State.remove_exercise(edit self, id: Str) {
   @exercises.remove(id)
   _ = @submissions.remove_range(:under(id))
   _ = @test_code.remove_range(:under(id))
+  _ = @reached_lines.remove_range(:under(id))
 }
 
 // The library calls this as the student, once their account is gone.
@@ -206,10 +231,11 @@ pub fn State.remove_student(edit self, edit tx: Tx, _student_id: Str) {
   }
 
   // A new table has to be listed here.
-  State { exercises, submissions: _, test_code: _, teacher_hashes: _ } = self
+  State { exercises, submissions: _, test_code: _, reached_lines: _, teacher_hashes: _ } = self
   for exercise_id in exercises.all().keys() {
     @submissions.remove((exercise_id, tx.user_id))
     @test_code.remove((exercise_id, tx.user_id))
+    _ = @reached_lines.remove_range(:under((exercise_id, tx.user_id)))
   }
 }
 
@@ -217,7 +243,7 @@ pub State is saved_state.Stored {
   keeps_members = true
 
   fn rules(before: State, after: State, edit tx: Tx) {
-    State { exercises, submissions, test_code, teacher_hashes: _ } = after
+    State { exercises, submissions, test_code, reached_lines, teacher_hashes: _ } = after
 
     by_teacher = exercises.all_changes(before.exercises, (_, _, _) => access.is_by_teacher(tx))
     kept_by_teacher =
@@ -250,6 +276,10 @@ pub State is saved_state.Stored {
 
     // A proof doesn't know which kind of key a route takes, so this one is only checked.
     tx.guard_rule("only a runner can give a test a result", only_by_runners)
+
+    lines_by_runners = access.is_by_runner(tx)
+      or reached_lines.all_changes(before.reached_lines, (_, _, now) => now is none)
+    tx.guard_rule("only a runner can say which lines a test reached", lines_by_runners)
 
     // These are proved and never run, since they'd slow down each result that a runner sends.
     if not tx.skips_proof {

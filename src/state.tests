@@ -81,3 +81,9 @@ test "only a runner can give a test a result" {
     _ = state.submissions.update(("e", "aziza"), row => row.suite.record_trial(0, :passed(Set())))
   })
 }
+
+test "only a runner can say which lines a test reached" {
+  user_id = each("key:lab", "dildora", "teacher", "")
+  is_kept = is_allowed(user_id, state => state.reached_lines.put(("e", "dildora", "a"), BitSet()))
+  expect is_kept == (user_id == "key:lab")
+}

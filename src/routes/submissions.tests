@@ -1,5 +1,5 @@
-import server/scenarios { stored_rows }
-import ../classroom { join, log_in, publish, with_server }
+import server/scenarios { becomes_true, stored_rows }
+import ../classroom { join, log_in, publish, reached, with_server }
 
 with scenarios
 
@@ -47,5 +47,23 @@ test "submitting again and again under new idempotency keys stores nothing more"
     }
 
     expect row_counts.size == 1
+  })
+}
+
+test "a valid test's lines are kept until it's edited or dropped, or its student or exercise goes" {
+  with_server(() => {
+    aziza = classroom.start_lesson()
+    aziza.joined_by("bobur").submit(["kept"])
+    aziza.submit(["kept", "edited", "dropped", "invalid"])
+    for _ in 0..4 { aziza.run_next(reached([1])) }
+    aziza.run_next(`{"outcome":"failed","lines":[1]}`)
+    expect stored_rows("reached_lines").size == 4
+
+    _ = classroom.submit(aziza.student, aziza.exercise, [("edited", "new"), ("kept", "kept")])
+    expect stored_rows("reached_lines").size == 2
+    _ = aziza.teacher.delete("/students/{aziza.teacher.get("/students").text_at("items.0.id")}")
+    expect becomes_true(1m, () => stored_rows("reached_lines").size == 1)
+    _ = aziza.teacher.delete(aziza.exercise)
+    expect stored_rows("reached_lines").is_empty()
   })
 }
