@@ -75,6 +75,11 @@ pub fn Lesson.finish(self, run: Reply, outcome: Str) -> Reply {
 // Takes the next run and ends it this way.
 pub fn Lesson.run_next(self, outcome: Str) { expect @finish(@take_run(), outcome).status() == 200 }
 
+pub fn Lesson.add_bug(self, line: Int, replacement: Str) -> Reply {
+  form = json.object().put("line", line).put("replacement", replacement).finish()
+  @teacher.post("{@exercise}/bugs", form)
+}
+
 pub fn Lesson.withdraw(self, bug: Int) -> Reply {
   @teacher.post("{@exercise}/bugs/{bug}/withdraw", "")
 }
@@ -122,6 +127,7 @@ pub fn job_of(run: Reply) -> Text {
   match run.text_at("program") {
     "0\nb\n" | "x\nb\nc\n" => "{name} on bug 0"
     "a\n1\n" | "a\ny\nc\n" => "{name} on bug 1"
+    "a\nb\nz\n" => "{name} on bug 2"
     else => "{name}'s trial"
   }
 }

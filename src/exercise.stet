@@ -66,6 +66,34 @@ pub fn Exercise.new(take title: Title, take program: Program, take bugs: Bugs) -
   Exercise { title, program, bugs }
 }
 
+// Gives the bug the next number.
+pub fn Exercise.add_bug(edit self, bug: Bug) {
+  proved require @bug_count() < max_bugs
+  claim if succeeds { @is_added_to(old self, bug) } else { self == old self }
+
+  // It's refused just as it would have been in publishing, even if the bug it repeats is withdrawn.
+  claim succeeds == bug.is_new(@program, earlier: old @bugs)
+
+  position = @bugs.size
+  if bug.line > @line_count() { fail BadBug { position, flaw: :no_such_line } }
+  broken = with_plain_endings(bug.planted_in(@program))
+  if broken == with_plain_endings(@program) { fail BadBug { position, flaw: :changes_nothing } }
+  for other in @bugs {
+    if broken == with_plain_endings(other.planted_in(@program)) {
+      fail BadBug { position, flaw: :planted_twice }
+    }
+  }
+
+  @bugs.push(bug)
+}
+
+pub spec fn Exercise.is_added_to(self, earlier: Exercise, bug: Bug) -> Bool {
+  @title == earlier.title
+    and @program == earlier.program
+    and @withdrawn == earlier.withdrawn
+    and @bugs == earlier.bugs + [bug]
+}
+
 // Drops what isn't part of any line: a byte order mark, the CR of each CR LF, and the last ending.
 fn with_plain_endings(program: Str) -> Text {
   claim every other: Str {
@@ -179,7 +207,7 @@ pub spec fn Exercise.is_set_from(self, earlier: Exercise, bug: Size, is_withdraw
 pub fn Exercise.keeps_code_of(self, earlier: Exercise) -> Bool {
   @title == earlier.title
     and @program == earlier.program
-    and @bugs.size == earlier.bugs.size
+    and @bugs.size >= earlier.bugs.size
     and every at, was in earlier.bugs {
       @bugs[at].line == was.line and @bugs[at].replacement == was.replacement
     }

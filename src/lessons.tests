@@ -16,7 +16,7 @@ data Owner { student: Student, exercise: Which }
 type Behaviors = List<Behavior> where 1 <= it.size <= 4
 
 // The teacher revises the first exercise, and the second has to stay as it is. A u8 picks a bug.
-type Revision = withdraw(u8) | restore(u8) | set_hint(u8, is_removed: Bool)
+type Revision = add(model.Line) | withdraw(u8) | restore(u8) | set_hint(u8, is_removed: Bool)
 
 type Step =
   | submit(Owner, Behaviors)
@@ -47,7 +47,7 @@ data World {
   run_count: Int = 0,
 }
 
-data NewBug { line: Int, replacement: Text, hint: Text }
+data NewBug is Json { line: Int, replacement: Text, hint: Text }
 data NewExercise is Json { title: Text, program: Text, bugs: List<NewBug> }
 
 fn publish(teacher: TestClient, plan: Plan) -> Text {
@@ -189,6 +189,14 @@ fn World.revise(edit self, number: Int, revision: Revision) {
   bugs = "/exercises/{@exercise_ids[0]}/bugs"
   edit plan = @plans[0]
   (bug, reply) = match revision {
+    :add(line) => {
+      next = plan.bug_lines.size
+      if next == model.most_bugs { return }
+      plan.bug_lines.push(line)
+      plan.hints.push("hint {next}")
+      form = json.encode(NewBug { line, replacement: "bug {next}", hint: "hint {next}" })
+      (next, @teacher.post(bugs, form))
+    }
     :withdraw(choice) => {
       chosen = Int(choice) % plan.bug_lines.size
       sent = @teacher.post("{bugs}/{chosen}/withdraw", "")

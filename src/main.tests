@@ -16,6 +16,15 @@ fn set_up_customer(name: Str) -> Customer {
   lesson.submit(["{name} one", "{name} two"])
   for outcome in [reached([2, 4]), reached([4]), failed] { lesson.run_next(outcome) }
   _ = lesson.runner.get("/runs/{lesson.take_run().text_at("id")}")
+  for reply in [
+    lesson.add_bug(1, "pass"),
+    lesson.withdraw(3),
+    lesson.withdraw(0),
+    lesson.restore(0),
+  ] {
+    expect reply.status() < 300
+  }
+
   Customer {
     people: [lesson.student],
     staff: [lesson.teacher, lesson.runner],

@@ -31,8 +31,15 @@ pub fn Plan.program(self, with_bug: Int?) -> Text {
   lines.join(line_break) + if @draft.ends_with_line_break { line_break } else { "" }
 }
 
+// A lesson adds no bugs past this many.
+pub const most_bugs = 6
+
 // How a test behaves. Its code is this, as JSON.
-pub data Behavior is Json { is_invalid: Bool, skips_line: [Bool; 4], notices_bug: [Bool; 4] }
+pub data Behavior is Json {
+  is_invalid: Bool,
+  skips_line: [Bool; 4],
+  notices_bug: [Bool; most_bugs],
+}
 
 pub fn Behavior.lines(self) -> List<Int> { [1, 2, 3, 4].filter(line => not @skips_line[line - 1]) }
 

@@ -1,8 +1,34 @@
 // The teacher's changes to an exercise's bugs. Each reaches every submission in the same change,
 // and moves none of them in line.
 import error
-import ./exercise { Exercise, Hint }
+import ./exercise { Bug, Exercise, Hint, Line, max_bugs }
 import ./state { State }
+
+// Returns its number.
+pub fn add(edit state: State, id: Str, bug: Bug) -> Size {
+  var exercise = error.found(state.exercises.get(id))
+  number = exercise.bug_count()
+  if number >= max_bugs {
+    fail error.conflict("the exercise has no room for another bug", code: "too_many_bugs")
+  }
+
+  exercise.add_bug(bug)
+  state.exercises.put(id, exercise)
+  for key in state.submissions.keys_in(:under(id)) {
+    var submission = state.submissions.get(key) else panic("its key was just listed")
+    is_reached = submission.suite.tests.map(t => reaches(state, key, t.id.name, bug.line))
+    submission.suite.add_bug(bug.line, is_reached)
+    state.submissions.put(key, submission)
+  }
+
+  number
+}
+
+// A valid test whose lines weren't kept may reach any. If it were left out, a bug that it could
+// catch would be marked as surviving.
+fn reaches(state: State, key: (Text, Text), test_name: Str, line: Line) -> Bool {
+  state.reached_lines.read((key.0, key.1, test_name), lines => lines.has(line)) else true
+}
 
 pub fn withdraw(edit state: State, id: Str, bug: Size, now: Moment) {
   var exercise = exercise_with(state, id, bug)

@@ -1,6 +1,8 @@
 // What a revision does to the class's reports and runs.
-import server/scenarios { move_clock, wait }
+import server/saved_state
+import server/scenarios { kill, move_clock, start, wait }
 import ./classroom { Lesson, failed, job_of, passed, reached, start_abc_lesson, with_server }
+import ./samples
 
 with scenarios
 
@@ -89,4 +91,86 @@ test "a student who first submits while a bug is withdrawn is paired with it onc
     run_job(lesson, "p on bug 0", failed)
     expect marks(lesson) == (true, 1, 2)
   })
+}
+
+test "an added bug is paired with the tests that reached its line, even before a restart" {
+  with_server(() => {
+    lesson = start_abc_lesson()
+    lesson.submit(["p", "q"])
+    for outcome in [reached([1, 3]), reached([1]), passed, passed] { lesson.run_next(outcome) }
+    expect lesson.report().json_at("redundant_tests") == `["p","q"]`
+    kill()
+    start([])
+    added = lesson.add_bug(3, "z")
+    expect added.status() == 201 and added.int_at("bug") == 2 and added.int_at("undecided") == 1
+
+    report = lesson.report()
+    expect marks(lesson) == (false, 0, 3) and report.json_at("redundant_tests") == `["q"]`
+    expect report.int_at("survivors.size") == 2
+    for bug in 0..2 { expect report.int_at("survivors.{bug}.bug") == bug }
+    run_job(lesson, "p on bug 2", failed)
+    expect marks(lesson) == (true, 1, 3) and is_idle(lesson)
+  })
+}
+
+test "a trial that's running during revisions is paired with the bugs as they are when it ends" {
+  with_server(() => {
+    lesson = start_abc_lesson()
+    lesson.submit(["p"])
+    trial = lesson.take_run()
+    expect lesson.add_bug(3, "z").status() == 201 and lesson.withdraw(0).status() == 200
+    expect lesson.finish(trial, reached([1, 3])).status() == 200
+    run_job(lesson, "p on bug 2")
+    expect is_idle(lesson)
+
+    _ = lesson.restore(0)
+    run_job(lesson, "p on bug 0")
+    expect is_idle(lesson)
+  })
+}
+
+fn times_of_submitting(lesson: Lesson) -> List<Text> {
+  scores = lesson.teacher.get("{lesson.exercise}/scores")
+  [0, 1].map(at => scores.text_at("items.{at}.submitted_at"))
+}
+
+test "a revision moves nobody in line, and an added bug's hint waits until it has survived" {
+  with_server(() => {
+    aziza = start_abc_lesson()
+    bobur = aziza.joined_by("bobur")
+    bobur.submit(["b1"])
+    wait(1s)
+    aziza.submit(["a1"])
+    for _ in 0..2 { aziza.run_next(reached([3])) }
+    times = times_of_submitting(aziza)
+    wait(1s)
+
+    _ = aziza.teacher.post("{aziza.exercise}/bugs", `{"line":3,"replacement":"z","hint":"old"}`)
+    expect aziza.set_hint(2, `"new"`).status() == 200
+    for lesson in [aziza, bobur] { expect not lesson.report().body.contains("hint") }
+    for job in ["b1 on bug 2", "a1 on bug 2"] { run_job(aziza, job) }
+    for lesson in [aziza, bobur] {
+      report = lesson.report()
+      expect report.int_at("survivors.2.bug") == 2 and report.text_at("survivors.2.hint") == "new"
+    }
+
+    _ = aziza.set_hint(2, "null")
+    for lesson in [aziza, bobur] { expect not lesson.report().body.contains("hint") }
+    expect times_of_submitting(aziza) == times
+  })
+}
+
+test "a valid test in older data is taken to reach an added bug, and an invalid one isn't" {
+  var state = State {}
+  state.exercises.insert("e", Exercise("Title", "a\nb", [Bug { line: 1, replacement: "x" }]))
+  code: Map<Text, Text> = Map.of_pairs([("valid", "1"), ("invalid", "2"), ("untried", "3")])
+  state.submit(saved_state.fake_tx("aziza", Moment.epoch()), "e", code)
+  expect state.submissions.update(("e", "aziza"), row => {
+    row.suite.record_trial(0, samples.passes([1]))
+    row.suite.record_trial(1, samples.fails_outright)
+  })
+
+  expect add(edit state, "e", Bug { line: 2, replacement: "y" }) == 1
+  tests = state.submissions.get(("e", "aziza"))?.suite.tests else panic("it was submitted")
+  expect tests.map(t => t.pairings[1]) == [:untried, :unreached, :unreached]
 }

@@ -270,8 +270,9 @@ pub State is saved_state.Stored {
 
     only_by_runners = access.is_by_runner(tx)
       or submissions.all_changes(before.submissions, (_, was, now) => {
-        tests_of(now)
-          .all(t => t.trial is :untried or tests_of(was).any(earlier => t.has_results_of(earlier)))
+        tests_of(now).all(
+          t => t.trial is :untried or tests_of(was).any(earlier => t.adds_no_result_to(earlier))
+        )
       })
 
     // A proof doesn't know which kind of key a route takes, so this one is only checked.

@@ -41,6 +41,9 @@ test "only the teacher can revise an exercise" {
   user_id = each("teacher", "dildora", "key:lab", "")
   is_teacher = user_id == "teacher"
   expect is_allowed(user_id, state => revisions.set_hint(edit state, "e", 0, "hint")) == is_teacher
+  added = Bug { line: 2, replacement: "b" }
+  expect is_allowed(user_id, state => _ = revisions.add(edit state, "e", added) catch _ { 0 })
+    == is_teacher
 }
 
 fn submit_as(edit state: State, student: Str) {
@@ -86,4 +89,19 @@ test "only a runner can say which lines a test reached" {
   user_id = each("key:lab", "dildora", "teacher", "")
   is_kept = is_allowed(user_id, state => state.reached_lines.put(("e", "dildora", "a"), BitSet()))
   expect is_kept == (user_id == "key:lab")
+}
+
+test "an added bug can't come with a result" {
+  expect not is_allowed("teacher", state => {
+    edit_suite(edit state, suite => {
+      suite.add_bug(2, [true])
+      suite.record_pairing(0, 1, each(fails_outright, :passed(Set())))
+    })
+  })
+}
+
+test "a bug is never taken off an exercise" {
+  var longer = sample("First")
+  longer.add_bug(Bug { line: 2, replacement: "b" })
+  expect longer.keeps_code_of(sample("First")) and not sample("First").keeps_code_of(longer)
 }

@@ -262,6 +262,31 @@ pub fn Suite.score(self) -> Size {
 
 // ## Revisions
 
+// `is_reached` says, for each test, whether its trial reported the bug's line.
+pub fn Suite.add_bug(edit self, line: Line, is_reached: [Bool]) {
+  proved require is_reached.size == @tests.size
+  claim @is_added_to(old self, line, is_reached)
+
+  @bug_lines.push(line)
+  for at, edit t in @tests {
+    t.pairings.push(if t.trial is :passed(_) and is_reached[at] { :untried } else { :unreached })
+  }
+}
+
+// Only a valid test is paired with the new bug, and nothing else changes.
+pub spec fn Suite.is_added_to(self, earlier: Suite, line: Line, is_reached: [Bool]) -> Bool {
+  @bug_lines == earlier.bug_lines + [line]
+    and @withdrawn == earlier.withdrawn
+    and @tests.size == earlier.tests.size
+    and every at, was in earlier.tests {
+      is_paired = was.trial is :passed(_) and is_reached.get(at) == true
+      @tests[at].id == was.id
+        and @tests[at].trial == was.trial
+        and @tests[at].pairings
+          == was.pairings + [if is_paired { Pairing.untried } else { :unreached }]
+    }
+}
+
 // Stops the bug counting, and cancels its runs.
 pub fn Suite.withdraw(edit self, bug: Size, now: Moment) {
   require bug < @bug_lines.size
@@ -475,8 +500,23 @@ fn Suite.release(edit self, job: Job, expired_at: Moment) {
   }
 }
 
+// Whether the two differ only in which jobs the runners have, and in bugs that have been added
+// since `earlier`, on which this has no result.
+pub fn Test.adds_no_result_to(self, earlier: Test) -> Bool {
+  @id == earlier.id
+    and @pairings.size >= earlier.pairings.size
+    and (@trial == earlier.trial or (@trial.is_open() and earlier.trial.is_open()))
+    and every bug, pairing in @pairings {
+      if earlier.pairings.get(bug) is some(was) {
+        pairing == was or (pairing.is_open() and was.is_open())
+      } else {
+        pairing is :unreached | :untried
+      }
+    }
+}
+
 // Whether the two differ only in which jobs the runners have.
-pub fn Test.has_results_of(self, other: Test) -> Bool {
+spec fn Test.has_results_of(self, other: Test) -> Bool {
   @id == other.id
     and @pairings.size == other.pairings.size
     and (@trial == other.trial or (@trial.is_open() and other.trial.is_open()))

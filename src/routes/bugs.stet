@@ -1,15 +1,17 @@
 // The teacher reviews and revises an exercise's bugs.
 import error
 import json { Json }
-import server/http { Request, Response, Staff }
+import server/http { Created, Reply, Request, Response, Staff }
 import server/verbs { Verbs }
-import ../exercise { Hint }
+import ../exercise { BadBug, Hint }
 import ../review { Entry }
 import ../revisions
 import ../state { database }
+import ./exercises { NewBug, refusal }
 
 pub fn add_routes(edit router: http.Router<Text>) {
   router.read("GET /exercises/:id/bugs", list)
+  router.write("POST /exercises/:id/bugs", add)
   router.write("POST /exercises/:id/bugs/:bug/withdraw", withdraw)
   router.write("POST /exercises/:id/bugs/:bug/restore", restore)
   router.write("PUT /exercises/:id/bugs/:bug/hint", set_hint)
@@ -20,6 +22,13 @@ data Entries is Json { bugs: List<Entry> }
 fn list(_: Staff<Text>, request: Request, id: Str) -> Entries {
   class = database.members()
   database.read(request, state => Entries { bugs: review.entries(state, class, id) })
+}
+
+fn add(teacher: Staff<Text>, request: Request, id: Str, new: NewBug) -> Response {
+  database.write(request, teacher, (state, tx) => {
+    bug = revisions.add(edit state, id, new.to_bug()) catch BadBug(bad) { fail refusal(bad) }
+    Created(review.entries(state, tx.members, id)[bug]).respond()
+  })
 }
 
 fn withdraw(teacher: Staff<Text>, request: Request, id: Str, bug: Size) -> Response {

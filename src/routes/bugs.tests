@@ -45,6 +45,7 @@ test "only the teacher may use these routes" {
     lesson = start_abc_lesson()
     for (client, status) in [(lesson.student, 403), (lesson.runner, 401)] {
       expect client.get("{lesson.exercise}/bugs").status() == status
+      expect Lesson { ..lesson, teacher: client }.add_bug(3, "z").status() == status
       expect client.put("{lesson.exercise}/bugs/0/hint", `{"hint":"x"}`).status() == status
       for verb in ["withdraw", "restore"] {
         expect client.post("{lesson.exercise}/bugs/0/{verb}", "").status() == status
@@ -87,6 +88,7 @@ test "a hint that's refused changes nothing" {
 test "an unknown exercise or bug gets 404" {
   with_server(() => {
     lesson = start_abc_lesson()
+    expect Lesson { ..lesson, exercise: "/exercises/unknown" }.add_bug(3, "z").status() == 404
     unknown = ["2", "-1", "x", "9".repeat(30)].map(bug => "{lesson.exercise}/bugs/{bug}")
     for path in unknown + ["/exercises/unknown/bugs/0"] {
       expect lesson.teacher.put("{path}/hint", `{"hint":"x"}`).status() == 404
@@ -110,6 +112,51 @@ test "a withdrawn bug counts nobody, and its hint can still be changed" {
       entry = lesson.restore(0)
       expect entry.status() == 200 and entry.json_at("withdrawn") == "false"
       expect entry.text_at("hint") == "later" and counts(lesson, 0) == [0, 0, 0, 1]
+    }
+  })
+}
+
+test "a bug is refused as in publishing, or if the exercise is full, and withdrawn ones count" {
+  set_time_limit(120s)
+  with_server(() => {
+    lesson = start_abc_lesson()
+    _ = lesson.withdraw(0)
+    for (line, replacement, code) in [
+      (4, "z", "no_such_line"),
+      (3, "c", "changes_nothing"),
+      (1, "x", "planted_twice"),
+      (3, "c\r", "changes_nothing"),
+      (2, "y\r", "planted_twice"),
+    ] {
+      refused = lesson.add_bug(line, replacement)
+      expect refused.status() == 400 and refused.contains(code)
+    }
+
+    expect lesson.add_bug(0, "z").status() == 400
+    expect lesson.add_bug(3, "z".repeat(4_001)).status() == 400
+    expect lesson.withdraw(2).status() == 404
+
+    for bug in 2..100 {
+      added = lesson.add_bug(3, "bug {bug}")
+      expect added.status() == 201 and added.int_at("bug") == bug
+    }
+
+    refused = lesson.add_bug(3, "z")
+    expect refused.status() == 409 and refused.contains("too_many_bugs")
+    expect lesson.student.get(lesson.exercise).int_at("bugs") == 99
+  })
+}
+
+test "a repeat with the same idempotency key gets the first reply, even for the longest bug" {
+  with_server(() => {
+    lesson = start_abc_lesson()
+    (replacement, hint) = ("\u{1}".repeat(4_000), "\u{2}".repeat(2_000))
+    form = json.object().put("line", 3).put("replacement", replacement).put("hint", hint).finish()
+    teacher = lesson.teacher.with_header("idempotency-key", "k".repeat(32))
+    for _ in 0..2 {
+      added = teacher.post("{lesson.exercise}/bugs", form)
+      expect added.status() == 201 and added.int_at("bug") == 2
+      expect added.text_at("replacement") == replacement and added.text_at("hint") == hint
     }
   })
 }

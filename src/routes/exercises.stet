@@ -16,17 +16,19 @@ pub fn add_routes(edit router: http.Router<Text>) {
   router.with(http.Options { max_body: 5 << 20 }, group => group.write("POST /exercises", publish))
 }
 
-data NewBug { line: Line, replacement: Replacement, hint: Hint? }
+pub data NewBug is Json { line: Line, replacement: Replacement, hint: Hint? }
 type NewBugs = List<NewBug> where 1 <= it.size <= max_bugs
 data NewExercise is Json { title: Title, program: Program, bugs: NewBugs }
 data Summary is Json { id: Text, title: Text, bugs: Int }
+
+pub fn NewBug.to_bug(self) -> Bug { Bug { line: @line, replacement: @replacement, hint: @hint } }
 
 fn summary_of(id: Str, exercise: Exercise) -> Summary {
   Summary { id, title: exercise.title, bugs: exercise.top_score() }
 }
 
 fn publish(teacher: Staff<Text>, request: Request, new: NewExercise) -> Response {
-  bugs = new.bugs.map(bug => Bug { line: bug.line, replacement: bug.replacement, hint: bug.hint })
+  bugs = new.bugs.map(bug => bug.to_bug())
 
   // This makes every bug's copy of the program.
   exercise = request.compute(() => {
@@ -40,7 +42,7 @@ fn publish(teacher: Staff<Text>, request: Request, new: NewExercise) -> Response
   })
 }
 
-fn refusal(bad: BadBug) -> error.Error {
+pub fn refusal(bad: BadBug) -> error.Error {
   match bad.flaw {
     :no_such_line => error.bad_request(
       "bugs[{bad.position}] is past the program's last line",
