@@ -351,6 +351,33 @@ test "the queue goes in the model's order, and gives the marks that running ever
   })
 }
 
+type Rounds = List<(Revision, Step, Runners?)> where it.size <= 10
+
+// Here every other step is a revision, and grading often finishes between two of them.
+test "however the bugs are revised, the marks are those of publishing just the ones that count" (
+  draft: Draft,
+  first: Behaviors,
+  second: Behaviors,
+  rounds: Rounds,
+) {
+  set_time_limit(5m)
+  with_server(() => {
+    var world = World([draft, draft])
+    world.submit(Owner { student: :bobur, exercise: 0 }, first)
+    world.submit(Owner { student: :aziza, exercise: 0 }, second)
+    for number, (revision, step, runners) in rounds {
+      world.play(number, step)
+      if runners is some(count) { world.finish_grading(count) } else { _ = world.take_run() }
+      world.revise(number, revision)
+      world.check_reports()
+    }
+
+    world.finish_grading(runners: 1)
+    for exercise in 0..2 { world.check_review(exercise) }
+    for owner in world.submissions.keys() { world.check_final_marks(owner) }
+  })
+}
+
 // With several runners, a classmate's jobs can change which of two tests reports its catch first.
 test "with one runner, Aziza's report is the same whatever Bobur's tests do" (
   draft: Draft,

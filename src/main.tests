@@ -137,3 +137,22 @@ test "a student can't tell what a bug's code is, even if a runner sends it back"
     try_teachers_routes(lesson, lesson.student)
   })
 }
+
+test "a student can't tell what an added bug's code is, even once it's withdrawn" {
+  is_withdrawn = each(false, true)
+  two_worlds.run(with_server, worlds => {
+    lesson = start_lesson()
+    lesson.submit(["a"])
+    lesson.run_next(reached([3]))
+    _ = worlds.secretly_either(
+      owner: lesson.teacher,
+      outsiders: [lesson.student, anonymous()],
+      () => lesson.add_bug(3, "  pass"),
+      () => lesson.add_bug(3, "  return 5"),
+    )
+
+    lesson.run_next(passed)
+    if is_withdrawn { expect lesson.withdraw(3).status() == 200 }
+    try_teachers_routes(lesson, lesson.student)
+  })
+}

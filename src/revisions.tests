@@ -1,4 +1,5 @@
 // What a revision does to the class's reports and runs.
+import tasks
 import server/saved_state
 import server/scenarios { kill, move_clock, start, wait }
 import ./classroom { Lesson, failed, job_of, passed, reached, start_abc_lesson, with_server }
@@ -173,4 +174,85 @@ test "a valid test in older data is taken to reach an added bug, and an invalid 
   expect add(edit state, "e", Bug { line: 2, replacement: "y" }) == 1
   tests = state.submissions.get(("e", "aziza"))?.suite.tests else panic("it was submitted")
   expect tests.map(t => t.pairings[1]) == [:untried, :unreached, :unreached]
+}
+
+test "of two bugs that are withdrawn at the same time, one is left" {
+  with_server(() => {
+    lesson = start_abc_lesson()
+    statuses = simulate(only: [], () => tasks.map_index(2, bug => lesson.withdraw(bug).status()))
+    expect statuses.sorted() == [200, 409]
+  })
+}
+
+test "bugs that are added at the same time get their own numbers, unless they're the same" {
+  with_server(() => {
+    lesson = start_abc_lesson()
+    replies =
+      simulate(only: [], () => tasks.map_index(3, i => lesson.add_bug(3, ["z", "w", "z"][i])))
+    added = replies.filter(reply => reply.status() == 201)
+    expect added.map(reply => reply.int_at("bug")).sorted() == [2, 3]
+    expect replies.count(reply => reply.contains("planted_twice")) == 1
+  })
+}
+
+test "a catch that races a withdrawal is kept if it's accepted, and else its job waits again" {
+  with_server(() => {
+    lesson = start_abc_lesson()
+    lesson.submit(["p"])
+    lesson.run_next(reached([1]))
+    run = lesson.take_run()
+    statuses = simulate(only: [], () => {
+      tasks.map_index(
+        2,
+        i => (if i == 0 { lesson.finish(run, failed) } else { lesson.withdraw(0) }).status(),
+      )
+    })
+
+    expect marks(lesson) == (true, 0, 1) and lesson.restore(0).status() == 200
+    if statuses[0] == 410 { run_job(lesson, "p on bug 0", failed) }
+    expect marks(lesson) == (true, 1, 2) and is_idle(lesson)
+  })
+}
+
+test "a bug that's added as a trial ends and a classmate first submits reaches them both" {
+  with_server(() => {
+    aziza = start_abc_lesson()
+    bobur = aziza.joined_by("bobur")
+    aziza.submit(["a"])
+    trial = aziza.take_run()
+    _ = simulate(only: [], () => {
+      tasks.map_index(3, i => match i {
+        0 => expect aziza.add_bug(3, "z").status() == 201
+        1 => expect aziza.finish(trial, reached([3])).status() == 200
+        else => bobur.submit(["b"])
+      })
+    })
+
+    for _ in 0..3 { aziza.run_next(reached([3])) }
+    for lesson in [aziza, bobur] {
+      expect marks(lesson) == (true, 0, 3)
+      expect lesson.report().int_at("survivors.2.missed_by.size") == 1
+    }
+  })
+}
+
+test "whatever fails, a revision reaches the whole class or nobody, and lasts if it's acknowledged" {
+  set_time_limit(5m)
+  with_server(() => {
+    aziza = start_abc_lesson()
+    bobur = aziza.joined_by("bobur")
+    for lesson in [aziza, bobur] { lesson.submit(["p"]) }
+    for _ in 0..2 { aziza.run_next(reached([3])) }
+    (was_added, was_withdrawn) = simulate(() => {
+      (aziza.add_bug(3, "z").end is :status(201), aziza.withdraw(0).end is :status(200))
+    })
+
+    listed = aziza.teacher.get("{aziza.exercise}/bugs")
+    is_added = listed.int_at("bugs.size") == 3
+    is_withdrawn = listed.json_at("bugs.0.withdrawn") == "true"
+    expect (is_added or not was_added) and (is_withdrawn or not was_withdrawn)
+    for lesson in [aziza, bobur] {
+      expect marks(lesson) == (not is_added, 0, 2 + Int(is_added) - Int(is_withdrawn))
+    }
+  })
 }
