@@ -11,10 +11,14 @@ import ./exercises { NewBug, refusal }
 
 pub fn add_routes(edit router: http.Router<Text>) {
   router.read("GET /exercises/:id/bugs", list)
-  router.write("POST /exercises/:id/bugs", add)
-  router.write("POST /exercises/:id/bugs/:bug/withdraw", withdraw)
-  router.write("POST /exercises/:id/bugs/:bug/restore", restore)
   router.write("PUT /exercises/:id/bugs/:bug/hint", set_hint)
+
+  // Each of these rewrites the whole class's submissions in one change.
+  router.with(http.Options { memory: 1 << 30, cpu: 5s }, group => {
+    group.write("POST /exercises/:id/bugs", add)
+    group.write("POST /exercises/:id/bugs/:bug/withdraw", withdraw)
+    group.write("POST /exercises/:id/bugs/:bug/restore", restore)
+  })
 }
 
 data Entries is Json { bugs: List<Entry> }
