@@ -71,8 +71,7 @@ pub fn Exercise.add_bug(edit self, bug: Bug) {
   proved require @bug_count() < max_bugs
   claim if succeeds { @is_added_to(old self, bug) } else { self == old self }
 
-  // It's refused just as it would have been in publishing, even if the bug it repeats is withdrawn.
-  claim succeeds == bug.is_new(@program, earlier: old @bugs)
+  claim succeeds == (old self).would_take(bug)
 
   position = @bugs.size
   if bug.line > @line_count() { fail BadBug { position, flaw: :no_such_line } }
@@ -86,6 +85,10 @@ pub fn Exercise.add_bug(edit self, bug: Bug) {
 
   @bugs.push(bug)
 }
+
+// A bug is refused just as it would have been in publishing, even if the one it repeats is
+// withdrawn.
+pub spec fn Exercise.would_take(self, bug: Bug) -> Bool { bug.is_new(@program, earlier: @bugs) }
 
 pub spec fn Exercise.is_added_to(self, earlier: Exercise, bug: Bug) -> Bool {
   @title == earlier.title

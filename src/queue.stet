@@ -27,6 +27,7 @@ const time_for_a_run = 5m
 // Gives the first job in the queue to the calling runner, and sends its submission to the back.
 pub fn hand_out(edit state: State, edit tx: Tx) -> Assignment? {
   claim if result is none { identical(state, old state) }
+  claim identical(state.reached_lines, old state.reached_lines)
   claim if result is none {
     every other: (Text, Text) { turn_of(old state, other) is none }
   }
@@ -205,6 +206,17 @@ pub fn record(edit state: State, tx: Tx, run_id: Str, sent: RunResult) -> List<T
     }
   }
 
+  claim if succeeds {
+    any key: (Text, Text) {
+      any job: Job {
+        (old state).submissions.row(key)?.suite.run_of(job)?.id == run_id
+          and sent.has_lines_kept(job, old state, state, key)
+      }
+    }
+  }
+
+  claim if (old state).follows_lines() { state.follows_lines() }
+
   // A live run's result is only refused for its lines.
   claim if fails and has_live_run(old state, tx.user_id, run_id, tx.now) {
     any key: (Text, Text) {
@@ -231,7 +243,38 @@ pub fn record(edit state: State, tx: Tx, run_id: Str, sent: RunResult) -> List<T
   }
 
   running_now = Set.of(run_ids(suite))
+  spec key = held.key
+  spec job = held.running.job
   state.submissions.put(held.key, held.submission)
+  prove state.differs_only_in_results(old state, key)
+  prove sent.is_allowed_for(job, old state, key)
+  prove sent.has_lines_kept(job, old state, state, key)
+  prove (old state).submissions.row(key) is some(was)
+    and state.submissions.row(key) is some(now)
+    and match job {
+      :trial(at) => now.suite.is_after_trial(was.suite, at, sent.to_outcome())
+      :pairing(at, bug) => now.suite.is_after_pairing(was.suite, at, bug, sent.to_outcome())
+    }
+
+  prove every i: Size {
+    if (old state).submissions.row(key) is some(was)
+        and state.submissions.row(key) is some(now)
+        and i < was.suite.tests.size {
+      every lines: BitSet {
+        if was.suite.tests[i].is_paired_by(lines, was.suite.bug_lines) {
+          now.suite.tests[i].is_paired_by(lines, now.suite.bug_lines)
+        }
+      }
+    }
+  }
+
+  prove if job is :trial(at) and sent.outcome is :passed {
+    state.submissions.row(key) is some(now)
+      and now.suite.tests.get(at) is some(t)
+      and state.reached_lines.row((key.0, key.1, t.id.name)) is some(lines)
+      and t.is_paired_by(lines, now.suite.bug_lines)
+  }
+
   running_before.filter(id => id != run_id and not running_now.has(id))
 }
 
@@ -244,8 +287,34 @@ spec fn RunResult.is_allowed_for(self, job: Job, state: State, key: (Text, Text)
   }
 }
 
+// The lines of a pass on the correct program are kept under that test's name, and no others change.
+spec fn RunResult.has_lines_kept(
+  self,
+  job: Job,
+  before: State,
+  after: State,
+  key: (Text, Text),
+) -> Bool {
+  if job is :trial(at) and @outcome is :passed {
+    before.submissions.row(key)?.suite.tests.get(at) is some(t)
+      and after.reached_lines.differs_only_at(before.reached_lines, (key.0, key.1, t.id.name))
+      and after.reached_lines.row((key.0, key.1, t.id.name)) is some(kept)
+      and every line: Line { kept.has(line) == (@lines is some(sent) and sent.has(line)) }
+  } else {
+    identical(after.reached_lines, before.reached_lines)
+  }
+}
+
 // A runner that forgot the lines, or sent another file's, would make bugs survive unfairly.
 fn checked_lines(sent: List<Line>?, exercise: Exercise) -> BitSet {
+  claim succeeds
+    == (sent is some(listed) and every line in listed { line <= exercise.program.lines().size })
+  claim if succeeds {
+    every line: Line {
+      result.has(line) == (sent is some(listed) and listed.has(line))
+    }
+  }
+
   lines = error.check_field("lines", sent, "is needed when a test passes on the correct program")
   line_count = exercise.line_count()
   error.check(
@@ -284,6 +353,7 @@ fn RunResult.to_outcome(self) -> Outcome {
 // result.
 pub fn take_back_overdue(edit state: State, edit tx: Tx, key: (Text, Text)) {
   claim state.differs_only_in_results(old state, key)
+  claim identical(state.reached_lines, old state.reached_lines)
   claim (old state).submissions.row(key) is some(was)
     and state.submissions.row(key) is some(now)
     and now.suite.is_released_from(was.suite, tx.now)

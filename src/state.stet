@@ -153,6 +153,15 @@ pub fn State.submit(edit self, tx: Tx, exercise_id: Str, code: Map<Text, Text>) 
 
 // A test's lines go with its other results, when it's edited or dropped.
 fn State.forget_lines(edit self, key: (Text, Text), earlier: [Test], kept: [TestId]) {
+  claim identical(self, State { ..old self, reached_lines: @reached_lines })
+  claim every row: (Text, Text, Text) {
+    if (row.0, row.1) == key and earlier.any(t => t.id.name == row.2 and not kept.has(t.id)) {
+      @reached_lines.row(row) is none
+    } else {
+      identical(@reached_lines.row(row), old @reached_lines.row(row))
+    }
+  }
+
   for t in earlier {
     if not kept.has(t.id) { @reached_lines.remove((key.0, key.1, t.id.name)) }
   }
@@ -177,6 +186,12 @@ spec fn State.keeps_work_of(self, earlier: State, key: (Text, Text)) -> Bool {
     and @keeps_lines_of(earlier, key)
 }
 
+spec fn State.has_no_work_at(self, key: (Text, Text)) -> Bool {
+  @submissions.row(key) is none
+    and @test_code.row(key) is none
+    and every name: Text { @reached_lines.row((key.0, key.1, name)) is none }
+}
+
 spec fn State.keeps_lines_of(self, earlier: State, key: (Text, Text)) -> Bool {
   every name: Text {
     identical(
@@ -186,7 +201,19 @@ spec fn State.keeps_lines_of(self, earlier: State, key: (Text, Text)) -> Bool {
   }
 }
 
-// Whether the two differ only in one submission's suite.
+// Whether the two differ only in one exercise, and in its submissions' suites.
+pub spec fn State.is_revised_from(self, earlier: State, id: Str) -> Bool {
+  identical(self, State { ..earlier, exercises: @exercises, submissions: @submissions })
+    and @exercises.differs_only_at(earlier.exercises, id)
+    and every key: (Text, Text) {
+      (was, now) = (earlier.submissions.row(key), @submissions.row(key))
+      (key.0 == id or now == was)
+        and now?.place() == was?.place()
+        and now?.submitted_at == was?.submitted_at
+    }
+}
+
+// Whether the two differ only in one submission's suite, apart from `reached_lines`.
 pub spec fn State.differs_only_in_results(self, earlier: State, key: (Text, Text)) -> Bool {
   @differs_only_in_grading(earlier, key)
     and @submissions.row(key)?.place() == earlier.submissions.row(key)?.place()
@@ -224,7 +251,7 @@ pub fn State.remove_exercise(edit self, id: Str) {
 pub fn State.remove_student(edit self, edit tx: Tx, _student_id: Str) {
   claim every key: (Text, Text) {
     if key.1 == tx.user_id and @exercises.row(key.0) is not none {
-      @submissions.row(key) is none and @test_code.row(key) is none
+      @has_no_work_at(key)
     } else {
       @keeps_work_of(old self, key)
     }
@@ -232,7 +259,16 @@ pub fn State.remove_student(edit self, edit tx: Tx, _student_id: Str) {
 
   // A new table has to be listed here.
   State { exercises, submissions: _, test_code: _, reached_lines: _, teacher_hashes: _ } = self
-  for exercise_id in exercises.all().keys() {
+  ids = exercises.all().keys()
+  for done, exercise_id in ids {
+    invariant every key: (Text, Text) {
+      if key.1 == tx.user_id and ids[..done].has(key.0) {
+        @has_no_work_at(key)
+      } else {
+        @keeps_work_of(old self, key)
+      }
+    }
+
     @submissions.remove((exercise_id, tx.user_id))
     @test_code.remove((exercise_id, tx.user_id))
     _ = @reached_lines.remove_range(:under((exercise_id, tx.user_id)))
@@ -285,6 +321,8 @@ pub State is saved_state.Stored {
     // These are proved and never run, since they'd slow down each result that a runner sends.
     if not tx.skips_proof {
       proved require if before.is_consistent() { after.is_consistent() }
+      proved require if before.is_consistent() and before.follows_lines() { after.follows_lines() }
+      proved require if before.is_consistent() { after.keeps_lines_with_trials_of(before) }
       proved require after.keeps_results_of(before)
       proved require after.keeps_line_of(before)
     }
@@ -309,7 +347,36 @@ pub spec fn State.is_consistent(self) -> Bool {
   }
 }
 
-pub proof fn new_state_is_consistent() { claim State {}.is_consistent() }
+// Lines are only kept for a valid test. It's paired with just the bugs on them, whether those were
+// published or added, and whether or not they've ever been withdrawn.
+pub spec fn State.follows_lines(self) -> Bool {
+  every key: (Text, Text, Text) {
+    if @reached_lines.row(key) is some(lines) {
+      @submissions.row((key.0, key.1)) is some(submission) and any t in submission.suite.tests {
+        t.id.name == key.2 and t.is_paired_by(lines, submission.suite.bug_lines)
+      }
+    }
+  }
+}
+
+pub proof fn new_state_is_consistent() {
+  claim State {}.is_consistent() and State {}.follows_lines()
+}
+
+// A test gets its lines as it passes its trial, and they stay as they are for as long as it does.
+spec fn State.keeps_lines_with_trials_of(self, before: State) -> Bool {
+  every key: (Text, Text) {
+    every t in tests_of(@submissions.row(key)) {
+      lines = @reached_lines.row((key.0, key.1, t.id.name))
+      if tests_of(before.submissions.row(key))
+          .any(was => was.id == t.id and was.trial is :passed(_)) {
+        identical(lines, before.reached_lines.row((key.0, key.1, t.id.name)))
+      } else {
+        t.trial is not :passed(_) or lines is not none
+      }
+    }
+  }
+}
 
 spec fn is_code_of(suite: Suite, code: Map<Text, Text>) -> Bool {
   suite.tests.size == code.size and every t in suite.tests {

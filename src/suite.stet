@@ -1,5 +1,6 @@
 // One student's tests for one exercise, and what the runners have found out about them. Only
 // results are kept. Verdicts and scores are worked out from those, so they can't go stale.
+import bitset { BitSet }
 import server/store
 import ./exercise { Line }
 
@@ -523,6 +524,13 @@ spec fn Test.has_results_of(self, other: Test) -> Bool {
     and every bug, pairing in @pairings {
       pairing == other.pairings[bug] or (pairing.is_open() and other.pairings[bug].is_open())
     }
+}
+
+// Whether it's valid, and is paired with just the bugs that are on these lines.
+pub spec fn Test.is_paired_by(self, reached: BitSet, bug_lines: [Line]) -> Bool {
+  @trial is :passed(_) and every bug, line in bug_lines {
+    (@pairings.get(bug) is some(:unreached)) == not reached.has(line)
+  }
 }
 
 // Whether this has every result that `earlier` had. Until a test's trial has ended, it has none.

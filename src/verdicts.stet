@@ -1,4 +1,5 @@
 // What a suite's results say about each bug and each test.
+import bitset { BitSet }
 import ./suite { Suite, Test, TestId, has_distinct_names }
 
 pub type Verdict = caught | surviving | undecided | withdrawn
@@ -95,4 +96,25 @@ pub fn useful_tests_keep_the_score(suite: Suite, kept: [TestId]) -> Bool {
   var trimmed = copy suite
   trimmed.submit(kept)
   trimmed.score() >= suite.score()
+}
+
+// Once grading is over, a point depends only on the tests and on that bug, so the other bugs and
+// the order of any revisions make no difference. For each test, `reached` has its lines, and
+// `notices` says whether it fails on this bug's copy.
+pub proof fn revisions_change_no_catch(
+  suite: Suite,
+  bug: Size,
+  reached: [BitSet],
+  notices: [Bool],
+) {
+  require bug < suite.bug_lines.size and not suite.withdrawn.has(bug) and is_finished(suite)
+  require reached.size == suite.tests.size and notices.size == suite.tests.size
+  require every at, t in suite.tests {
+    (t.trial is not :passed(_) or t.is_paired_by(reached[at], suite.bug_lines))
+      and t.pairings[bug] != if notices[at] { :missed } else { :caught }
+  }
+
+  claim suite.earns_point(bug) == any at, t in suite.tests {
+    t.trial is :passed(_) and reached[at].has(suite.bug_lines[bug]) and notices[at]
+  }
 }
