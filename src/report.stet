@@ -57,7 +57,10 @@ pub fn Report.new(hints: [Hint?], suite: Suite) -> Report {
   }
 
   // Silence is no result, so nobody is told that grading is over while a test has stalled.
-  claim if result.finished { result.stalled_tests.is_empty() }
+  claim if result.finished { result.stalled_tests.is_empty() } by {
+    // A stalled job's trial is still open, or its bug is undecided.
+    prove every at in 0..suite.tests.size { not verdicts.is_stalled(suite, at) }
+  }
 
   // No test is told both that it's invalid, or can go, and that it earned a point.
   claim every listed in result.catches {

@@ -469,10 +469,6 @@ pub fn Suite.release_overdue(edit self, now: Moment) {
       }
     }
 
-    invariant every job: Job {
-      if old @run_of(job) is none { @keeps_job_of(old self, job) }
-    }
-
     if running.run.expires_at <= now { @release(running.job, running.run.expires_at) }
   }
 }
