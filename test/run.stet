@@ -1,5 +1,6 @@
 // Grades the largest submission on the largest exercise, on real sockets and files, with four
-// runners at once. Then it kills the server, and reads the report again.
+// runners at once. Then it kills the server, and reads the report again. Last, it revises an
+// exercise for which the whole class has made the largest submission.
 import exec
 import json { Json }
 import settings
@@ -9,11 +10,12 @@ import web
 const test_count = 200
 const bug_count = 100
 const line_count = 5_000
+const student_count = 199
 
 // The bugs on this many lines are never caught, so every test is run on them.
 const survivor_count = 3
 
-data Bug { line: Int, replacement: Text, hint: Text }
+data Bug is Json { line: Int, replacement: Text, hint: Text }
 data Exercise is Json { title: Text, program: Text, bugs: List<Bug> }
 data Test { name: Text, code: Text }
 data Submission is Json { tests: List<Test> }
@@ -24,6 +26,8 @@ data Run is Json { id: Text, version: Text, program: Text }
 data RunResult is Json { outcome: Text, lines: List<Int> }
 data Survivor { missed_by: List<Text> }
 data Report is Json { finished: Bool, score: Int, survivors: List<Survivor> }
+data Entry is Json { bug: Int, withdrawn: Bool, undecided: Int }
+data Review is Json { bugs: List<Entry> }
 
 fn largest_exercise() -> Exercise {
   Exercise {
@@ -98,6 +102,35 @@ fn run_until_idle(runner: web.Client) {
   }
 }
 
+fn revise_for_whole_class(teacher: web.Client, class: [web.Client]) {
+  var exercise = exercise_with_most_lines()
+  last_bug = exercise.bugs.pop() else panic("it has bugs")
+  id = teacher.post_json<Published>("/exercises", json.encode(exercise)).id
+
+  // A revision doesn't touch the tests' code, so that's short, to save time.
+  var submission = largest_submission()
+  for edit t in submission.tests { t.code = "c" }
+  request = web.Request { method: "PUT", body: :json(json.encode(submission)) }
+  for student in class { _ = student.request("/exercises/{id}/tests", request) }
+
+  counted = Entry { bug: 99, withdrawn: false, undecided: student_count }
+  added = teacher.post_json<Entry>("/exercises/{id}/bugs", json.encode(last_bug))
+  withdrawn = json.decode<Entry>(teacher.post("/exercises/{id}/bugs/99/withdraw", :empty).body)
+  restored = json.decode<Entry>(teacher.post("/exercises/{id}/bugs/99/restore", :empty).body)
+  _ = teacher.request("/exercises/{id}/bugs/99/hint", web.Request {
+    method: "PUT",
+    body: :json(`{"hint":null}`),
+  })
+
+  if added != counted or restored != counted or not withdrawn.withdrawn {
+    panic("a revision's entry is wrong")
+  }
+
+  if teacher.get_json<Review>("/exercises/{id}/bugs").bugs.last() != counted {
+    panic("the review is wrong")
+  }
+}
+
 fn main() {
   url = settings.url("URL") else panic("URL isn't set")
   guest = web.Client { site: web.site(url) }
@@ -107,11 +140,17 @@ fn main() {
   teacher = web.Client { site: web.site(url), auth: web.bearer_from_secret(copy login.token, url) }
   issued = teacher.post_json<RunnerKey>("/runners", `{"label":"lab","password":"a long password"}`)
   runner = web.Client { site: web.site(url), auth: web.bearer_from_secret(copy issued.key, url) }
-  joined = guest.post_json<Session>(
-    "/join",
-    `{"name":"aziza","password":"her own password","class_code":"chorsu"}`,
-  )
-  student = web.Client { site: web.site(url), auth: web.bearer_from_secret(copy joined.token, url) }
+  class = tasks.map_index(student_count, max_tasks: 4, n => {
+    form = json.object()
+      .put("name", "student{n}")
+      .put("password", "her own password")
+      .put("class_code", "chorsu")
+      .finish()
+    joined = guest.post_json<Session>("/join", form)
+    web.Client { site: web.site(url), auth: web.bearer_from_secret(copy joined.token, url) }
+  })
+
+  student = class[0]
 
   _ = teacher.post_json<Published>("/exercises", json.encode(exercise_with_most_lines()))
   id = teacher.post_json<Published>("/exercises", json.encode(largest_exercise())).id
@@ -130,5 +169,6 @@ fn main() {
     panic("the survivors are wrong")
   }
 
+  revise_for_whole_class(teacher, class)
   if exec.stop(server, :term, 10s) is not :exited(0) { panic("the server didn't stop cleanly") }
 }
