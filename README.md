@@ -4,7 +4,8 @@ An HTTP service that measures students' tests against bugs that their teacher ha
 runners try each test on the correct program, and say which lines it reached. The service then hands
 out only the pairings of test and bug that could still catch something. Submissions take turns,
 and each one's likeliest pairing goes first. Each student gets a score, their redundant tests and
-hints about the bugs that survived.
+hints about the bugs that survived. The teacher sees how the class did on each bug, and can revise
+the bugs without anyone submitting again.
 
 It never runs any code itself, so the class can use any language.
 
@@ -55,12 +56,46 @@ call $student GET /exercises/$exercise/report
  "catches": [{"bug": 1, "by": "five"}],
  "survivors": [{"bug": 0, "line": 3, "missed_by": [], "hint": "Think below zero.",
                 "advice": "No valid test reaches line 3. Write one that does."}],
- "redundant_tests": ["six"], "invalid_tests": [], "stalled_tests": []}
+ "redundant_tests": ["six"], "invalid_tests": [], "stalled_tests": [], "withdrawn_bugs": []}
 ```
 
 A test is in `stalled_tests` if a runner took one of its jobs and didn't answer in time. The fault may
 be the test's, as when it hangs or kills its runner, or it may be the runner's. The test stays listed
 until each such job has a result or is canceled, even while a runner is trying it again.
+
+## Reviewing and revising the bugs
+
+```sh
+call $teacher GET /exercises/$exercise/bugs
+```
+```json
+{"bugs": [
+  {"bug": 0, "line": 3, "replacement": "    return n", "hint": "Think below zero.",
+   "withdrawn": false, "caught": 0, "missed": 0, "unreached": 1, "undecided": 0},
+  {"bug": 1, "line": 4, "replacement": "  return 1",
+   "withdrawn": false, "caught": 1, "missed": 0, "unreached": 0, "undecided": 0}]}
+```
+
+The counts are of the students in the scores. A bug that survives is `missed` if a valid test of theirs
+reaches it, and `unreached` if none does. If the whole class has missed one, perhaps no test could
+catch it. Each of these calls returns the bug's entry:
+
+```sh
+call $teacher POST /exercises/$exercise/bugs/0/withdraw
+call $teacher POST /exercises/$exercise/bugs/0/restore
+call $teacher PUT /exercises/$exercise/bugs/0/hint '{"hint": "Try -1."}'  # or null, to remove it
+call $teacher POST /exercises/$exercise/bugs '{"line": 2, "replacement": "  if n < -1:"}'
+```
+
+A withdrawn bug stops counting at once, and each report lists it in `withdrawn_bugs`. Its results are
+kept in case it's restored. The last bug that counts can't be withdrawn (409 `last_bug`).
+
+An added bug is run against the valid tests whose trials reported its line, so a finished report may
+reopen. An exercise has room for 100 bugs, counting withdrawn ones (409 `too_many_bugs`).
+
+**A valid test in older data is taken to reach every added bug,** since releases from before bugs could
+be added didn't keep its lines. So it's run on each, and may be counted as missing a bug whose line it
+never reaches. That lasts until the student edits or renames the test.
 
 ## Routes
 
@@ -73,6 +108,10 @@ until each such job has a result or is canceled, even while a runner is trying i
 | The class | `PUT /exercises/:id/tests` | Replaces the caller's tests, and returns their report |
 | The class | `GET /exercises/:id/report` | The caller's report so far |
 | Teacher | `POST /exercises`, `DELETE /exercises/:id` | Publishes or removes an exercise |
+| Teacher | `GET /exercises/:id/bugs`, `POST /exercises/:id/bugs` | Lists the bugs with the class's counts, or adds one |
+| Teacher | `POST /exercises/:id/bugs/:bug/withdraw` | Stops a bug counting |
+| Teacher | `POST /exercises/:id/bugs/:bug/restore` | Makes it count again |
+| Teacher | `PUT /exercises/:id/bugs/:bug/hint` | Sets or removes its hint |
 | Teacher | `GET /exercises/:id/scores` | Each student's score |
 | Teacher | `GET /exercises/:id/reports/:student` | The report of the student with that id |
 | Teacher | `GET /students`, `DELETE /students/:id` | Lists or removes students |
@@ -113,13 +152,15 @@ cover calls that return, so they don't rule out a panic. Rules are numbered as i
 
 - A test whose run on the correct program failed, or hasn't ended, has no catch and no pairing (1).
 - A test that passes is paired with just the bugs on the lines that its runner sent. The report lists
-  a bug as surviving exactly when every test has been tried on the correct program, and each that was
-  paired with the bug has run and missed it (2). It has that bug's line, hint and `missed_by`.
-- The report lists each caught bug once, credited to a valid test that caught it, and the score is
-  their number (3). It's `finished` exactly when no trial or bug is undecided.
-- It calls a test invalid exactly when its trial failed, and redundant exactly when it's valid, has
-  caught nothing and can't catch a bug that's left. Submitting again without the redundant tests
-  loses no point (6).
+  a bug as surviving exactly when it counts, every test has been tried on the correct program, and
+  each that was paired with the bug has run and missed it (2). It has that bug's line, hint and
+  `missed_by`.
+- The report lists each caught bug that counts once, credited to a valid test that caught it, and the
+  score is their number (3). It's out of the bugs that count, and `withdrawn_bugs` has the rest, in
+  order. It's `finished` exactly when no trial is undecided, nor any bug that counts.
+- It calls a test invalid exactly when its trial failed, and redundant exactly when it's valid and, of
+  the bugs that count, has caught none and can't catch one that's left. Submitting again without the
+  redundant tests loses no point (6), though one of them might have earned a point after a revision.
 - `stalled_tests` has just the tests with a job that has been taken back from a runner and is still
   wanted, once each and in order. A finished report has none.
 - Submitting saves the code that was given, and touches no other submission. A test with the same
@@ -130,10 +171,11 @@ cover calls that return, so they don't rule out a panic. Rules are numbered as i
 
 **Proved of the queue**
 
-- A runner is given a job that has no result, and whose bug isn't caught. It's from the first
-  submission in line with a waiting job that hasn't expired, and is that one's first: trials, then by
-  estimated chance and lines reached. Jobs that have expired come last in the whole class, in the
-  order that they did (5). No run stays open on a bug that's caught (4).
+- A runner is given a job that has no result, and whose bug isn't caught or withdrawn. It's from the
+  first submission in line with a waiting job that hasn't expired, and is that one's first: trials,
+  then by estimated chance and lines reached. Jobs that have expired come last in the whole class, in
+  the order that they did (5). The chance leaves out results on withdrawn bugs. No run stays open on a
+  bug that's caught (4) or withdrawn.
 - The submission that's served goes behind all the others, and no other moves. So it can't be served
   again before one that it left waiting with a job that hasn't expired (10).
 - It's sent that job's test, with the correct program or that bug's copy.
@@ -151,36 +193,56 @@ cover calls that return, so they don't rule out a panic. Rules are numbered as i
   the same lines, where an empty copy counts as one empty line. So a change of spaces is accepted.
 - Each bug's copy is the program with that line's text replaced, and every other byte kept (8).
 
+**Proved of revisions**
+
+- A bug is added, with the next number, exactly when there's room and publishing would have taken it
+  after all the others, withdrawn or not. Each valid test is paired with it, unless the test's lines
+  were kept and don't have the bug's.
+- A bug is withdrawn exactly when another still counts. That ends its runs in every submission, and
+  changes no other job. Restoring it changes no job or result. A new hint changes only that hint.
+- A revision that's refused changes nothing. One that's made touches no other exercise, and changes no
+  submission's place in line or `submitted_at`.
+- In a finished report, a bug that counts is caught exactly when a valid test reaches its line and
+  fails on its copy, whatever the other bugs are (14). That supposes tests that always give the same
+  answer, and whose lines were kept.
+
 **Proved of the stored data, for every route and job**
 
-- Each submission has its exercise, and that exercise's bug lines. Each test's hash is that of the
-  code that runners are sent (8). This isn't tested again on data that's read from the disk.
+- Each submission has its exercise, with that exercise's bug lines and withdrawn bugs. Each test's hash
+  is that of the code that runners are sent (8).
+- A test's lines are kept from when it passes its trial, for just as long as it stays unchanged. It's
+  paired with just the bugs on those lines, however the bugs are revised (14). Neither this nor the
+  point above is tested again on data that's read from the disk.
 - A result never changes while its test stays in the submission (9). Nor is it forgotten that a
   job has expired, until it has a result.
 - A new submission joins the back of the line. After that it moves only to the back, and only as one
   of its jobs is given a run (10).
-- Only the teacher adds or removes an exercise, nobody edits one, and nobody changes another's tests
-  while their exercise exists. These three are also checked on every change. The teacher can still
+- Only the teacher adds, revises or removes an exercise. Nobody changes its title or program, or a
+  bug's number, line or replacement (15). Nobody changes another's tests while their exercise exists.
+  These three are also checked on every change. The teacher can still
   remove a student, whose tests are then deleted in that student's name.
 
 **Proved of removals:** deleting an exercise, or a removed student's work, takes all of their tests
 and results, and no others.
 
-**Checked on every change, but not proved:** only a runner adds a result.
+**Checked on every change, but not proved:** only a runner adds a result, or a test's lines.
 
 **Only tested**
 
 - The handlers: who may call each, that each passes on the real caller and what they sent, and the
   JSON that it returns. That includes the teacher's list of scores, and the wording of the advice.
-- That no other reply gives away a classmate's work or a bug's code.
+- The teacher's review: which students it counts, and its totals. Which of the four counts a student's
+  results belong to is proved.
+- That no other reply gives away a classmate's work, a bug's code or the class's counts.
 - That overdue runs are really taken back when they fall due, and that grading comes to an end,
   even beside jobs that never do.
 - That taking turns changes no final score, and with one runner no final report (11).
 - That submissions in older data line up by `submitted_at`.
 - That removing a student sets off the deletion of their work.
 - That a new teacher's password shuts out the old one and its tokens, and touches no student (13).
-- Races, crashes and the largest submission.
+- Races, crashes, the largest submission, and revisions for the largest class.
 
-Generated lessons, on generated exercises, are compared with a plain model after every step, and at
-the end with running every test on every bug. Nothing checks that a runner is honest, that a bug
-changes what the program does, or how well the estimate predicts real catches.
+Generated lessons, on generated exercises that are revised along the way, are compared with a plain
+model after every step, and at the end with running every test on every bug that counts. Nothing
+checks that a runner is honest, that a bug changes what the program does, or how well the estimate
+predicts real catches.
