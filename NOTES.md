@@ -60,8 +60,8 @@ None.
   the student's other tests' misses of that bug. Classmates' results play no part. A tie goes to the
   test that reaches fewer lines, and then to the earlier test and the earlier bug.
 - A timeout on a broken copy is a catch, since the test finished on the correct program.
-- A redundant test is a valid one that has caught nothing and has no run left. All of those can go
-  together, but the rest may not be the fewest tests that would do.
+- A redundant test is a valid one that has caught no bug that counts, and has no run left. All of those
+  can go together, but the rest may not be the fewest tests that would do.
 - A student may submit as often as they like. Their score is that of their latest tests, and not
   their best. So one weak test gets them every survivor's line and hint.
 - A job whose run has expired goes behind every trial and pairing in the class that hasn't. Among such
@@ -97,6 +97,8 @@ None.
 - Bugs are compared as text. One that no test could catch is accepted, and survives for everyone until
   it's withdrawn. Two that are worded differently count as two, even if they do the same thing.
 - A valid test in older data, whose lines weren't kept, is taken to reach every added bug.
+- Adding, withdrawing or restoring a bug holds up other writes. With the largest class and submissions,
+  that's for about a second, and it takes up to 1 GiB more memory.
 - A student's forgotten password can't be reset. The teacher removes them, and they join and submit
   again.
 - A new `TEACHER_NAME` adds a second teacher, and neither can remove the other. If their password is
