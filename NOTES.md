@@ -1,7 +1,10 @@
 # Notes
 
 ## Open questions
-None.
+- Should closing make a score `final` while it's still being graded? Here it doesn't: grading goes on,
+  and the score is final when that ends. To finish it at once, either a bug would be marked as
+  surviving before its tests had run (against rule 2), or a final score could still rise (rule 17). The
+  price is that a test which always hangs its runner keeps its student's score from being final.
 
 ## Rules that must always hold
 1. A test that fails on the correct program never earns a catch.
@@ -28,6 +31,9 @@ None.
     had been published with just those that now count. That supposes tests that always give the same
     answer, and leaves older data aside.
 15. A bug's number, line and replacement never change, nor do an exercise's title and program.
+16. Nobody's tests are accepted between an exercise's closing and its next reopening.
+17. While an exercise stays closed, a final score changes only if the teacher revises its bugs.
+18. Closing and reopening lose no result.
 
 ## Other rules
 - A program is one file, and a bug replaces one of its lines, with one or several. A bug is refused
@@ -51,6 +57,12 @@ None.
   that had expired is still an expired one, even if it hadn't yet been taken back from its runner.
 - A new hint shows in reports at once. A request to change one has to have `hint`, even if it's null.
 - A bug's counts are of the students who are listed in the scores, and are all 0 while it's withdrawn.
+- The teacher may close an exercise and reopen it. A new one is open, and so is one in older data.
+  Neither call ends a run, changes a `submitted_at` or moves a submission in line.
+- While it's closed, a submission gets 409 `closed`, even the teacher's or one of the same tests. One
+  that's malformed still gets 400.
+- A report or a score is `final` just when it's `finished` and its exercise is closed. So adding or
+  restoring a bug can take `final` away until that bug is decided, and withdrawing one can give it.
 - Submissions (one student's tests for one exercise) stand in one line. One goes to the back when it's
   first made, and whenever a runner is given one of its jobs, even an expired one. Nothing else moves
   it. The line survives a restart, and submissions in older data line up by `submitted_at`.
@@ -62,8 +74,8 @@ None.
 - A timeout on a broken copy is a catch, since the test finished on the correct program.
 - A redundant test is a valid one that has caught no bug that counts, and has no run left. All of those
   can go together, but the rest may not be the fewest tests that would do.
-- A student may submit as often as they like. Their score is that of their latest tests, and not
-  their best. So one weak test gets them every survivor's line and hint.
+- A student may submit as often as they like while the exercise is open. Their score is that of their
+  latest tests, and not their best. So one weak test gets them every survivor's line and hint.
 - A job whose run has expired goes behind every trial and pairing in the class that hasn't. Among such
   jobs, the one that expired first goes first. A tie goes to a trial, then to the likelier pairing,
   and then to the older `submitted_at`.
@@ -99,6 +111,8 @@ None.
 - A valid test in older data, whose lines weren't kept, is taken to reach every added bug.
 - Adding, withdrawing or restoring a bug holds up other writes. With the largest class and submissions,
   that's for about a second, and it takes up to 1 GiB more memory.
+- A student can't drop a stalled test while the exercise is closed. Their score isn't final until a
+  runner answers for it, if only with `timed_out`, or its job is no longer wanted.
 - A student's forgotten password can't be reset. The teacher removes them, and they join and submit
   again.
 - A new `TEACHER_NAME` adds a second teacher, and neither can remove the other. If their password is
