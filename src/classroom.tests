@@ -75,6 +75,9 @@ pub fn Lesson.finish(self, run: Reply, outcome: Str) -> Reply {
 // Takes the next run and ends it this way.
 pub fn Lesson.run_next(self, outcome: Str) { expect @finish(@take_run(), outcome).status() == 200 }
 
+pub fn Lesson.close(self) -> Reply { @teacher.post("{@exercise}/close", "") }
+pub fn Lesson.reopen(self) -> Reply { @teacher.post("{@exercise}/reopen", "") }
+
 pub fn Lesson.add_bug(self, line: Int, replacement: Str) -> Reply {
   form = json.object().put("line", line).put("replacement", replacement).finish()
   @teacher.post("{@exercise}/bugs", form)

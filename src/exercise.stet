@@ -20,6 +20,7 @@ pub type Exercise {
   pub readonly program: Program,
   bugs: Bugs,
   pub readonly withdrawn: List<Size> = [],
+  pub is_closed: Bool = false,
 }
   claim every bug in @withdrawn { bug < @bugs.size }
 

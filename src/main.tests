@@ -21,6 +21,8 @@ fn set_up_customer(name: Str) -> Customer {
     lesson.withdraw(3),
     lesson.withdraw(0),
     lesson.restore(0),
+    lesson.close(),
+    lesson.reopen(),
   ] {
     expect reply.status() < 300
   }
@@ -35,6 +37,8 @@ fn set_up_customer(name: Str) -> Customer {
       "/runs/*",
       "/students/*",
       "/exercises/:id/bugs/*",
+      "/exercises/:id/close",
+      "/exercises/:id/reopen",
       "/exercises/:id/scores",
       "/exercises/:id/reports/*",
     ],
@@ -67,8 +71,8 @@ test "no sequence of requests breaks a rule" (seed: request_search.Seed) {
 fn try_teachers_routes(lesson: Lesson, student: TestClient) {
   expect student.delete(lesson.exercise).status() == 403
   expect student.put("{lesson.exercise}/bugs/0/hint", `{"hint":"x"}`).status() == 403
-  for verb in ["withdraw", "restore"] {
-    expect student.post("{lesson.exercise}/bugs/0/{verb}", "").status() == 403
+  for action in ["bugs/0/withdraw", "bugs/0/restore", "close", "reopen"] {
+    expect student.post("{lesson.exercise}/{action}", "").status() == 403
   }
 
   for list in ["/runners", "/students"] {

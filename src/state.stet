@@ -233,6 +233,13 @@ pub fn State.code_of(self, key: (Text, Text), test_name: Str) -> Text {
     else panic("a submission has its code")
 }
 
+// Grading goes on either way, so this touches no submission.
+pub fn State.set_closed(edit self, id: Str, is_closed: Bool) {
+  if not @exercises.update(id, exercise => exercise.is_closed = is_closed) {
+    fail error.not_found()
+  }
+}
+
 pub fn State.remove_exercise(edit self, id: Str) {
   claim succeeds == (old @exercises.row(id) is not none)
   claim @exercises.row(id) is none and @exercises.differs_only_at(old @exercises, id)

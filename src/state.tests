@@ -46,6 +46,11 @@ test "only the teacher can revise an exercise" {
     == is_teacher
 }
 
+test "only the teacher can close an exercise" {
+  user_id = each("teacher", "dildora", "key:lab", "")
+  expect is_allowed(user_id, state => state.set_closed("e", true)) == (user_id == "teacher")
+}
+
 fn submit_as(edit state: State, student: Str) {
   state.submit(saved_state.fake_tx(student, Moment.epoch()), "e", Map.of_pairs([("a", "code")]))
 }

@@ -1,4 +1,4 @@
-// The teacher publishes exercises, and the class reads them.
+// The teacher publishes and closes exercises, and the class reads them.
 import error
 import json { Json }
 import server/http { Created, Reply, Request, Response, SignedIn, Staff }
@@ -11,6 +11,8 @@ pub fn add_routes(edit router: http.Router<Text>) {
   router.read("GET /exercises", list)
   router.read("GET /exercises/:id", show)
   router.write("DELETE /exercises/:id", remove)
+  router.write("POST /exercises/:id/close", close)
+  router.write("POST /exercises/:id/reopen", reopen)
 
   // There's room for the largest exercise, even if JSON escapes every byte of it.
   router.with(http.Options { max_body: 5 << 20 }, group => group.write("POST /exercises", publish))
@@ -19,12 +21,12 @@ pub fn add_routes(edit router: http.Router<Text>) {
 pub data NewBug is Json { line: Line, replacement: Replacement, hint: Hint? }
 type NewBugs = List<NewBug> where 1 <= it.size <= max_bugs
 data NewExercise is Json { title: Title, program: Program, bugs: NewBugs }
-data Summary is Json { id: Text, title: Text, bugs: Int }
+data Summary is Json { id: Text, title: Text, bugs: Int, closed: Bool }
 
 pub fn NewBug.to_bug(self) -> Bug { Bug { line: @line, replacement: @replacement, hint: @hint } }
 
 fn summary_of(id: Str, exercise: Exercise) -> Summary {
-  Summary { id, title: exercise.title, bugs: exercise.top_score() }
+  Summary { id, title: exercise.title, bugs: exercise.top_score(), closed: exercise.is_closed }
 }
 
 fn publish(teacher: Staff<Text>, request: Request, new: NewExercise) -> Response {
@@ -64,11 +66,32 @@ fn list(_: SignedIn<Text>, request: Request, wanted: Paging) -> Page<Summary> {
   })
 }
 
-data Details is Json { id: Text, title: Text, bugs: Int, program: Text }
+data Details is Json { id: Text, title: Text, bugs: Int, closed: Bool, program: Text }
 
 fn show(_: SignedIn<Text>, request: Request, id: Str) -> Details {
   exercise = database.read(request, state => error.found(state.exercises.get(id)))
-  Details { id, title: exercise.title, bugs: exercise.top_score(), program: exercise.program }
+  Details {
+    id,
+    title: exercise.title,
+    bugs: exercise.top_score(),
+    closed: exercise.is_closed,
+    program: exercise.program,
+  }
+}
+
+fn close(teacher: Staff<Text>, request: Request, id: Str) -> Response {
+  set_closed(teacher, request, id, is_closed: true)
+}
+
+fn reopen(teacher: Staff<Text>, request: Request, id: Str) -> Response {
+  set_closed(teacher, request, id, is_closed: false)
+}
+
+fn set_closed(teacher: Staff<Text>, request: Request, id: Str, is_closed: Bool) -> Response {
+  database.write(request, teacher, (state, _) => {
+    state.set_closed(id, is_closed)
+    http.json_of(200, summary_of(id, state.exercises.get(id) else panic("it was just saved")))
+  })
 }
 
 fn remove(teacher: Staff<Text>, request: Request, id: Str) -> Response {

@@ -1,4 +1,4 @@
-import server/scenarios { anonymous, stored_rows }
+import server/scenarios { anonymous, kill, start, stored_rows }
 import ../classroom { failed, join, log_in, sign_exercise, start_lesson, submit, with_server }
 
 with scenarios
@@ -69,5 +69,47 @@ test "bugs that only change a line's indentation are published" {
       + `"bugs":[{"line":3,"replacement":"b()"},{"line":3,"replacement":" b()"}]}`
     published = log_in("teacher").post("/exercises", form)
     expect published.status() == 201 and published.int_at("bugs") == 2
+  })
+}
+
+test "an exercise is open until it's closed, and closing or reopening it outlasts a crash" {
+  with_server(() => {
+    (teacher, aziza) = (log_in("teacher"), join("aziza"))
+    published = teacher.post("/exercises", sign_exercise)
+    id = published.text_at("id")
+    expect published.json_at("closed") == "false"
+    expect aziza.get("/exercises").json_at("items.0.closed") == "false"
+    expect aziza.get("/exercises/{id}").json_at("closed") == "false"
+
+    for (action, closed) in [("close", true), ("reopen", false)] {
+      listed = json.object()
+        .put("id", id)
+        .put("title", "Sign")
+        .put("bugs", 3)
+        .put("closed", closed)
+        .finish()
+      for _ in 0..2 {
+        reply = teacher.post("/exercises/{id}/{action}", "")
+        expect reply.status() == 200 and reply.body == listed
+      }
+
+      kill()
+      start([])
+      expect aziza.get("/exercises").json_at("items.0") == listed
+      expect aziza.get("/exercises/{id}").json_at("closed") == "{closed}"
+    }
+  })
+}
+
+test "only the teacher can close or reopen an exercise, and only one that exists" {
+  with_server(() => {
+    (lesson, is_closed) = (start_lesson(), each(false, true))
+    if is_closed { _ = lesson.close() }
+    for action in ["close", "reopen"] {
+      expect lesson.student.post("{lesson.exercise}/{action}", "").status() == 403
+      expect anonymous().post("{lesson.exercise}/{action}", "").status() == 401
+      expect lesson.teacher.post("/exercises/unknown/{action}", "").status() == 404
+      expect lesson.student.get(lesson.exercise).json_at("closed") == "{is_closed}"
+    }
   })
 }
