@@ -134,3 +134,11 @@ pub fn job_of(run: Reply) -> Text {
     else => "{name}'s trial"
   }
 }
+
+// Takes the next run, which has to be this job, and ends it this way.
+pub fn run_job(lesson: Lesson, job: Str, outcome: Str = passed) {
+  run = lesson.take_run()
+  expect job_of(run) == job and lesson.finish(run, outcome).status() == 200
+}
+
+pub fn is_idle(lesson: Lesson) -> Bool { lesson.take_run().status() == 204 }

@@ -2,18 +2,12 @@
 import tasks
 import server/saved_state
 import server/scenarios { kill, move_clock, start, wait }
-import ./classroom { Lesson, failed, job_of, passed, reached, start_abc_lesson, with_server }
+import ./classroom {
+  Lesson, failed, is_idle, job_of, passed, reached, run_job, start_abc_lesson, with_server,
+}
 import ./samples
 
 with scenarios
-
-// Takes the next run, which has to be this job, and ends it this way.
-fn run_job(lesson: Lesson, job: Str, outcome: Str = passed) {
-  run = lesson.take_run()
-  expect job_of(run) == job and lesson.finish(run, outcome).status() == 200
-}
-
-fn is_idle(lesson: Lesson) -> Bool { lesson.take_run().status() == 204 }
 
 // Whether the report is finished, its score, and what that's out of.
 fn marks(lesson: Lesson) -> (Bool, Int, Int) {

@@ -115,7 +115,8 @@ pub const database = saved_state.Database<State>.new()
 // Replaces the caller's tests for an exercise. Those that haven't changed keep their results.
 pub fn State.submit(edit self, tx: Tx, exercise_id: Str, code: Map<Text, Text>) {
   spec own = (exercise_id, tx.user_id)
-  claim succeeds == (old @exercises.row(exercise_id) is not none)
+  claim succeeds == (old @exercises.row(exercise_id) is some(exercise) and not exercise.is_closed)
+  claim if fails { identical(self, old self) }
   claim identical(@exercises, old @exercises)
   claim every other: (Text, Text) {
     (succeeds and other == own) or @keeps_work_of(old self, other)
@@ -136,6 +137,10 @@ pub fn State.submit(edit self, tx: Tx, exercise_id: Str, code: Map<Text, Text>) 
     } else {
       (old self).is_all_ahead_of(now.place())
     }
+  }
+
+  if @is_closed(exercise_id) {
+    fail error.conflict("the exercise is closed", code: "closed")
   }
 
   empty =
@@ -233,6 +238,10 @@ pub fn State.code_of(self, key: (Text, Text), test_name: Str) -> Text {
     else panic("a submission has its code")
 }
 
+pub fn State.is_closed(self, exercise_id: Str) -> Bool {
+  @exercises.read(exercise_id, exercise => exercise.is_closed) == true
+}
+
 // Grading goes on either way, so this touches no submission.
 pub fn State.set_closed(edit self, id: Str, is_closed: Bool) {
   if not @exercises.update(id, exercise => exercise.is_closed = is_closed) {
@@ -310,6 +319,17 @@ pub State is saved_state.Stored {
 
     kept_only_own_tests = tx.keeps_rule("a student can change only their own tests", only_own_tests)
     proved require kept_only_own_tests
+
+    // Tests may still be removed, with their student or their exercise.
+    only_while_open = test_code.all_changes(before.test_code, (key, _, now) => {
+      now is none or not before.is_closed(key.0)
+    })
+      and submissions.all_changes(before.submissions, (key, was, now) => {
+        now is none or was?.submitted_at == now?.submitted_at or not before.is_closed(key.0)
+      })
+
+    kept_only_while_open = tx.keeps_rule("a closed exercise accepts no tests", only_while_open)
+    proved require kept_only_while_open
 
     only_by_runners = access.is_by_runner(tx)
       or submissions.all_changes(before.submissions, (_, was, now) => {

@@ -8,11 +8,12 @@ fn sample(title: Title) -> Exercise { Exercise(title, "a\na", [Bug { line: 1, re
 
 // Returns whether the rules let `user_id` make this edit to a State that has the exercise "e", for
 // which Dildora has one valid test.
-fn is_allowed(user_id: Str, make_edit: fn(edit State)) -> Bool {
+fn is_allowed(user_id: Str, make_edit: fn(edit State), is_closed: Bool = false) -> Bool {
   var before = State {}
   before.exercises.insert("e", sample("First"))
   submit_as(edit before, "dildora")
   edit_suite(edit before, suite => suite.record_trial(0, :passed(Set.of([1]))))
+  before.set_closed("e", is_closed)
   role = if user_id == "teacher" { access.teacher_role } else { 0 }
   var after = copy before, tx = saved_state.fake_tx(user_id, Moment.epoch(), role)
   make_edit(edit after)
@@ -72,6 +73,22 @@ test "neither a student's list of tests nor their code can be changed by someone
   expect is_allowed(user_id, state => state.submissions.remove(dildoras)) == is_owner
   expect is_allowed(user_id, state => edit_suite(edit state, suite => suite.submit([]))) == is_owner
   expect is_allowed(user_id, state => state.test_code.put(dildoras, Map())) == is_owner
+}
+
+test "a closed exercise accepts no tests, though those it has can be removed" {
+  is_closed = each(false, true)
+  new_code: Map<Text, Text> = Map.of_pairs([("a", "edited")])
+  expect is_allowed("dildora", state => state.test_code.put(dildoras, new_code), is_closed)
+    != is_closed
+  is_resubmitted = is_allowed("dildora", state => {
+    expect state.submissions.update(dildoras, row => row.submitted_at += 1s)
+  }, is_closed)
+
+  expect is_resubmitted != is_closed
+  expect is_allowed("dildora", state => {
+    state.submissions.remove(dildoras)
+    state.test_code.remove(dildoras)
+  }, is_closed)
 }
 
 test "only a runner can give a test a catch" {
