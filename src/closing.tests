@@ -1,5 +1,5 @@
 // What closing an exercise does to submissions, grading and scores.
-import server/scenarios { Reply, kill, start, wait }
+import server/scenarios { Reply, becomes_true, kill, move_clock, start, stored_rows, wait }
 import ./classroom {
   Lesson, failed, is_idle, passed, reached, run_job, start_lesson, submit, with_server,
 }
@@ -24,9 +24,35 @@ fn graded_lesson() -> (Lesson, Lesson) {
 
 fn scores(lesson: Lesson) -> Reply { lesson.teacher.get("{lesson.exercise}/scores") }
 
+// Whether the student's score is final, the score, and what that's out of. Their report and their
+// row of the scores have to agree.
+fn marks(lesson: Lesson, row: Int = 0) -> (Bool, Int, Int) {
+  (report, listed) = (lesson.report(), scores(lesson))
+  for field in ["finished", "final", "score", "out_of"] {
+    expect report.json_at(field) == listed.json_at("items.{row}.{field}")
+  }
+
+  (report.json_at("final") == "true", report.int_at("score"), report.int_at("out_of"))
+}
+
 fn is_refused(lesson: Lesson, names: [Str]) -> Bool {
   reply = submit(lesson.student, lesson.exercise, names.map(name => (name, name)))
   reply.status() == 409 and reply.text_at("error") == "closed"
+}
+
+test "closing makes a finished report and its score final, and changes nothing else in them" {
+  with_server(() => {
+    (aziza, _) = graded_lesson()
+    (report, listed) = (aziza.report(), scores(aziza))
+    expect report.json_at("finished") == "true" and marks(aziza) == (false, 1, 2)
+
+    for _ in 0..2 { expect aziza.close().int_at("bugs") == 2 }
+    expect marks(aziza) == (true, 1, 2)
+    expect aziza.report().body == report.body.replace(`"final":false`, `"final":true`)
+    expect scores(aziza).body == listed.body.replace(`"final":false`, `"final":true`)
+    id = listed.text_at("items.0.student.id")
+    expect aziza.teacher.get("{aziza.exercise}/reports/{id}").body == aziza.report().body
+  })
 }
 
 test "a closed exercise refuses everyone's tests, and nothing changes" {
@@ -61,7 +87,7 @@ test "closing and reopening outlast crashes, and lose no result" {
     _ = aziza.close()
     kill()
     start([])
-    expect is_refused(aziza, ["p"])
+    expect marks(aziza) == (true, 1, 2) and is_refused(aziza, ["p"])
 
     for _ in 0..2 { expect aziza.reopen().json_at("closed") == "false" }
     kill()
@@ -71,7 +97,9 @@ test "closing and reopening outlast crashes, and lose no result" {
     aziza.submit(["p", "q"])
     run_job(aziza, "q's trial", reached([2]))
     run_job(aziza, "q on bug 1", failed)
-    expect is_idle(aziza) and aziza.report().int_at("score") == 2
+    expect is_idle(aziza) and marks(aziza) == (false, 2, 2)
+    _ = aziza.close()
+    expect marks(aziza) == (true, 2, 2)
   })
 }
 
@@ -87,5 +115,82 @@ test "closing and reopening move nobody in line, and change no submitted_at" {
     expect aziza.close().status() == 200 and aziza.reopen().status() == 200
     expect scores(aziza).body == listed
     for job in ["b1's trial", "r's trial", "b2's trial"] { run_job(aziza, job, failed) }
+  })
+}
+
+test "grading goes on after a close, and each score is final once its own has ended" {
+  with_server(() => {
+    (aziza, bobur) = graded_lesson()
+    bobur.submit(["b"])
+    trial = bobur.take_run()
+    _ = aziza.close()
+    expect marks(aziza) == (true, 1, 2) and marks(bobur, row: 1) == (false, 0, 2)
+
+    expect bobur.finish(trial, reached([1, 2])).status() == 200
+    run_job(bobur, "b on bug 0", failed)
+    expect marks(bobur, row: 1) == (false, 1, 2) and bobur.report().json_at("survivors") == "[]"
+    run_job(bobur, "b on bug 1")
+    expect marks(bobur, row: 1) == (true, 1, 2)
+    expect bobur.report().int_at("survivors.0.line") == 2
+    expect bobur.report().text_at("survivors.0.hint") == "h"
+  })
+}
+
+test "a stalled test keeps a score from being final until a runner answers for it" {
+  with_server(() => {
+    (aziza, _) = graded_lesson()
+    aziza.submit(["p", "hangs"])
+    _ = aziza.take_run()
+    _ = aziza.close()
+    move_clock(6m)
+    wait(3s)
+    expect marks(aziza) == (false, 1, 2) and aziza.report().json_at("stalled_tests") == `["hangs"]`
+
+    run_job(aziza, "hangs's trial", `{"outcome":"timed_out"}`)
+    expect marks(aziza) == (true, 1, 2)
+  })
+}
+
+test "a closed exercise's bugs can be revised, and a score that needs no run stays final" {
+  with_server(() => {
+    (aziza, _) = graded_lesson()
+    _ = aziza.close()
+    expect aziza.set_hint(1, `"new"`).status() == 200 and marks(aziza) == (true, 1, 2)
+    expect aziza.report().text_at("survivors.0.hint") == "new"
+    expect aziza.withdraw(1).status() == 200 and marks(aziza) == (true, 1, 1)
+    expect aziza.restore(1).status() == 200 and marks(aziza) == (true, 1, 2)
+    expect aziza.add_bug(3, "z").status() == 201 and marks(aziza) == (true, 1, 3)
+    expect aziza.student.get(aziza.exercise).json_at("closed") == "true"
+    expect aziza.teacher.get("{aziza.exercise}/bugs").int_at("bugs.0.caught") == 1
+  })
+}
+
+test "a score isn't final while a bug that was added or restored after the close is undecided" {
+  with_server(() => {
+    (aziza, _) = graded_lesson()
+    _ = aziza.close()
+    expect aziza.add_bug(1, "w").status() == 201 and marks(aziza) == (false, 1, 3)
+    expect aziza.withdraw(2).status() == 200 and marks(aziza) == (true, 1, 2)
+    expect aziza.restore(2).status() == 200 and marks(aziza) == (false, 1, 3)
+    aziza.run_next(failed)
+    expect marks(aziza) == (true, 2, 3)
+  })
+}
+
+test "closing affects no other exercise, and stops no removal" {
+  with_server(() => {
+    (aziza, bobur) = graded_lesson()
+    other = Lesson { ..bobur, exercise: publish_abc(bobur) }
+    _ = aziza.close()
+    submitted = submit(other.student, other.exercise, [("b", "b")])
+    expect submitted.status() == 200 and submitted.json_at("final") == "false"
+    for outcome in [reached([1]), failed] { other.run_next(outcome) }
+    expect other.report().json_at("finished") == "true" and marks(other) == (false, 1, 2)
+
+    id = scores(aziza).text_at("items.0.student.id")
+    expect aziza.teacher.delete("/students/{id}").status() == 204
+    expect scores(aziza).json_at("items") == "[]"
+    expect becomes_true(1m, () => stored_rows("submissions").size == 1)
+    expect aziza.teacher.delete(aziza.exercise).status() == 204
   })
 }

@@ -12,6 +12,7 @@ pub data Survivor { bug: Size, line: Int, missed_by: List<Text>, advice: Text, h
 
 pub data Report is Json {
   finished: Bool,
+  final: Bool,
   score: Size,
   out_of: Size,
   catches: List<Catch>,
@@ -23,11 +24,12 @@ pub data Report is Json {
 }
 
 // This isn't given the exercise, so it can't show a bug's code.
-pub fn Report.new(hints: [Hint?], suite: Suite) -> Report {
+pub fn Report.new(hints: [Hint?], suite: Suite, is_closed: Bool) -> Report {
   claim result.score == suite.score() and result.out_of == suite.counted_bugs().size
   claim result.withdrawn_bugs
     == range_list(0, suite.bug_lines.size).filter(bug => suite.withdrawn.has(bug))
   claim result.finished == verdicts.is_finished(suite)
+  claim result.final == (is_closed and result.finished)
   claim result.redundant_tests == redundant_tests(suite)
   claim result.invalid_tests == invalid_tests(suite)
   claim result.stalled_tests == stalled_tests(suite)
@@ -80,6 +82,7 @@ pub fn Report.new(hints: [Hint?], suite: Suite) -> Report {
 
   Report {
     finished: verdicts.is_finished(suite),
+    final: verdicts.is_final(suite, is_closed),
     score: suite.score(),
     out_of: suite.counted_bugs().size,
     catches,

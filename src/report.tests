@@ -9,7 +9,7 @@ fn report_on(suite: Suite) -> Report {
     hint: "hint {at}",
   })
 
-  Report(Exercise("Title", "1\n2\n3\n4", bugs).hints(), suite)
+  Report(Exercise("Title", "1\n2\n3\n4", bugs).hints(), suite, is_closed: false)
 }
 
 test "a finished report has the score, the tests to drop or mend, and advice on each survivor" {

@@ -26,8 +26,9 @@ test "a withdrawn bug stops counting, and counts again with its results when it'
     refused = lesson.withdraw(1)
     expect refused.status() == 409 and refused.contains("last_bug")
     expect lesson.report().body
-      == `{"finished":true,"score":1,"out_of":1,"catches":[{"bug":1,"by":"q"}],"survivors":[],`
-        + `"redundant_tests":["p"],"invalid_tests":[],"stalled_tests":[],"withdrawn_bugs":[0]}`
+      == `{"finished":true,"final":false,"score":1,"out_of":1,"catches":[{"bug":1,"by":"q"}],`
+        + `"survivors":[],"redundant_tests":["p"],"invalid_tests":[],"stalled_tests":[],`
+        + `"withdrawn_bugs":[0]}`
     scores = lesson.teacher.get("{lesson.exercise}/scores")
     expect scores.int_at("items.0.score") == 1 and scores.int_at("items.0.out_of") == 1
     expect lesson.student.get(lesson.exercise).int_at("bugs") == 1

@@ -83,6 +83,10 @@ pub fn is_finished(suite: Suite) -> Bool {
   true
 }
 
+// Whether the score can go in the register. Closing isn't enough, since the runs that are left
+// could still raise it.
+pub fn is_final(suite: Suite, is_closed: Bool) -> Bool { is_closed and is_finished(suite) }
+
 // This is only here to be proved. A student who submits again, and keeps at least the tests that
 // are called useful, loses no point.
 pub fn useful_tests_keep_the_score(suite: Suite, kept: [TestId]) -> Bool {

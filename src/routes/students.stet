@@ -32,6 +32,7 @@ data Score is Json {
   score: Size,
   out_of: Size,
   finished: Bool,
+  final: Bool,
   submitted_at: Moment,
 }
 
@@ -39,6 +40,7 @@ fn scores(_: Staff<Text>, request: Request, id: Str, wanted: Paging) -> Page<Sco
   class = database.members()
   database.read(request, state => {
     if not state.exercises.has(id) { fail error.not_found() }
+    is_closed = state.is_closed(id)
     rows = state.submissions.all().under(id)
     Page.of(rows.page(wanted.from, wanted.limit, ((_, student_id), submission) => {
       Score {
@@ -46,6 +48,7 @@ fn scores(_: Staff<Text>, request: Request, id: Str, wanted: Paging) -> Page<Sco
         score: submission.suite.score(),
         out_of: submission.suite.counted_bugs().size,
         finished: verdicts.is_finished(submission.suite),
+        final: verdicts.is_final(submission.suite, is_closed),
         submitted_at: submission.submitted_at,
       }
     }))

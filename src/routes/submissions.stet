@@ -49,9 +49,10 @@ pub fn report_for(state: State, exercise_id: Str, student_id: Str) -> Report {
   claim if succeeds {
     state.exercises.row(exercise_id) is some(exercise)
       and state.submissions.row((exercise_id, student_id)) is some(own)
-      and result == Report(exercise.hints(), own.suite)
+      and result == Report(exercise.hints(), own.suite, exercise.is_closed)
   }
 
   hints = error.found(state.exercises.read(exercise_id, found => found.hints()))
-  Report(hints, error.found(state.submissions.get((exercise_id, student_id))).suite)
+  submission = error.found(state.submissions.get((exercise_id, student_id)))
+  Report(hints, submission.suite, state.is_closed(exercise_id))
 }

@@ -29,7 +29,7 @@ test "a new submission's report gives nothing away, and only its student has one
     (exercise, aziza) = (publish(log_in("teacher")), join("aziza"))
     submitted = classroom.submit(aziza, exercise, [("a", "x")])
     expect submitted.body
-      == `{"finished":false,"score":0,"out_of":3,"catches":[],"survivors":[],`
+      == `{"finished":false,"final":false,"score":0,"out_of":3,"catches":[],"survivors":[],`
         + `"redundant_tests":[],"invalid_tests":[],"stalled_tests":[],"withdrawn_bugs":[]}`
     expect aziza.get("{exercise}/report").body == submitted.body
     expect join("bobur").get("{exercise}/report").status() == 404
