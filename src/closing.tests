@@ -1,4 +1,5 @@
 // What closing an exercise does to submissions, grading and scores.
+import tasks
 import server/scenarios { Reply, becomes_true, kill, move_clock, start, stored_rows, wait }
 import ./classroom {
   Lesson, failed, is_idle, passed, reached, run_job, start_lesson, submit, with_server,
@@ -192,5 +193,59 @@ test "closing affects no other exercise, and stops no removal" {
     expect scores(aziza).json_at("items") == "[]"
     expect becomes_true(1m, () => stored_rows("submissions").size == 1)
     expect aziza.teacher.delete(aziza.exercise).status() == 204
+  })
+}
+
+test "tests that race a close are either refused, or graded before their score is final" {
+  with_server(() => {
+    (aziza, bobur) = graded_lesson()
+    replies = simulate(only: [], () => {
+      tasks.map_index(3, i => match i {
+        0 => {
+          expect aziza.close().status() == 200
+          scores(aziza)
+        }
+        1 => submit(aziza.student, aziza.exercise, [("q", "q")])
+        else => submit(bobur.student, bobur.exercise, [("b", "b")])
+      })
+    })
+
+    // Nothing got in after the scores that the teacher read on closing.
+    expect scores(aziza).body == replies[0].body
+    for reply in replies[1..] { expect reply.status() is 200 | 409 }
+    expect bobur.report().status() == if replies[2].status() == 200 { 200 } else { 404 }
+    expect marks(aziza) == if replies[1].status() == 200 { (false, 0, 2) } else { (true, 1, 2) }
+  })
+}
+
+test "a result and a revision that race a close are both kept" {
+  with_server(() => {
+    (aziza, _) = graded_lesson()
+    _ = aziza.add_bug(1, "w")
+    run = aziza.take_run()
+    _ = simulate(only: [], () => {
+      tasks.map_index(3, i => match i {
+        0 => expect aziza.close().status() == 200
+        1 => expect aziza.finish(run, failed).status() == 200
+        else => expect aziza.withdraw(1).status() == 200
+      })
+    })
+
+    expect marks(aziza) == (true, 2, 2)
+  })
+}
+
+test "whatever fails, a close or a reopening lasts if it's acknowledged, and loses no result" {
+  set_time_limit(5m)
+  with_server(() => {
+    ((aziza, _), is_closing) = (graded_lesson(), each(true, false))
+    if not is_closing { _ = aziza.close() }
+    was_acknowledged = simulate(() => {
+      (if is_closing { aziza.close() } else { aziza.reopen() }).end is :status(200)
+    })
+
+    is_closed = aziza.student.get(aziza.exercise).json_at("closed") == "true"
+    expect is_closed == is_closing or not was_acknowledged
+    expect marks(aziza) == (is_closed, 1, 2) and is_refused(aziza, ["p"]) == is_closed
   })
 }

@@ -28,6 +28,7 @@ type Step =
   | runners_stall
   | crash
   | revise(Revision)
+  | set_closed(Which, Bool)
 
 type Steps = List<Step> where it.size <= 24
 
@@ -84,7 +85,9 @@ fn World.send_tests(edit self, owner: Owner, tests: List<Test>) {
     @path(owner),
     coded.map(((name, code)) => (name[..], code[..])),
   )
-  expect sent.status() == 200
+  is_closed = @plans[owner.exercise].is_closed
+  expect sent.status() == if is_closed { 409 } else { 200 }
+  if is_closed { return }
 
   earlier = @tests_of(owner)
   kept = tests.map(t => {
@@ -226,6 +229,13 @@ fn World.revise(edit self, number: Int, revision: Revision) {
   expect json.decode<Entry>(reply.body) == @entries(0)[bug]
 }
 
+fn World.set_closed(edit self, exercise: Which, is_closed: Bool) {
+  action = if is_closed { "close" } else { "reopen" }
+  expect @teacher.post("/exercises/{@exercise_ids[exercise]}/{action}", "").status() == 200
+  @plans[exercise].is_closed = is_closed
+  for owner, edit submission in @submissions { submission.plan = @plans[owner.exercise] }
+}
+
 fn World.play(edit self, number: Int, step: Step) {
   match step {
     :submit(owner, behaviors) => @submit(owner, behaviors)
@@ -254,11 +264,12 @@ fn World.play(edit self, number: Int, step: Step) {
       start([])
     }
     :revise(revision) => @revise(number, revision)
+    :set_closed(exercise, is_closed) => @set_closed(exercise, is_closed)
   }
 }
 
 data Named { name: Text }
-data Score is Json { student: Named, score: Int, out_of: Int, finished: Bool }
+data Score is Json { student: Named, score: Int, out_of: Int, finished: Bool, final: Bool }
 
 fn World.check_reports(self) {
   for owner, submission in @submissions {
@@ -266,12 +277,13 @@ fn World.check_reports(self) {
     expect json.decode<Report>(@read_report(owner).body) == report
 
     scores = json.decode<List<Score>>(@teacher.get("{@path(owner)}/scores").json_at("items"))
-    Report { score, out_of, finished, .. } = report
+    Report { score, out_of, finished, final, .. } = report
     expect scores.has(Score {
       student: Named { name: owner.student.name },
       score,
       out_of,
       finished,
+      final,
     })
 
     expect scores.size == @submissions.count((other, _) => other.exercise == owner.exercise)
@@ -308,7 +320,7 @@ fn World.check_final_marks(edit self, owner: Owner) {
   caught = plan.counted().filter(
     bug => tests.any(t => t.behavior.could_catch(plan, bug) and t.behavior.notices_bug[bug])
   )
-  expect report.finished and report.score == caught.size
+  expect report.finished and report.final == plan.is_closed and report.score == caught.size
   expect report.catches.map(listed => listed.bug) == caught
   expect report.survivors.map(listed => listed.bug)
     == plan.counted().filter(bug => not caught.has(bug))
@@ -318,6 +330,7 @@ fn World.check_final_marks(edit self, owner: Owner) {
   kept = tests.filter(t => not report.redundant_tests.has(t.name))
   expect kept.count(t => not t.behavior.is_invalid) <= caught.size
   if not kept.is_empty() {
+    if plan.is_closed { @set_closed(owner.exercise, false) }
     @send_tests(owner, kept)
     expect @read_report(owner).int_at("score") == caught.size
   }
@@ -375,6 +388,41 @@ test "however the bugs are revised, the marks are those of publishing just the o
     world.finish_grading(runners: 1)
     for exercise in 0..2 { world.check_review(exercise) }
     for owner in world.submissions.keys() { world.check_final_marks(owner) }
+  })
+}
+
+type Count = Int where 0 <= it <= 12
+
+// The teacher closes the exercise partway through grading, and copies each score once it's final.
+// The register is compared with the service's own reports, and not with the model's.
+test "a score in the register stays right until the bugs are revised or the exercise is reopened" (
+  draft: Draft,
+  first: Behaviors,
+  second: Behaviors,
+  runs_before: Count,
+  steps: Steps,
+) {
+  set_time_limit(5m)
+  with_server(() => {
+    var world = World([draft, draft]), register = Map<Owner, (Int, Int)>()
+    owners = [Owner { student: :bobur, exercise: 0 }, Owner { student: :aziza, exercise: 0 }]
+    world.submit(owners[0], first)
+    world.submit(owners[1], second)
+    for _ in 0..runs_before { world.play(0, :run_next) }
+    for number, step in [Step.take_run, :set_closed(0, true)] + steps {
+      world.play(number, step)
+      world.check_reports()
+      if step is :revise(_) | :set_closed(0, false) { register.clear() }
+      for owner in owners {
+        Report { final, score, out_of, .. } = json.decode<Report>(world.read_report(owner).body)
+        if register.get(owner) is some(copied) { expect final and (score, out_of) == copied }
+        if final { register[owner] = (score, out_of) }
+      }
+    }
+
+    world.finish_grading(runners: 1)
+    for owner, (score, _) in register { expect world.read_report(owner).int_at("score") == score }
+    for owner in owners { world.check_final_marks(owner) }
   })
 }
 

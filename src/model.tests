@@ -7,12 +7,13 @@ pub data Draft { bug_lines: BugLines, uses_cr_lf: Bool, ends_with_line_break: Bo
 pub type BugLines = List<Line> where 1 <= it.size <= 4
 pub type Line = Int where 1 <= it <= 4
 
-// An exercise as the teacher has revised it.
+// An exercise as the teacher has revised it, and perhaps closed it.
 pub data Plan {
   draft: Draft,
   bug_lines: List<Line>,
   hints: List<Text?>,
   withdrawn: Set<Int> = Set(),
+  is_closed: Bool = false,
 }
 
 pub fn Plan.new(draft: Draft) -> Plan {
@@ -92,6 +93,7 @@ pub data InvalidTest { name: Text }
 
 pub data Report is Json {
   finished: Bool,
+  final: Bool,
   score: Int,
   out_of: Int,
   catches: List<Catch>,
@@ -125,8 +127,10 @@ pub fn Submission.report(self) -> Report {
   tried = @tests.filter(t => t.is_tried())
   idle = tried.filter(t => not bugs.any(bug => t.caught(bug) or @wants(t, bug)))
   stalled = @tests.filter(t => t.expired.any(((job, _)) => @wants(t, job)))
+  finished = are_all_tried and open_bugs.is_empty()
   Report {
-    finished: are_all_tried and open_bugs.is_empty(),
+    finished,
+    final: finished and @plan.is_closed,
     score: catches.size,
     out_of: bugs.size,
     catches,
