@@ -34,7 +34,7 @@ pub data BadBug { position: Int, flaw: Flaw }
 
 pub fn Exercise.new(take title: Title, take program: Program, take bugs: Bugs) -> Exercise {
   claim if succeeds { result.program == old program and result.bugs == old bugs }
-  claim if succeeds { result.withdrawn.is_empty() }
+  claim if succeeds { result.withdrawn.is_empty() and not result.is_closed }
 
   // No point is out of reach because its copy is correct, and no copy is worth two points.
   claim if succeeds {
@@ -94,6 +94,7 @@ pub spec fn Exercise.would_take(self, bug: Bug) -> Bool { bug.is_new(@program, e
 pub spec fn Exercise.is_added_to(self, earlier: Exercise, bug: Bug) -> Bool {
   @title == earlier.title
     and @program == earlier.program
+    and @is_closed == earlier.is_closed
     and @withdrawn == earlier.withdrawn
     and @bugs == earlier.bugs + [bug]
 }
@@ -157,6 +158,7 @@ pub spec fn Exercise.has_bugs_on(self, lines: [Line]) -> Bool {
 pub spec fn Exercise.differs_only_in_bug_code(self, other: Exercise) -> Bool {
   @title == other.title
     and @program == other.program
+    and @is_closed == other.is_closed
     and @withdrawn == other.withdrawn
     and @bugs.size == other.bugs.size
     and every at, bug in @bugs {
@@ -180,6 +182,7 @@ pub fn Exercise.set_hint(edit self, bug: Size, hint: Hint?) {
 pub spec fn Exercise.is_hinted_from(self, earlier: Exercise, bug: Size, hint: Hint?) -> Bool {
   @title == earlier.title
     and @program == earlier.program
+    and @is_closed == earlier.is_closed
     and @withdrawn == earlier.withdrawn
     and @bugs.size == earlier.bugs.size
     and every at, was in earlier.bugs {
@@ -201,10 +204,20 @@ pub fn Exercise.set_withdrawn(edit self, bug: Size, is_withdrawn: Bool) {
 pub spec fn Exercise.is_set_from(self, earlier: Exercise, bug: Size, is_withdrawn: Bool) -> Bool {
   @title == earlier.title
     and @program == earlier.program
+    and @is_closed == earlier.is_closed
     and @bugs == earlier.bugs
     and every b: Size {
       @withdrawn.has(b) == if b == bug { is_withdrawn } else { earlier.withdrawn.has(b) }
     }
+}
+
+pub spec fn Exercise.with_closed(self, is_closed: Bool) -> Exercise {
+  Exercise { ..self, is_closed }
+}
+
+// Whether the two have the same bugs, and the same ones count.
+pub spec fn Exercise.has_bugs_of(self, other: Exercise) -> Bool {
+  @bugs == other.bugs and @withdrawn == other.withdrawn
 }
 
 // Whether this has all the code that `earlier` had, so that results about that still stand.

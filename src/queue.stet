@@ -8,6 +8,7 @@ import ./exercise { Exercise, Line }
 import ./priority
 import ./state { State, Submission }
 import ./suite { Failure, Job, Outcome, Run, Running, Suite }
+import ./verdicts
 
 pub type Version = correct | broken
 
@@ -63,11 +64,13 @@ pub fn hand_out(edit state: State, edit tx: Tx) -> Assignment? {
   }
 
   claim if result is some(given) { given.expires_at == tx.now + 5m }
+  claim state.keeps_finished_suites_of(old state)
 
   key = try first_in_queue(state)
   var submission = state.submissions.get(key) else panic("its key is in the queue")
   next = priority.next(submission.suite) else panic("a queued submission has a job")
   run = Run { id: tx.new_id(), runner: tx.user_id, expires_at: tx.now + time_for_a_run }
+  proof verdicts.finished_suite_has_no_job(submission.suite)
   submission.suite.start(next.job, run)
   submission.saved_place = state.back_of_line()
 
@@ -216,6 +219,7 @@ pub fn record(edit state: State, tx: Tx, run_id: Str, sent: RunResult) -> List<T
   }
 
   claim if (old state).follows_lines() { state.follows_lines() }
+  claim state.keeps_finished_suites_of(old state)
 
   // A live run's result is only refused for its lines.
   claim if fails and has_live_run(old state, tx.user_id, run_id, tx.now) {
@@ -228,6 +232,7 @@ pub fn record(edit state: State, tx: Tx, run_id: Str, sent: RunResult) -> List<T
   }
 
   var held = find_run(state, tx.user_id, run_id, tx.now)
+  proof verdicts.finished_suite_has_no_job(held.submission.suite)
   edit suite = held.submission.suite
   running_before = run_ids(suite)
   match held.running.job {
@@ -357,8 +362,10 @@ pub fn take_back_overdue(edit state: State, edit tx: Tx, key: (Text, Text)) {
   claim (old state).submissions.row(key) is some(was)
     and state.submissions.row(key) is some(now)
     and now.suite.is_released_from(was.suite, tx.now)
+  claim state.keeps_finished_suites_of(old state)
 
   var submission = state.submissions.get(key) else panic("a row that's due is there")
+  proof verdicts.finished_suite_has_no_job(submission.suite)
   submission.suite.release_overdue(tx.now)
   state.submissions.put(key, submission)
 }

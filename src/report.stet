@@ -58,6 +58,13 @@ pub fn Report.new(hints: [Hint?], suite: Suite, is_closed: Bool) -> Report {
     every j in 0..i { result.survivors[j].bug < result.survivors[i].bug }
   }
 
+  // A final report accounts for each bug that counts, so the student isn't left without its hint.
+  claim every bug in 0..suite.bug_lines.size {
+    if result.final and not suite.withdrawn.has(bug) {
+      suite.earns_point(bug) or any survivor in result.survivors { survivor.bug == bug }
+    }
+  }
+
   // Silence is no result, so nobody is told that grading is over while a test has stalled.
   claim if result.finished { result.stalled_tests.is_empty() } by {
     // A stalled job's trial is still open, or its bug is undecided.

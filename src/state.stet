@@ -8,6 +8,7 @@ import ./access
 import ./exercise { Exercise }
 import ./priority { Rank }
 import ./suite { Job, Running, Suite, Test, TestId }
+import ./verdicts
 
 // A student's latest tests for an exercise. Older data has no `saved_place`.
 pub data Submission { suite: Suite, submitted_at: Moment, saved_place: Int? = none }
@@ -239,11 +240,18 @@ pub fn State.code_of(self, key: (Text, Text), test_name: Str) -> Text {
 }
 
 pub fn State.is_closed(self, exercise_id: Str) -> Bool {
+  claim result == (@exercises.row(exercise_id) is some(exercise) and exercise.is_closed)
+
   @exercises.read(exercise_id, exercise => exercise.is_closed) == true
 }
 
 // Grading goes on either way, so this touches no submission.
 pub fn State.set_closed(edit self, id: Str, is_closed: Bool) {
+  claim succeeds == (old @exercises.row(id) is not none)
+  claim identical(self, State { ..old self, exercises: @exercises })
+  claim @exercises.differs_only_at(old @exercises, id)
+  claim @exercises.row(id) == old @exercises.row(id)?.with_closed(is_closed)
+
   if not @exercises.update(id, exercise => exercise.is_closed = is_closed) {
     fail error.not_found()
   }
@@ -352,6 +360,7 @@ pub State is saved_state.Stored {
       proved require if before.is_consistent() { after.keeps_lines_with_trials_of(before) }
       proved require after.keeps_results_of(before)
       proved require after.keeps_line_of(before)
+      proved require if before.is_consistent() { after.keeps_final_scores_of(before) }
     }
   }
 }
@@ -421,6 +430,31 @@ spec fn State.keeps_results_of(self, before: State) -> Bool {
           t.id != earlier.id or (t.keeps_results_of(earlier) and t.keeps_expiries_of(earlier))
         }
       }
+    }
+  }
+}
+
+// A score that was final is the same afterward, and still finished, unless the bugs were revised.
+// It may go altogether, with its student or its exercise.
+spec fn State.keeps_final_scores_of(self, before: State) -> Bool {
+  every key: (Text, Text) {
+    if before.exercises.row(key.0) is some(earlier)
+        and @exercises.row(key.0) is some(later)
+        and later.has_bugs_of(earlier)
+        and before.submissions.row(key) is some(was)
+        and @submissions.row(key) is some(now)
+        and verdicts.is_final(was.suite, earlier.is_closed) {
+      verdicts.is_finished(now.suite)
+        and now.suite.score() == was.suite.score()
+        and now.suite.counted_bugs() == was.suite.counted_bugs()
+    }
+  }
+}
+
+pub spec fn State.keeps_finished_suites_of(self, before: State) -> Bool {
+  every key: (Text, Text) {
+    if before.submissions.row(key) is some(was) and verdicts.is_finished(was.suite) {
+      @submissions.row(key)?.suite == was.suite
     }
   }
 }

@@ -457,6 +457,7 @@ spec fn Suite.keeps_job_of(self, earlier: Suite, job: Job) -> Bool {
 
 pub fn Suite.release_overdue(edit self, now: Moment) {
   claim @is_released_from(old self, now) and @keeps_expiries_of(old self)
+  claim self == old self or any job: Job { (old self).run_of(job) is not none }
 
   runs = @running()
   for done, running in runs {

@@ -1,6 +1,6 @@
 // What a suite's results say about each bug and each test.
 import bitset { BitSet }
-import ./suite { Suite, Test, TestId, has_distinct_names }
+import ./suite { Job, Suite, Test, TestId, has_distinct_names }
 
 pub type Verdict = caught | surviving | undecided | withdrawn
 
@@ -81,6 +81,18 @@ pub fn is_finished(suite: Suite) -> Bool {
   }
 
   true
+}
+
+// So nothing that a runner does can change a finished suite.
+pub proof fn finished_suite_has_no_job(suite: Suite) {
+  claim every job: Job {
+    if is_finished(suite) { not suite.is_waiting(job) and suite.run_of(job) is none }
+  } by {
+    // A pairing that's still open is on a bug that's caught or withdrawn, and so isn't undecided.
+    if job is :pairing(_, bug) and bug < suite.bug_lines.size and is_finished(suite) {
+      prove on_bug(suite, bug) is not :undecided
+    }
+  }
 }
 
 // Whether the score can go in the register. Closing isn't enough, since the runs that are left
