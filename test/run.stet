@@ -1,6 +1,7 @@
 // Grades the largest submission on the largest exercise, on real sockets and files, with four
-// runners at once. Then it kills the server, and reads the report again. Last, it revises an
-// exercise for which the whole class has made the largest submission.
+// runners at once, after closing it. Then it kills the server, and reads the report again. Last, it
+// closes, revises and reopens an exercise for which the whole class has made the largest
+// submission.
 import exec
 import json { Json }
 import settings
@@ -21,11 +22,11 @@ data Test { name: Text, code: Text }
 data Submission is Json { tests: List<Test> }
 data Session is Json { token: Text }
 data RunnerKey is Json { key: Text }
-data Published is Json { id: Text }
+data Published is Json { id: Text, closed: Bool }
 data Run is Json { id: Text, version: Text, program: Text }
 data RunResult is Json { outcome: Text, lines: List<Int> }
 data Survivor { missed_by: List<Text> }
-data Report is Json { finished: Bool, score: Int, survivors: List<Survivor> }
+data Report is Json { finished: Bool, final: Bool, score: Int, survivors: List<Survivor> }
 data Entry is Json { bug: Int, withdrawn: Bool, undecided: Int }
 data Review is Json { bugs: List<Entry> }
 
@@ -102,6 +103,11 @@ fn run_until_idle(runner: web.Client) {
   }
 }
 
+fn set_closed(teacher: web.Client, id: Str, is_closed: Bool) {
+  reply = teacher.post("/exercises/{id}/{if is_closed { "close" } else { "reopen" }}", :empty)
+  if json.decode<Published>(reply.body).closed != is_closed { panic("`closed` is wrong") }
+}
+
 fn revise_for_whole_class(teacher: web.Client, class: [web.Client]) {
   var exercise = exercise_with_most_lines()
   last_bug = exercise.bugs.pop() else panic("it has bugs")
@@ -112,6 +118,10 @@ fn revise_for_whole_class(teacher: web.Client, class: [web.Client]) {
   for edit t in submission.tests { t.code = "c" }
   request = web.Request { method: "PUT", body: :json(json.encode(submission)) }
   for student in class { _ = student.request("/exercises/{id}/tests", request) }
+  set_closed(teacher, id, true)
+  if class[0].send("/exercises/{id}/tests", request).status() != 409 {
+    panic("a closed exercise took a submission")
+  }
 
   counted = Entry { bug: 99, withdrawn: false, undecided: student_count }
   added = teacher.post_json<Entry>("/exercises/{id}/bugs", json.encode(last_bug))
@@ -129,6 +139,8 @@ fn revise_for_whole_class(teacher: web.Client, class: [web.Client]) {
   if teacher.get_json<Review>("/exercises/{id}/bugs").bugs.last() != counted {
     panic("the review is wrong")
   }
+
+  set_closed(teacher, id, false)
 }
 
 fn main() {
@@ -156,12 +168,13 @@ fn main() {
   id = teacher.post_json<Published>("/exercises", json.encode(largest_exercise())).id
   tests = json.encode(largest_submission())
   _ = student.request("/exercises/{id}/tests", web.Request { method: "PUT", body: :json(tests) })
+  set_closed(teacher, id, true)
   _ = tasks.map_index(4, _ => run_until_idle(runner))
 
   _ = exec.stop(server, :kill, 0s)
   server = start()
   report = student.get_json<Report>("/exercises/{id}/report")
-  if not report.finished or report.score != bug_count - survivor_count {
+  if not report.finished or not report.final or report.score != bug_count - survivor_count {
     panic("the score is wrong")
   }
 
