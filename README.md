@@ -5,7 +5,7 @@ runners try each test on the correct program, and say which lines it reached. Th
 out only the pairings of test and bug that could still catch something. Submissions take turns,
 and each one's likeliest pairing goes first. Each student gets a score, their redundant tests and
 hints about the bugs that survived. The teacher sees how the class did on each bug, and can revise
-the bugs without anyone submitting again.
+the bugs without anyone submitting again. Closing an exercise makes its scores final.
 
 It never runs any code itself, so the class can use any language.
 
@@ -52,7 +52,7 @@ run '{"outcome": "failed"}'
 call $student GET /exercises/$exercise/report
 ```
 ```json
-{"finished": true, "score": 1, "out_of": 2,
+{"finished": true, "final": false, "score": 1, "out_of": 2,
  "catches": [{"bug": 1, "by": "five"}],
  "survivors": [{"bug": 0, "line": 3, "missed_by": [], "hint": "Think below zero.",
                 "advice": "No valid test reaches line 3. Write one that does."}],
@@ -97,6 +97,24 @@ reopen. An exercise has room for 100 bugs, counting withdrawn ones (409 `too_man
 be added didn't keep its lines. So it's run on each, and may be counted as missing a bug whose line it
 never reaches. That lasts until the student edits or renames the test.
 
+## Closing an exercise
+
+```sh
+call $teacher POST /exercises/$exercise/close
+call $teacher GET /exercises/$exercise/scores
+call $teacher POST /exercises/$exercise/reopen
+```
+
+Closing and reopening each return the exercise as it's listed, with `closed`. While it's closed, any
+submission gets 409 `closed`. The class can still read it and their reports.
+
+**Copy a score into the register once its `final` is true.** That's when the exercise is closed and the
+student's grading has `finished`. Tests that came in before the close are still graded, so leave the
+runners on until every row is final. If one never gets there, see that report's `stalled_tests`.
+
+You can still revise a closed exercise's bugs, and that can change final scores. After you add or
+restore one, a score isn't final until that bug has been decided for that student.
+
 ## Routes
 
 | Who | Route | What it does |
@@ -108,11 +126,12 @@ never reaches. That lasts until the student edits or renames the test.
 | The class | `PUT /exercises/:id/tests` | Replaces the caller's tests, and returns their report |
 | The class | `GET /exercises/:id/report` | The caller's report so far |
 | Teacher | `POST /exercises`, `DELETE /exercises/:id` | Publishes or removes an exercise |
+| Teacher | `POST /exercises/:id/close`, `POST /exercises/:id/reopen` | Stops submissions, or allows them again |
 | Teacher | `GET /exercises/:id/bugs`, `POST /exercises/:id/bugs` | Lists the bugs with the class's counts, or adds one |
 | Teacher | `POST /exercises/:id/bugs/:bug/withdraw` | Stops a bug counting |
 | Teacher | `POST /exercises/:id/bugs/:bug/restore` | Makes it count again |
 | Teacher | `PUT /exercises/:id/bugs/:bug/hint` | Sets or removes its hint |
-| Teacher | `GET /exercises/:id/scores` | Each student's score |
+| Teacher | `GET /exercises/:id/scores` | Each student's score, and whether it's `final` |
 | Teacher | `GET /exercises/:id/reports/:student` | The report of the student with that id |
 | Teacher | `GET /students`, `DELETE /students/:id` | Lists or removes students |
 | Teacher | `POST /runners`, `GET /runners`, `DELETE /runners/:id` | Issues, lists or revokes runners' keys |
@@ -206,6 +225,15 @@ cover calls that return, so they don't rule out a panic. Rules are numbered as i
   fails on its copy, whatever the other bugs are (14). That supposes tests that always give the same
   answer, and whose lines were kept.
 
+**Proved of closing**
+
+- A new exercise is open. Closing or reopening changes only whether that exercise is closed, so it
+  loses no result and moves nobody in line (18). A revision neither closes nor reopens one.
+- Once its JSON has been checked, a submission is accepted exactly when its exercise exists and is
+  open. One that's refused changes nothing.
+- A report is `final` exactly when it's finished and its exercise is closed. Then each bug that counts
+  is listed as caught, or as a survivor with its line and hint.
+
 **Proved of the stored data, for every route and job**
 
 - Each submission has its exercise, with that exercise's bug lines and withdrawn bugs. Each test's hash
@@ -217,10 +245,13 @@ cover calls that return, so they don't rule out a panic. Rules are numbered as i
   job has expired, until it has a result.
 - A new submission joins the back of the line. After that it moves only to the back, and only as one
   of its jobs is given a run (10).
-- Only the teacher adds, revises or removes an exercise. Nobody changes its title or program, or a
-  bug's number, line or replacement (15). Nobody changes another's tests while their exercise exists.
-  These three are also checked on every change. The teacher can still
-  remove a student, whose tests are then deleted in that student's name.
+- A final score stays the same, out of the same bugs, and its grading stays finished, unless the bugs
+  are revised or the exercise is reopened (17). It goes if its student or its exercise is removed.
+- Only the teacher adds, revises, closes, reopens or removes an exercise. Nobody changes its title or
+  program, or a bug's number, line or replacement (15). Nobody changes another's tests while their
+  exercise exists. A closed exercise gets no new submission, code or `submitted_at` (16). These four
+  are also checked on every change. The teacher can still remove a student, whose tests are then
+  deleted in that student's name.
 
 **Proved of removals:** deleting an exercise, or a removed student's work, takes all of their tests
 and results, and no others.
@@ -230,7 +261,8 @@ and results, and no others.
 **Only tested**
 
 - The handlers: who may call each, that each passes on the real caller and what they sent, and the
-  JSON that it returns. That includes the teacher's list of scores, and the wording of the advice.
+  JSON that it returns. That includes the teacher's list of scores with each one's `final`, and the
+  wording of the advice.
 - The teacher's review: which students it counts, and its totals. Which of the four counts a student's
   results belong to is proved.
 - That no other reply gives away a classmate's work, a bug's code or the class's counts.
@@ -242,7 +274,7 @@ and results, and no others.
 - That a new teacher's password shuts out the old one and its tokens, and touches no student (13).
 - Races, crashes, the largest submission, and revisions for the largest class.
 
-Generated lessons, on generated exercises that are revised along the way, are compared with a plain
-model after every step, and at the end with running every test on every bug that counts. Nothing
-checks that a runner is honest, that a bug changes what the program does, or how well the estimate
-predicts real catches.
+Generated lessons, on generated exercises that are revised, closed and reopened along the way, are
+compared with a plain model after every step, and at the end with running every test on every bug that
+counts. Nothing checks that a runner is honest, that a bug changes what the program does, or how well
+the estimate predicts real catches.
