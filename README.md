@@ -247,11 +247,13 @@ cover calls that return, so they don't rule out a panic. Rules are numbered as i
   of its jobs is given a run (10).
 - A final score stays the same, out of the same bugs, and its grading stays finished, unless the bugs
   are revised or the exercise is reopened (17). It goes if its student or its exercise is removed.
+- A closed exercise gains no submission, and each that it keeps has the same tests and
+  `submitted_at` (16).
 - Only the teacher adds, revises, closes, reopens or removes an exercise. Nobody changes its title or
   program, or a bug's number, line or replacement (15). Nobody changes another's tests while their
-  exercise exists. A closed exercise gets no new submission, code or `submitted_at` (16). These four
-  are also checked on every change. The teacher can still remove a student, whose tests are then
-  deleted in that student's name.
+  exercise exists. No test's code is added or edited in a closed exercise (16). These four are also
+  checked on every change. The teacher can still remove a student, whose tests are then deleted in
+  that student's name.
 
 **Proved of removals:** deleting an exercise, or a removed student's work, takes all of their tests
 and results, and no others.

@@ -332,9 +332,6 @@ pub State is saved_state.Stored {
     only_while_open = test_code.all_changes(before.test_code, (key, _, now) => {
       now is none or not before.is_closed(key.0)
     })
-      and submissions.all_changes(before.submissions, (key, was, now) => {
-        now is none or was?.submitted_at == now?.submitted_at or not before.is_closed(key.0)
-      })
 
     kept_only_while_open = tx.keeps_rule("a closed exercise accepts no tests", only_while_open)
     proved require kept_only_while_open
@@ -360,6 +357,7 @@ pub State is saved_state.Stored {
       proved require if before.is_consistent() { after.keeps_lines_with_trials_of(before) }
       proved require after.keeps_results_of(before)
       proved require after.keeps_line_of(before)
+      proved require after.keeps_closed_tests_of(before)
       proved require if before.is_consistent() { after.keeps_final_scores_of(before) }
     }
   }
@@ -430,6 +428,18 @@ spec fn State.keeps_results_of(self, before: State) -> Bool {
           t.id != earlier.id or (t.keeps_results_of(earlier) and t.keeps_expiries_of(earlier))
         }
       }
+    }
+  }
+}
+
+// A closed exercise gains no submission, and those that stay have the same tests, sent at the same
+// time.
+spec fn State.keeps_closed_tests_of(self, before: State) -> Bool {
+  every key: (Text, Text) {
+    if before.is_closed(key.0) and @submissions.row(key) is some(now) {
+      before.submissions.row(key) is some(was)
+        and now.submitted_at == was.submitted_at
+        and now.suite.tests.map(t => t.id) == was.suite.tests.map(t => t.id)
     }
   }
 }

@@ -80,11 +80,6 @@ test "a closed exercise accepts no tests, though those it has can be removed" {
   new_code: Map<Text, Text> = Map.of_pairs([("a", "edited")])
   expect is_allowed("dildora", state => state.test_code.put(dildoras, new_code), is_closed)
     != is_closed
-  is_resubmitted = is_allowed("dildora", state => {
-    expect state.submissions.update(dildoras, row => row.submitted_at += 1s)
-  }, is_closed)
-
-  expect is_resubmitted != is_closed
   expect is_allowed("dildora", state => {
     state.submissions.remove(dildoras)
     state.test_code.remove(dildoras)

@@ -1,7 +1,6 @@
 // Grades the largest submission on the largest exercise, on real sockets and files, with four
 // runners at once, after closing it. Then it kills the server, and reads the report again. Last, it
-// closes, revises and reopens an exercise for which the whole class has made the largest
-// submission.
+// closes, revises and reopens an exercise in which every student has the largest submission.
 import exec
 import json { Json }
 import settings
