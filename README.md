@@ -164,8 +164,17 @@ sandbox, with no network, and no way for a test to read the runner's key or the 
 
 ## What's proved, and what isn't
 
-The proofs take the runners' results as true, and the store's tables and indexes as documented. They
-cover calls that return, so they don't rule out a panic. Rules are numbered as in NOTES.md.
+A test's *trial* is its run on the correct program, and the test is *valid* once it has passed that. A
+*pairing* is a valid test and a bug to try it on. A *job* is a trial or a pairing, and a *run* is one
+runner's attempt at a job. A bug *counts* unless it's withdrawn. Numbers in brackets are NOTES.md's rules.
+
+The proofs all have these limits:
+
+- They take the runners' results as true, and the store's tables and indexes as documented.
+- They don't rule out a panic, or the server's refusing a request when it's short of memory, disk or
+  time. So "accepted exactly when" and "refused only if" are about the service's own rules.
+- They suppose that the data on the disk was saved by these rules. A start doesn't check that its
+  submissions agree with their exercises, their code and their lines.
 
 **Proved of a student's tests and report**
 
@@ -174,12 +183,14 @@ cover calls that return, so they don't rule out a panic. Rules are numbered as i
   a bug as surviving exactly when it counts, every test has been tried on the correct program, and
   each that was paired with the bug has run and missed it (2). It has that bug's line, hint and
   `missed_by`.
-- The report lists each caught bug that counts once, credited to a valid test that caught it, and the
-  score is their number (3). It's out of the bugs that count, and `withdrawn_bugs` has the rest, in
-  order. It's `finished` exactly when no trial is undecided, nor any bug that counts.
-- It calls a test invalid exactly when its trial failed, and redundant exactly when it's valid and, of
-  the bugs that count, has caught none and can't catch one that's left. Submitting again without the
-  redundant tests loses no point (6), though one of them might have earned a point after a revision.
+- Each bug that counts earns one point if it's caught, and is listed once, with a valid test that caught
+  it (3). The score is out of the bugs that count, and `withdrawn_bugs` has the rest, in order.
+- A report is `finished` exactly when every trial has a result, and every bug that counts is caught or
+  surviving.
+- A test is called invalid exactly when its trial failed. It's called redundant exactly when it's valid,
+  has caught no bug that counts, and has no pairing left that could earn a point.
+- Submitting again without the redundant tests loses no point (6), though one of them might have earned
+  a point after a revision.
 - `stalled_tests` has just the tests with a job that has been taken back from a runner and is still
   wanted, once each and in order. A finished report has none.
 - Submitting saves the code that was given, and touches no other submission. A test with the same
@@ -190,26 +201,29 @@ cover calls that return, so they don't rule out a panic. Rules are numbered as i
 
 **Proved of the queue**
 
-- A runner is given a job that has no result, and whose bug isn't caught or withdrawn. It's from the
-  first submission in line with a waiting job that hasn't expired, and is that one's first: trials,
-  then by estimated chance and lines reached. Jobs that have expired come last in the whole class, in
-  the order that they did (5). The chance leaves out results on withdrawn bugs. No run stays open on a
-  bug that's caught (4) or withdrawn.
+- A runner is given a job that has no result, and whose bug isn't caught or withdrawn. No run stays open
+  on a bug that's caught (4) or withdrawn.
+- Submissions stand in a line, and the first that has a waiting job is served. Its trials go first, and
+  then its pairings, by estimated chance and then by fewest lines reached. The chance leaves out results
+  on withdrawn bugs.
+- The exception is a job whose run has expired. Those come after all the class's other jobs, in the
+  order that they expired (5).
 - The submission that's served goes behind all the others, and no other moves. So it can't be served
   again before one that it left waiting with a job that hasn't expired (10).
-- It's sent that job's test, with the correct program or that bug's copy.
+- A runner is sent its job's test, with the correct program or that bug's copy.
 - A result is saved for the job that its runner was given, and changes no other result. Once its
   JSON has been read, it's refused only if the run is over, overdue or another runner's, or for its
   `lines`, and then nothing changes. `canceled` is exactly the other runs that it ended.
 - While a bug is undecided, a job is waiting or a runner has one that bears on it. A runner gets no
-  job only if none is waiting. A submission falls due by the time that any of its runs expires, and
-  taking back then requeues just the overdue ones, and changes no result (5, 12).
+  job only if none is waiting (5).
+- A submission's runs are scheduled to be checked by the time that any of them expires. That check puts
+  just the overdue jobs back in the queue, and changes no result (5, 12).
 
 **Proved of an exercise**
 
-- Each bug of a newly published exercise is on one of its lines, and no copy has the same lines as
-  the program or as another copy (3). It's refused only for a missing line, or for two versions with
-  the same lines, where an empty copy counts as one empty line. So a change of spaces is accepted.
+- Once its JSON has been checked, an exercise is refused exactly when a bug is past the last line, or
+  a bug's copy has the same lines as the program or as another copy (3). An empty copy counts as one
+  empty line. A change of spaces alone is accepted.
 - Each bug's copy is the program with that line's text replaced, and every other byte kept (8).
 
 **Proved of revisions**
@@ -217,8 +231,9 @@ cover calls that return, so they don't rule out a panic. Rules are numbered as i
 - A bug is added, with the next number, exactly when there's room and publishing would have taken it
   after all the others, withdrawn or not. Each valid test is paired with it, unless the test's lines
   were kept and don't have the bug's.
-- A bug is withdrawn exactly when another still counts. That ends its runs in every submission, and
-  changes no other job. Restoring it changes no job or result. A new hint changes only that hint.
+- A bug can be withdrawn exactly when another still counts. That ends its runs in every submission, and
+  changes no other job. Restoring it makes it count again, with the results that it had. A new hint
+  changes only that hint.
 - A revision that's refused changes nothing. One that's made touches no other exercise, and changes no
   submission's place in line or `submitted_at`.
 - In a finished report, a bug that counts is caught exactly when a valid test reaches its line and
@@ -234,26 +249,30 @@ cover calls that return, so they don't rule out a panic. Rules are numbered as i
 - A report is `final` exactly when it's finished and its exercise is closed. Then each bug that counts
   is listed as caught, or as a survivor with its line and hint.
 
-**Proved of the stored data, for every route and job**
+**Proved of the stored data, for every route and background task**
+
+These hold for as long as a submission exists. It's only tested that no route deletes one, and its
+score, other than by removing its student or its exercise.
 
 - Each submission has its exercise, with that exercise's bug lines and withdrawn bugs. Each test's hash
   is that of the code that runners are sent (8).
 - A test's lines are kept from when it passes its trial, for just as long as it stays unchanged. It's
-  paired with just the bugs on those lines, however the bugs are revised (14). Neither this nor the
-  point above is tested again on data that's read from the disk.
+  paired with just the bugs on those lines, however the bugs are revised (14).
 - A result never changes while its test stays in the submission (9). Nor is it forgotten that a
   job has expired, until it has a result.
 - A new submission joins the back of the line. After that it moves only to the back, and only as one
   of its jobs is given a run (10).
 - A final score stays the same, out of the same bugs, and its grading stays finished, unless the bugs
-  are revised or the exercise is reopened (17). It goes if its student or its exercise is removed.
+  are revised or the exercise is reopened (17).
 - A closed exercise gains no submission, and each that it keeps has the same tests and
   `submitted_at` (16).
-- Only the teacher adds, revises, closes, reopens or removes an exercise. Nobody changes its title or
-  program, or a bug's number, line or replacement (15). Nobody changes another's tests while their
-  exercise exists. No test's code is added or edited in a closed exercise (16). These four are also
-  checked on every change. The teacher can still remove a student, whose tests are then deleted in
-  that student's name.
+
+**Proved, and also checked on every change**
+
+- Only the teacher adds, revises, closes, reopens or removes an exercise.
+- Nobody changes an exercise's title or program, or a bug's number, line or replacement (15).
+- Nobody changes someone else's tests, except that removing a student or an exercise deletes theirs.
+- No test's code is added or edited in a closed exercise (16).
 
 **Proved of removals:** deleting an exercise, or a removed student's work, takes all of their tests
 and results, and no others.
