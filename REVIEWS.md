@@ -44,3 +44,51 @@ The program does each of these as NOTES.md says, but each could hurt someone. Th
    next to join got 507 `full`.
 8. **On older data, a report can give wrong advice about an added bug.** A test that reaches only lines 1
    and 2 was listed as missing a new bug on line 3, with "Line 3 is reached". The score was right.
+
+## 2027-01-08, at eb226bf (where the review above didn't look)
+
+**No bug found.** All of this was tried on the built program, over HTTP.
+
+- The queue's order: 331 random lessons (48,382 runs, 716 kills) with two exercises, three runners,
+  revisions and closing. Each run, and each list of `canceled` runs, matched a model of NOTES.md's rules.
+- 80 trials that really expired while the service was down, many in the same millisecond. They came back
+  in the order that NOTES.md gives.
+- Data written by d63fdd1 (the first release), ad2f454 and addb974, with runs still open, graded on to
+  final scores. Each of those releases then refused to start on the newer data, and left it usable.
+- Requests whose bodies were still arriving as the key was revoked, the student removed, or the exercise
+  closed or deleted. Each was refused.
+- Uzbek and Cyrillic names and passwords, `TEACHER_NAME` in another case, a login repeated with its
+  idempotency key after a password change, and 230 joins at once, of which exactly 199 got in.
+- A journal that was cut short, corrupted, emptied or missing, a limit on file size, and a linked folder.
+  Each time, the report was intact or the service refused to start.
+- The largest class, with 1,000 bytes of output for every test, and again with lines near 200,000. A
+  revision took 1.3 to 2.6 s on a busy machine. The second peaked at 2.2 GB, and took 30 s to restart.
+- One submission with 8,822 runs open at once, and removing a student who had 24,000 valid tests.
+- A real runner for Python, which got its lines from `sys.settrace`.
+
+### For the owner to decide
+
+These are besides the eight above. None breaks a stated rule, but each could hurt someone. The worst is
+first.
+
+1. **A bug on a line that runners never report can't be caught, and the advice can't be followed.**
+   Python's tracing never reports an `else:` or a comment. One bug replaced `else:` with `elif n > 5:`,
+   and another replaced a comment with `r += 1`. A valid test fails on both copies, but was never run
+   on them. The report was a final 2 out of 4, called that test redundant, and said "No valid test
+   reaches line 5. Write one that does." The teacher sees only `unreached`, which looks like the class's
+   fault. Should README.md warn teachers and runners' authors about such lines?
+2. **A runner whose line tracing is broken gives a finished 0, with no warning.** A pass with
+   `"lines": []` was accepted, though one with no `lines` is refused. Every bug survived, and the test was
+   called redundant. As in the first gap of the review above, the teacher can't have it run again.
+3. **When memory is full, grading stops for everyone.** With `STET_MEMORY=1G`, that took 184 submissions,
+   130 of them of the largest size. `POST /runs` and withdrawing a bug then got 507, so an unfinished score
+   couldn't become final. Logging in, closing and reading the scores still worked. Removing a student
+   and deleting an exercise made room, but those lose their scores.
+4. **Two students can have names that look the same in the scores.** "Aziza Karimova" joined once with a
+   Latin A and once with a Cyrillic one, and the rows' names can't be told apart by eye. Several kinds of
+   apostrophe are all accepted, as in "G'ayrat" and "G‘ayrat", and those are different accounts. So the
+   wrong score could go in the register, by a trick or by someone joining twice.
+5. **Replacing the data folder while the service runs can lose one acknowledged write.** The folder was
+   renamed and a copy put in its place. A close then got 200, but was saved in the renamed folder, so the
+   exercise was open after a restart. In other tries, every write after the first got 503, and the log
+   said why.
