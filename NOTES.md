@@ -1,10 +1,7 @@
 # Notes
 
 ## Open questions
-- Should closing make a score `final` while it's still being graded? Here it doesn't: grading goes on,
-  and the score is final when that ends. To finish it at once, either a bug would be marked as
-  surviving before its tests had run (against rule 2), or a final score could still rise (rule 17). The
-  price is that a test which always hangs its runner keeps its student's score from being final.
+None.
 
 ## Rules that must always hold
 1. A test that fails on the correct program never earns a catch.
@@ -19,8 +16,9 @@
    or the class's counts.
 8. A runner is sent the code that its result will count for. A bug's copy differs from the correct
    program on the bug's line, and nowhere else.
-9. A result is final, for as long as its test stays in the submission unchanged. So a revision of the
-   bugs loses none, and a job that has one is never run again.
+9. A result is final, for as long as its test stays in the submission unchanged and its exercise isn't
+   regraded. So a revision of the bugs loses none, and until a regrade, a job that has one is never run
+   again.
 10. While a submission has a waiting job that hasn't expired, no other submission is given two runs
     before it gets one, whatever anyone submits.
 11. Taking turns changes no final score, and with one runner that answers every run, no final report.
@@ -32,8 +30,11 @@
     answer, and leaves older data aside.
 15. A bug's number, line and replacement never change, nor do an exercise's title and program.
 16. Nobody's tests are accepted between an exercise's closing and its next reopening.
-17. While an exercise stays closed, a final score changes only if the teacher revises its bugs.
+17. While an exercise stays closed, a final score changes only if the teacher revises its bugs or
+    regrades it.
 18. Closing and reopening lose no result.
+19. No run or result from before a regrade counts after it.
+20. Regrading changes nobody's tests.
 
 ## Other rules
 - A program is one file, and a bug replaces one of its lines, with one or several. A bug is refused
@@ -63,6 +64,11 @@
   that's malformed still gets 400.
 - A report or a score is `final` just when it's `finished` and its exercise is closed. So adding or
   restoring a bug can take `final` away until that bug is decided, and withdrawing one can give it.
+  A stalled test holds it up for as long as it stays stalled.
+- The teacher may regrade an exercise, open or closed. Every test of every submission to it, the
+  teacher's own too, then starts afresh with its trial, all in one change. Its results (even on withdrawn
+  bugs), its lines and its expiries are forgotten, and its runs end.
+- A regrade changes no `submitted_at`, place in line or bug, and neither closes nor reopens the exercise.
 - Submissions (one student's tests for one exercise) stand in one line. One goes to the back when it's
   first made, and whenever a runner is given one of its jobs, even an expired one. Nothing else moves
   it. The line survives a restart, and submissions in older data line up by `submitted_at`.
@@ -105,10 +111,12 @@
   that it doesn't deserve.
 - So can a test that reads the program's source, and it could spell out a bug's code by passing or
   failing, in spite of rule 7. Only a runner can prevent that. The teacher can't read a student's tests.
-- A runner's results stand after its key is revoked, until the student changes those tests.
+- A runner's results stand after its key is revoked, until the student changes those tests or the
+  teacher regrades the exercise.
 - Bugs are compared as text. One that no test could catch is accepted, and survives for everyone until
   it's withdrawn. Two that are worded differently count as two, even if they do the same thing.
-- A valid test in older data, whose lines weren't kept, is taken to reach every added bug.
+- A valid test in older data, whose lines weren't kept, is taken to reach every added bug, until its
+  exercise is regraded.
 - Adding, withdrawing or restoring a bug holds up other writes. With the largest class and submissions,
   that's for about a second, and it takes up to 1 GiB more memory.
 - A student can't drop a stalled test while the exercise is closed. Their score isn't final until a
