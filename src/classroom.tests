@@ -77,6 +77,7 @@ pub fn Lesson.run_next(self, outcome: Str) { expect @finish(@take_run(), outcome
 
 pub fn Lesson.close(self) -> Reply { @teacher.post("{@exercise}/close", "") }
 pub fn Lesson.reopen(self) -> Reply { @teacher.post("{@exercise}/reopen", "") }
+pub fn Lesson.regrade(self) -> Reply { @teacher.post("{@exercise}/regrade", "") }
 
 pub fn Lesson.add_bug(self, line: Int, replacement: Str) -> Reply {
   form = json.object().put("line", line).put("replacement", replacement).finish()

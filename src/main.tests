@@ -14,6 +14,7 @@ with scenarios
 fn set_up_customer(name: Str) -> Customer {
   lesson = start_lesson(name)
   lesson.submit(["{name} one", "{name} two"])
+  expect lesson.regrade().status() == 200
   for outcome in [reached([2, 4]), reached([4]), failed] { lesson.run_next(outcome) }
   _ = lesson.runner.get("/runs/{lesson.take_run().text_at("id")}")
   for reply in [
@@ -39,6 +40,7 @@ fn set_up_customer(name: Str) -> Customer {
       "/exercises/:id/bugs/*",
       "/exercises/:id/close",
       "/exercises/:id/reopen",
+      "/exercises/:id/regrade",
       "/exercises/:id/scores",
       "/exercises/:id/reports/*",
     ],
@@ -71,7 +73,7 @@ test "no sequence of requests breaks a rule" (seed: request_search.Seed) {
 fn try_teachers_routes(lesson: Lesson, student: TestClient) {
   expect student.delete(lesson.exercise).status() == 403
   expect student.put("{lesson.exercise}/bugs/0/hint", `{"hint":"x"}`).status() == 403
-  for action in ["bugs/0/withdraw", "bugs/0/restore", "close", "reopen"] {
+  for action in ["bugs/0/withdraw", "bugs/0/restore", "close", "reopen", "regrade"] {
     expect student.post("{lesson.exercise}/{action}", "").status() == 403
   }
 

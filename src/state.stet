@@ -257,6 +257,16 @@ pub fn State.set_closed(edit self, id: Str, is_closed: Bool) {
   }
 }
 
+// Has every test for this exercise start afresh, with its trial.
+pub fn State.regrade(edit self, id: Str) {
+  if not @exercises.has(id) { fail error.not_found() }
+  for key in @submissions.keys_in(:under(id)) {
+    _ = @submissions.update(key, submission => submission.suite.start_afresh())
+  }
+
+  _ = @reached_lines.remove_range(:under(id))
+}
+
 pub fn State.remove_exercise(edit self, id: Str) {
   claim succeeds == (old @exercises.row(id) is not none)
   claim @exercises.row(id) is none and @exercises.differs_only_at(old @exercises, id)

@@ -112,8 +112,15 @@ pub spec fn Suite.carries_over(self, earlier: [Test]) -> Bool {
 
 fn Suite.known_or_new(self, id: TestId) -> Test {
   if @tests.first_where(t => t.id == id) is some(known) { return known }
+  @new_test(id)
+}
+
+fn Suite.new_test(self, id: TestId) -> Test {
   Test { id, trial: :untried, pairings: List.filled(@bug_lines.size, Pairing.unreached) }
 }
+
+// Forgets every result, run and expiry.
+pub fn Suite.start_afresh(edit self) { @tests = @tests.map(t => @new_test(t.id)) }
 
 // How a run ended. `passed` has the lines that the test reached, which only a trial needs.
 pub type Outcome = passed(Set<Line>) | failed(Failure)

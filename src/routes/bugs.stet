@@ -7,14 +7,12 @@ import ../exercise { BadBug, Hint }
 import ../review { Entry }
 import ../revisions
 import ../state { database }
-import ./exercises { NewBug, refusal }
+import ./exercises { NewBug, class_wide, refusal }
 
 pub fn add_routes(edit router: http.Router<Text>) {
   router.read("GET /exercises/:id/bugs", list)
   router.write("PUT /exercises/:id/bugs/:bug/hint", set_hint)
-
-  // Each of these rewrites the whole class's submissions in one change.
-  router.with(http.Options { memory: 1 << 30, cpu: 5s }, group => {
+  router.with(class_wide, group => {
     group.write("POST /exercises/:id/bugs", add)
     group.write("POST /exercises/:id/bugs/:bug/withdraw", withdraw)
     group.write("POST /exercises/:id/bugs/:bug/restore", restore)

@@ -1,4 +1,4 @@
-// The teacher publishes and closes exercises, and the class reads them.
+// The teacher publishes, closes and regrades exercises, and the class reads them.
 import error
 import json { Json }
 import server/http { Created, Reply, Request, Response, SignedIn, Staff }
@@ -7,12 +7,16 @@ import ../exercise { BadBug, Bug, Exercise, Hint, Line, Program, Replacement, Ti
 import ../state { database }
 import ./paging { Page, Paging }
 
+// For a route that rewrites the whole class's submissions in one change.
+pub const class_wide = http.Options { memory: 1 << 30, cpu: 5s }
+
 pub fn add_routes(edit router: http.Router<Text>) {
   router.read("GET /exercises", list)
   router.read("GET /exercises/:id", show)
   router.write("DELETE /exercises/:id", remove)
   router.write("POST /exercises/:id/close", close)
   router.write("POST /exercises/:id/reopen", reopen)
+  router.with(class_wide, group => group.write("POST /exercises/:id/regrade", regrade))
 
   // There's room for the largest exercise, even if JSON escapes every byte of it.
   router.with(http.Options { max_body: 5 << 20 }, group => group.write("POST /exercises", publish))
@@ -91,6 +95,13 @@ fn set_closed(teacher: Staff<Text>, request: Request, id: Str, is_closed: Bool) 
   database.write(request, teacher, (state, _) => {
     state.set_closed(id, is_closed)
     http.json_of(200, summary_of(id, state.exercises.get(id) else panic("it was just saved")))
+  })
+}
+
+fn regrade(teacher: Staff<Text>, request: Request, id: Str) -> Response {
+  database.write(request, teacher, (state, _) => {
+    state.regrade(id)
+    http.json_of(200, summary_of(id, state.exercises.get(id) else panic("it was just regraded")))
   })
 }
 

@@ -1,0 +1,188 @@
+// What regrading an exercise does to its runs, results and scores.
+import server/saved_state
+import server/scenarios { anonymous, kill, move_clock, start, stored_rows, wait }
+import ./classroom {
+  Lesson, failed, is_idle, job_of, passed, publish, reached, run_job, start_abc_lesson, submit,
+  with_server,
+}
+import ./exercise { Bug, Exercise }
+import ./samples
+import ./state { State }
+
+with scenarios
+
+// Aziza has submitted one test, p.
+fn lesson_with_p() -> Lesson {
+  lesson = start_abc_lesson()
+  lesson.submit(["p"])
+  lesson
+}
+
+// A sound runner finds that p reaches lines 1 and 2, and fails only on bug 0. No other run is left.
+fn grade_soundly(lesson: Lesson) {
+  run_job(lesson, "p's trial", reached([1, 2]))
+  run_job(lesson, "p on bug 0", failed)
+  run_job(lesson, "p on bug 1")
+  expect is_idle(lesson)
+}
+
+type Stage = unfinished | finished | final
+
+// How far the report has got, its score, and what that's out of.
+fn marks(lesson: Lesson) -> (Stage, Int, Int) {
+  report = lesson.report()
+  stage: Stage = match (report.json_at("finished"), report.json_at("final")) {
+    ("false", "false") => :unfinished
+    ("true", "false") => :finished
+    ("true", "true") => :final
+    else => panic("a final report is finished")
+  }
+
+  (stage, report.int_at("score"), report.int_at("out_of"))
+}
+
+const ungraded = `{"finished":false,"final":false,"score":0,"out_of":2,"catches":[],"survivors":[],`
+  + `"redundant_tests":[],"invalid_tests":[],"stalled_tests":[],"withdrawn_bugs":[]}`
+
+fn submitted_at(lesson: Lesson) -> Text {
+  lesson.teacher.get("{lesson.exercise}/scores").text_at("items.0.submitted_at")
+}
+
+test "a regrade undoes a final 0 from a runner that failed a good test, and the exercise stays closed" {
+  with_server(() => {
+    lesson = lesson_with_p()
+    lesson.run_next(failed)
+    _ = lesson.close()
+    expect marks(lesson) == (:final, 0, 2)
+    at_first = submitted_at(lesson)
+    wait(1s)
+
+    reply = lesson.regrade()
+    expect reply.status() == 200 and reply.int_at("bugs") == 2 and reply.json_at("closed") == "true"
+    expect reply.body == lesson.student.get("/exercises").json_at("items.1")
+    expect lesson.report().body == ungraded
+    refused = submit(lesson.student, lesson.exercise, [("p", "p")])
+    expect refused.status() == 409 and refused.text_at("error") == "closed"
+
+    grade_soundly(lesson)
+    expect marks(lesson) == (:final, 1, 2) and submitted_at(lesson) == at_first
+  })
+}
+
+test "a regrade forgets the lines that a runner reported, and outlasts a crash" {
+  with_server(() => {
+    lesson = lesson_with_p()
+    lesson.run_next(reached([]))
+    expect marks(lesson) == (:finished, 0, 2)
+    expect lesson.report().json_at("redundant_tests") == `["p"]`
+
+    expect lesson.regrade().json_at("closed") == "false"
+    kill()
+    start([])
+    expect lesson.report().body == ungraded and stored_rows("reached_lines").is_empty()
+
+    grade_soundly(lesson)
+    bugs = lesson.teacher.get("{lesson.exercise}/bugs")
+    expect marks(lesson) == (:finished, 1, 2)
+    expect bugs.int_at("bugs.0.caught") == 1 and bugs.int_at("bugs.1.missed") == 1
+  })
+}
+
+test "a regrade takes back full marks from a runner that timed out on every broken copy" {
+  with_server(() => {
+    lesson = lesson_with_p()
+    lesson.run_next(reached([1, 2]))
+    for _ in 0..2 { lesson.run_next(`{"outcome":"timed_out"}`) }
+    expect marks(lesson) == (:finished, 2, 2)
+
+    _ = lesson.regrade()
+    grade_soundly(lesson)
+    expect marks(lesson) == (:finished, 1, 2)
+  })
+}
+
+test "a regrade ends the runs that are out, moves nobody in line, and touches no other exercise" {
+  with_server(() => {
+    aziza = start_abc_lesson()
+    bobur = aziza.joined_by("bobur")
+    other = Lesson { ..bobur, exercise: publish(bobur.teacher) }
+    other.submit(["o"])
+    for outcome in [reached([2]), failed] { other.run_next(outcome) }
+    other_report = other.report().body
+
+    aziza.submit(["p"])
+    bobur.submit(["q"])
+    kept = aziza.take_run()
+    expect job_of(kept) == "p's trial" and aziza.regrade().status() == 200
+    expect aziza.runner.get("/runs/{kept.text_at("id")}").status() == 410
+    expect aziza.finish(kept, failed).status() == 410
+
+    for job in ["q's trial", "p's trial"] { expect job_of(aziza.take_run()) == job }
+    expect aziza.finish(kept, failed).status() == 410
+    expect other.report().body == other_report and marks(other) == (:finished, 1, 3)
+    expect stored_rows("reached_lines").size == 1
+  })
+}
+
+test "a regrade forgets results on a withdrawn bug, which stays withdrawn" {
+  with_server(() => {
+    lesson = lesson_with_p()
+    grade_soundly(lesson)
+    _ = lesson.withdraw(0)
+    for _ in 0..2 { expect lesson.regrade().int_at("bugs") == 1 }
+    run_job(lesson, "p's trial", reached([1, 2]))
+    run_job(lesson, "p on bug 1")
+    expect is_idle(lesson) and marks(lesson) == (:finished, 0, 1)
+
+    _ = lesson.restore(0)
+    expect marks(lesson) == (:unfinished, 0, 2)
+    run_job(lesson, "p on bug 0", failed)
+    expect is_idle(lesson) and marks(lesson) == (:finished, 1, 2)
+  })
+}
+
+test "a regrade forgets that a job has expired, so it no longer goes last" {
+  with_server(() => {
+    aziza = lesson_with_p()
+    _ = aziza.take_run()
+    move_clock(6m)
+    wait(3s)
+    if each(false, true) { _ = aziza.take_run() }
+    aziza.joined_by("bobur").submit(["q"])
+    expect aziza.report().json_at("stalled_tests") == `["p"]`
+
+    _ = aziza.regrade()
+    move_clock(6m)
+    wait(3s)
+    expect aziza.report().body == ungraded
+    for job in ["p's trial", "q's trial"] { run_job(aziza, job, failed) }
+  })
+}
+
+test "only the teacher can regrade an exercise, and only one that exists" {
+  with_server(() => {
+    lesson = lesson_with_p()
+    grade_soundly(lesson)
+    expect lesson.student.post("{lesson.exercise}/regrade", "").status() == 403
+    expect lesson.runner.post("{lesson.exercise}/regrade", "").status() == 401
+    expect anonymous().post("{lesson.exercise}/regrade", "").status() == 401
+    expect lesson.teacher.post("/exercises/unknown/regrade", "").status() == 404
+    expect marks(lesson) == (:finished, 1, 2)
+  })
+}
+
+test "a submission in older data, with no lines or saved place, starts afresh where it stands" {
+  var state = State {}
+  key: (Text, Text) = ("e", "aziza")
+  state.exercises.insert("e", Exercise("Title", "a\nb", [Bug { line: 1, replacement: "x" }]))
+  state.submit(saved_state.fake_tx("aziza", Moment.epoch() + 1h), "e", Map.of_pairs([("p", "p")]))
+  expect state.submissions.update(key, row => row.saved_place = none)
+  as_submitted = state.submissions.get(key)
+  expect state.submissions.update(key, row => {
+    row.suite.record_trial(0, samples.passes([1]))
+    row.suite.record_pairing(0, 0, samples.fails_outright)
+  })
+
+  state.regrade("e")
+  expect state.submissions.get(key) == as_submitted
+}
