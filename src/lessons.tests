@@ -2,7 +2,7 @@
 // model's, and the final marks with what running every test on every bug would give.
 import json { Json }
 import server/scenarios { Reply, TestClient, kill, move_clock, start, wait }
-import ./classroom { add_runner, join, log_in, submit, with_server }
+import ./classroom { add_runner, failed, join, log_in, reached, submit, with_server }
 import ./model { Behavior, Draft, Entry, Plan, Report, Submission, Test }
 
 with scenarios
@@ -29,6 +29,7 @@ type Step =
   | crash
   | revise(Revision)
   | set_closed(Which, Bool)
+  | regrade(Which)
 
 type Steps = List<Step> where it.size <= 24
 
@@ -236,6 +237,18 @@ fn World.set_closed(edit self, exercise: Which, is_closed: Bool) {
   for owner, edit submission in @submissions { submission.plan = @plans[owner.exercise] }
 }
 
+fn World.regrade(edit self, exercise: Which) {
+  expect @teacher.post("/exercises/{@exercise_ids[exercise]}/regrade", "").status() == 200
+  for owner, edit submission in @submissions {
+    if owner.exercise != exercise { continue }
+    submission.tests = submission.tests.map(t => Test { name: t.name, behavior: t.behavior })
+  }
+
+  for edit run in @taken {
+    if run.job.owner.exercise == exercise { run.is_wanted = false }
+  }
+}
+
 fn World.play(edit self, number: Int, step: Step) {
   match step {
     :submit(owner, behaviors) => @submit(owner, behaviors)
@@ -265,6 +278,7 @@ fn World.play(edit self, number: Int, step: Step) {
     }
     :revise(revision) => @revise(number, revision)
     :set_closed(exercise, is_closed) => @set_closed(exercise, is_closed)
+    :regrade(exercise) => @regrade(exercise)
   }
 }
 
@@ -395,7 +409,7 @@ type Count = Int where 0 <= it <= 12
 
 // The teacher closes the exercise partway through grading, and copies each score once it's final.
 // The register is compared with the service's own reports, and not with the model's.
-test "a score in the register stays right until the bugs are revised or the exercise is reopened" (
+test "a score in the register stays right until its exercise is revised, reopened or regraded" (
   draft: Draft,
   first: Behaviors,
   second: Behaviors,
@@ -412,7 +426,7 @@ test "a score in the register stays right until the bugs are revised or the exer
     for number, step in [Step.take_run, :set_closed(0, true)] + steps {
       world.play(number, step)
       world.check_reports()
-      if step is :revise(_) | :set_closed(0, false) { register.clear() }
+      if step is :revise(_) | :set_closed(0, false) | :regrade(0) { register.clear() }
       for owner in owners {
         Report { final, score, out_of, .. } = json.decode<Report>(world.read_report(owner).body)
         if register.get(owner) is some(copied) { expect final and (score, out_of) == copied }
@@ -423,6 +437,65 @@ test "a score in the register stays right until the bugs are revised or the exer
     world.finish_grading(runners: 1)
     for owner, (score, _) in register { expect world.read_report(owner).int_at("score") == score }
     for owner in owners { world.check_final_marks(owner) }
+  })
+}
+
+// What a faulty runner does with a run, whatever the test would have done.
+type Fault = says_failed | says_timed_out | says_passed(lines: Lines) | keeps_it | lets_it_expire
+type Lines = List<model.Line> where it.size <= 4
+type Faults = List<Fault> where it.size <= 12
+
+// Returns the ids of the runs that it took.
+fn World.grade_wrongly(self, faults: Faults) -> List<Text> {
+  var ids = List<Text>()
+  for fault in faults {
+    run = @runner.post("/runs", "")
+    if run.status() == 204 { break }
+    ids.push(run.text_at("id"))
+    outcome: Text = match fault {
+      :says_failed => failed
+      :says_timed_out => `{"outcome":"timed_out"}`
+      :says_passed(lines) => reached(lines)
+      :keeps_it => continue
+      :lets_it_expire => {
+        move_clock(6m)
+        wait(3s)
+        continue
+      }
+    }
+
+    expect @runner.post("/runs/{run.text_at("id")}/result", outcome).status() == 200
+  }
+
+  ids
+}
+
+// The model is told nothing of the faulty runner. With one student, that can't reorder the line.
+test "whatever a faulty runner did, after a regrade it's as if it had never run" (
+  draft: Draft,
+  behaviors: Behaviors,
+  faults: Faults,
+  revision: Revision,
+  steps: Steps,
+) {
+  set_time_limit(5m)
+  with_server(() => {
+    var world = World([draft, draft])
+    world.submit(Owner { student: :aziza, exercise: 0 }, behaviors)
+    earlier_runs = world.grade_wrongly(faults)
+    world.regrade(0)
+    world.revise(0, revision)
+    for number, step in [Step.take_run] + steps {
+      world.play(number, step)
+      world.check_reports()
+    }
+
+    for id in earlier_runs {
+      expect world.runner.post("/runs/{id}/result", failed).status() == 410
+    }
+
+    world.finish_grading(runners: 1)
+    for owner in world.submissions.keys() { world.check_final_marks(owner) }
   })
 }
 

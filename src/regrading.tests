@@ -1,4 +1,5 @@
 // What regrading an exercise does to its runs, results and scores.
+import tasks
 import server/saved_state
 import server/scenarios { anonymous, kill, move_clock, start, stored_rows, wait }
 import ./classroom {
@@ -185,4 +186,58 @@ test "a submission in older data, with no lines or saved place, starts afresh wh
 
   state.regrade("e")
   expect state.submissions.get(key) == as_submitted
+}
+
+test "a result that races a regrade doesn't count, and tests that race it are kept" {
+  with_server(() => {
+    aziza = lesson_with_p()
+    bobur = aziza.joined_by("bobur")
+    trial = aziza.take_run()
+    _ = simulate(only: [], () => {
+      tasks.map_index(3, i => match i {
+        0 => expect aziza.regrade().status() == 200
+        1 => expect aziza.finish(trial, reached([])).status() is 200 | 410
+        else => bobur.submit(["q"])
+      })
+    })
+
+    expect aziza.report().body == ungraded and stored_rows("reached_lines").is_empty()
+    jobs = [job_of(aziza.take_run()), job_of(aziza.take_run())]
+    expect jobs == ["p's trial", "q's trial"] and is_idle(aziza)
+  })
+}
+
+test "a run that's taken as the teacher regrades either counts, or has its job handed out again" {
+  with_server(() => {
+    lesson = lesson_with_p()
+    replies = simulate(only: [], () => {
+      tasks.map_index(2, i => if i == 0 { lesson.take_run() } else { lesson.regrade() })
+    })
+
+    expect replies[1].status() == 200
+    if lesson.finish(replies[0], failed).status() == 410 { run_job(lesson, "p's trial", failed) }
+    expect is_idle(lesson) and marks(lesson) == (:finished, 0, 2)
+  })
+}
+
+test "whatever fails, a regrade reaches every submission or none, and lasts if it's acknowledged" {
+  set_time_limit(5m)
+  with_server(() => {
+    aziza = start_abc_lesson()
+    class = [aziza, aziza.joined_by("bobur"), Lesson { ..aziza, student: aziza.teacher }]
+    for lesson in class {
+      lesson.submit(["p"])
+      grade_soundly(lesson)
+    }
+
+    graded = aziza.report().body
+    was_acknowledged = simulate(() => aziza.regrade().end is :status(200))
+
+    is_regraded = was_acknowledged or aziza.report().body != graded
+    for lesson in class {
+      expect lesson.report().body == if is_regraded { ungraded } else { graded }
+    }
+
+    expect stored_rows("reached_lines").size == if is_regraded { 0 } else { 3 }
+  })
 }

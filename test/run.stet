@@ -1,6 +1,7 @@
 // Grades the largest submission on the largest exercise, on real sockets and files, with four
-// runners at once, after closing it. Then it kills the server, and reads the report again. Last, it
-// closes, revises and reopens an exercise in which every student has the largest submission.
+// runners at once, after closing it. Then it kills the server, reads the report again, and
+// regrades. Last, it closes, revises, regrades and reopens an exercise in which every student has
+// the largest submission.
 import exec
 import json { Json }
 import settings
@@ -107,6 +108,12 @@ fn set_closed(teacher: web.Client, id: Str, is_closed: Bool) {
   if json.decode<Published>(reply.body).closed != is_closed { panic("`closed` is wrong") }
 }
 
+fn regrade(teacher: web.Client, id: Str, student: web.Client) {
+  _ = teacher.post("/exercises/{id}/regrade", :empty)
+  report = student.get_json<Report>("/exercises/{id}/report")
+  if report.finished or report.score != 0 { panic("a result outlasted the regrade") }
+}
+
 fn revise_for_whole_class(teacher: web.Client, class: [web.Client]) {
   var exercise = exercise_with_most_lines()
   last_bug = exercise.bugs.pop() else panic("it has bugs")
@@ -139,6 +146,7 @@ fn revise_for_whole_class(teacher: web.Client, class: [web.Client]) {
     panic("the review is wrong")
   }
 
+  regrade(teacher, id, class[0])
   set_closed(teacher, id, false)
 }
 
@@ -181,6 +189,7 @@ fn main() {
     panic("the survivors are wrong")
   }
 
+  regrade(teacher, id, student)
   revise_for_whole_class(teacher, class)
   if exec.stop(server, :term, 10s) is not :exited(0) { panic("the server didn't stop cleanly") }
 }
