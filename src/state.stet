@@ -259,12 +259,46 @@ pub fn State.set_closed(edit self, id: Str, is_closed: Bool) {
 
 // Has every test for this exercise start afresh, with its trial.
 pub fn State.regrade(edit self, id: Str) {
+  claim succeeds == (old @exercises.row(id) is not none)
+  claim if succeeds { @is_regraded_from(old self, id) } else { identical(self, old self) }
+
   if not @exercises.has(id) { fail error.not_found() }
-  for key in @submissions.keys_in(:under(id)) {
+  keys = @submissions.keys_in(:under(id))
+  for done, key in keys {
+    invariant @is_revised_from(old self, id) and identical(@exercises, old @exercises)
+    invariant every i, listed in keys {
+      old @submissions.row(listed) is some(was)
+        and @submissions.row(listed) is some(later)
+        and if i < done { later.suite.is_afresh_from(was.suite) } else { later == was }
+    }
+
     _ = @submissions.update(key, submission => submission.suite.start_afresh())
   }
 
   _ = @reached_lines.remove_range(:under(id))
+}
+
+// Every submission to this exercise has started afresh, with no lines, and nothing else has
+// changed.
+spec fn State.is_regraded_from(self, earlier: State, id: Str) -> Bool {
+  identical(self, State { ..earlier, submissions: @submissions, reached_lines: @reached_lines })
+    and (every key: (Text, Text) {
+      if key.0 == id and earlier.submissions.row(key) is some(was) {
+        @submissions.row(key) is some(now)
+          and now.suite.is_afresh_from(was.suite)
+          and now.place() == was.place()
+          and now.submitted_at == was.submitted_at
+      } else {
+        @submissions.row(key) == earlier.submissions.row(key)
+      }
+    })
+    and every key: (Text, Text, Text) {
+      if key.0 == id {
+        @reached_lines.row(key) is none
+      } else {
+        identical(@reached_lines.row(key), earlier.reached_lines.row(key))
+      }
+    }
 }
 
 pub fn State.remove_exercise(edit self, id: Str) {
@@ -364,11 +398,18 @@ pub State is saved_state.Stored {
     if not tx.skips_proof {
       proved require if before.is_consistent() { after.is_consistent() }
       proved require if before.is_consistent() and before.follows_lines() { after.follows_lines() }
-      proved require if before.is_consistent() { after.keeps_lines_with_trials_of(before) }
-      proved require after.keeps_results_of(before)
       proved require after.keeps_line_of(before)
       proved require after.keeps_closed_tests_of(before)
-      proved require if before.is_consistent() { after.keeps_final_scores_of(before) }
+
+      // Only the teacher's regrade of a whole exercise is let off these.
+      spec is_regrade = access.is_by_teacher(tx)
+        and any id: Text { after.is_regraded_from(before, id) }
+      proved require is_regrade or after.keeps_results_of(before)
+      proved require if before.is_consistent() {
+        is_regrade or after.keeps_lines_with_trials_of(before)
+      }
+
+      proved require if before.is_consistent() { is_regrade or after.keeps_final_scores_of(before) }
     }
   }
 }

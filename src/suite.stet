@@ -120,7 +120,21 @@ fn Suite.new_test(self, id: TestId) -> Test {
 }
 
 // Forgets every result, run and expiry.
-pub fn Suite.start_afresh(edit self) { @tests = @tests.map(t => @new_test(t.id)) }
+pub fn Suite.start_afresh(edit self) {
+  claim @is_afresh_from(old self)
+
+  // No point is left, no runner can answer for an earlier run, and every trial is waiting.
+  claim @score() == 0
+  claim every job: Job { @run_of(job) is none and not @is_stalled(job) }
+  claim every at in 0..@tests.size { @is_waiting(:trial(at)) }
+
+  @tests = @tests.map(t => @new_test(t.id))
+}
+
+// It has the same tests and bugs, and nothing has been tried.
+pub spec fn Suite.is_afresh_from(self, earlier: Suite) -> Bool {
+  @has_tests_of(earlier) and every t in @tests { t.trial is :untried }
+}
 
 // How a run ended. `passed` has the lines that the test reached, which only a trial needs.
 pub type Outcome = passed(Set<Line>) | failed(Failure)
