@@ -5,7 +5,8 @@ runners try each test on the correct program, and say which lines it reached. Th
 out only the pairings of test and bug that could still catch something. Submissions take turns,
 and each one's likeliest pairing goes first. Each student gets a score, their redundant tests and
 hints about the bugs that survived. The teacher sees how the class did on each bug, and can revise
-the bugs without anyone submitting again. Closing an exercise makes its scores final.
+the bugs without anyone submitting again. Closing an exercise makes its scores final, and regrading
+it undoes a faulty runner's work.
 
 It never runs any code itself, so the class can use any language.
 
@@ -95,7 +96,7 @@ reopen. An exercise has room for 100 bugs, counting withdrawn ones (409 `too_man
 
 **A valid test in older data is taken to reach every added bug,** since releases from before bugs could
 be added didn't keep its lines. So it's run on each, and may be counted as missing a bug whose line it
-never reaches. That lasts until the student edits or renames the test.
+never reaches. That lasts until the student edits or renames the test, or you regrade the exercise.
 
 ## Closing an exercise
 
@@ -115,6 +116,21 @@ runners on until every row is final. If one never gets there, see that report's 
 You can still revise a closed exercise's bugs, and that can change final scores. After you add or
 restore one, a score isn't final until that bug has been decided for that student.
 
+## Regrading after a faulty runner
+
+The service believes its runners. One with no interpreter fails good tests, one that reports no lines
+leaves every bug `unreached`, and one that times out on broken copies gives full marks. **Mend that
+runner or revoke its key first,** or it will spoil the new results too. Then, for each exercise that it
+worked on:
+
+```sh
+call $teacher POST /exercises/$exercise/regrade
+```
+
+That returns the exercise as it's listed, whether it's open or closed. Every test in the class starts
+afresh, with its run on the correct program, and runs that are out get 410. Nobody has to submit again.
+The old results can't be brought back: each score drops to 0, and isn't final until it has finished again.
+
 ## Routes
 
 | Who | Route | What it does |
@@ -127,6 +143,7 @@ restore one, a score isn't final until that bug has been decided for that studen
 | The class | `GET /exercises/:id/report` | The caller's report so far |
 | Teacher | `POST /exercises`, `DELETE /exercises/:id` | Publishes or removes an exercise |
 | Teacher | `POST /exercises/:id/close`, `POST /exercises/:id/reopen` | Stops submissions, or allows them again |
+| Teacher | `POST /exercises/:id/regrade` | Forgets its results, and has every test run again |
 | Teacher | `GET /exercises/:id/bugs`, `POST /exercises/:id/bugs` | Lists the bugs with the class's counts, or adds one |
 | Teacher | `POST /exercises/:id/bugs/:bug/withdraw` | Stops a bug counting |
 | Teacher | `POST /exercises/:id/bugs/:bug/restore` | Makes it count again |
@@ -249,21 +266,29 @@ The proofs all have these limits:
 - A report is `final` exactly when it's finished and its exercise is closed. Then each bug that counts
   is listed as caught, or as a survivor with its line and hint.
 
+**Proved of regrading**
+
+- An exercise can be regraded exactly when it exists. Each of its submissions is then left with no
+  result, run, expiry or lines, so its score is 0 and every trial is waiting (19).
+- Nothing else changes: no test, `submitted_at`, place in line, bug or `closed`, and no other exercise's
+  submissions (20).
+
 **Proved of the stored data, for every route and background task**
 
 These hold for as long as a submission exists. It's only tested that no route deletes one, and its
-score, other than by removing its student or its exercise.
+score, other than by removing its student or its exercise. A *regrade* here is a change by the teacher
+that does all that's listed just above, and nothing more.
 
 - Each submission has its exercise, with that exercise's bug lines and withdrawn bugs. Each test's hash
   is that of the code that runners are sent (8).
-- A test's lines are kept from when it passes its trial, for just as long as it stays unchanged. It's
+- A test's lines are kept from when it passes its trial, until it's changed or there's a regrade. It's
   paired with just the bugs on those lines, however the bugs are revised (14).
-- A result never changes while its test stays in the submission (9). Nor is it forgotten that a
-  job has expired, until it has a result.
+- Except in a regrade, a result never changes while its test stays in the submission (9). Nor is it
+  forgotten that a job has expired, until it has a result.
 - A new submission joins the back of the line. After that it moves only to the back, and only as one
   of its jobs is given a run (10).
 - A final score stays the same, out of the same bugs, and its grading stays finished, unless the bugs
-  are revised or the exercise is reopened (17).
+  are revised, or the exercise is reopened or regraded (17).
 - A closed exercise gains no submission, and each that it keeps has the same tests and
   `submitted_at` (16).
 
@@ -290,12 +315,14 @@ and results, and no others.
 - That overdue runs are really taken back when they fall due, and that grading comes to an end,
   even beside jobs that never do.
 - That taking turns changes no final score, and with one runner no final report (11).
+- That a run from before a regrade can't be taken for a later one (19). That rests on the library's
+  never giving the same id twice.
 - That submissions in older data line up by `submitted_at`.
 - That removing a student sets off the deletion of their work.
 - That a new teacher's password shuts out the old one and its tokens, and touches no student (13).
-- Races, crashes, the largest submission, and revisions for the largest class.
+- Races, crashes, the largest submission, and revising and regrading for the largest class.
 
-Generated lessons, on generated exercises that are revised, closed and reopened along the way, are
-compared with a plain model after every step, and at the end with running every test on every bug that
-counts. Nothing checks that a runner is honest, that a bug changes what the program does, or how well
-the estimate predicts real catches.
+Generated lessons, on generated exercises that are revised, closed, reopened and regraded along the way,
+are compared with a plain model after every step, and at the end with running every test on every bug
+that counts. Nothing checks that a runner is honest, that a bug changes what the program does, or how
+well the estimate predicts real catches.
