@@ -1,6 +1,6 @@
 import json { Json }
-import server/scenarios { TestClient, becomes_true, stored_rows }
-import ../classroom { failed, join, reached, start_lesson, submit, with_server }
+import server/scenarios { TestClient, becomes_true, start, stored_rows }
+import ../classroom { failed, join, log_in, reached, start_lesson, submit, with_server }
 
 with scenarios
 
@@ -28,6 +28,24 @@ test "the list of students has those who haven't submitted, and not the teacher"
   with_server(() => {
     listed = start_lesson().teacher.get("/students")
     expect listed.int_at("items.size") == 1 and listed.text_at("items.0.name") == "aziza"
+  })
+}
+
+test "a teacher takes no room on a page of students, and isn't a reason for another" {
+  with_server(() => {
+    teacher = log_in("teacher")
+    expect teacher.get("/students?limit=1").body == `{"items":[]}`
+    for name in ["aziza", "bobur"] { _ = join(name) }
+    start(["TEACHER_NAME=colleague", "TEACHER_PASSWORD=colleague password"])
+    expect log_in("colleague").get("/students").status() == 200
+
+    first = teacher.get("/students?limit=1")
+    second = teacher.get("/students?limit=1&from={first.text_at("next")}")
+    expect first.int_at("items.size") == 1 and first.text_at("items.0.name") == "aziza"
+    expect second.int_at("items.size") == 1 and second.text_at("items.0.name") == "bobur"
+    both = teacher.get("/students?limit=2")
+    expect both.int_at("items.size") == 2
+    for last in [second, both] { expect not last.body.contains("next") }
   })
 }
 
