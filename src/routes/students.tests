@@ -1,6 +1,8 @@
 import json { Json }
-import server/scenarios { TestClient, becomes_true, start, stored_rows }
-import ../classroom { failed, join, log_in, reached, start_lesson, submit, with_server }
+import server/scenarios { TestClient, anonymous, as_user, becomes_true, start, stored_rows }
+import ../classroom {
+  failed, join, log_in, reached, start_lesson, submit, try_to_join, with_server,
+}
 
 with scenarios
 
@@ -60,13 +62,64 @@ test "a teacher who tries their own exercise gets a report, and isn't among the 
 data Listed { name: Text?, student: Student? }
 data Listing is Json { items: List<Listed>, next: Text? }
 
-fn names_on_every_page(teacher: TestClient, path: Str, limit: Int) -> List<Text> {
-  var names = List<Text>(), from = ""
+fn names_by_page(teacher: TestClient, path: Str, limit: Int) -> List<List<Text>> {
+  var pages = List<List<Text>>(), from = ""
   loop {
     page = json.decode<Listing>(teacher.get("{path}?limit={limit}&from={from}").body)
-    names += page.items.filter_map(item => item.student?.name else item.name)
-    from = page.next else return names
+    pages.push(page.items.filter_map(item => item.student?.name else item.name))
+    from = page.next else return pages
   }
+}
+
+fn names_on_every_page(teacher: TestClient, path: Str, limit: Int) -> List<Text> {
+  names_by_page(teacher, path, limit).flat_map(page => page)
+}
+
+// Every page but the last is full, and only an empty list has an empty page.
+fn in_pages(names: [Text], limit: Int) -> List<List<Text>> {
+  if names.is_empty() { [[]] } else { names.chunks(limit).map(page => copy page) }
+}
+
+type Kind = student | removed_student | teacher
+data Account { kind: Kind, submits: Bool }
+type Accounts = List<Account> where it.size <= 7
+type Limit = Int where 1 <= it <= 4
+
+test "whoever has an account, the students and their scores come in full pages, and then stop" (
+  accounts: Accounts,
+  limit: Limit,
+) {
+  set_time_limit(120s)
+  with_server(() => {
+    teacher = log_in("teacher")
+    exercise = classroom.publish(teacher)
+    var students = List<Text>(), submitters = List<Text>()
+    for number, Account { kind, submits } in accounts {
+      name = "member{number}"
+      login = if kind is :teacher {
+        start(["TEACHER_NAME={name}", "TEACHER_PASSWORD={name} password"])
+        anonymous().post("/login", "name={name}&password={name}+password", :form)
+      } else {
+        try_to_join(name, "chorsu")
+      }
+
+      if submits {
+        expect submit(as_user(name).with_login(login), exercise, [("a", "a")]).status() == 200
+      }
+
+      match kind {
+        :student => {
+          students.push(name)
+          if submits { submitters.push(name) }
+        }
+        :removed_student => expect teacher.delete("/students/{login.text_at("id")}").status() == 204
+        :teacher => {}
+      }
+    }
+
+    expect names_by_page(teacher, "{exercise}/scores", limit) == in_pages(submitters, limit)
+    expect names_by_page(teacher, "/students", limit) == in_pages(students, limit)
+  })
 }
 
 test "the scores are those of just the listed students who have submitted, in pages of any size" {
