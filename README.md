@@ -157,8 +157,8 @@ The old results can't be brought back: each score drops to 0, and isn't final un
 | Runner | `POST /runs/:id/result` | Ends the run, and lists those that it `canceled` |
 
 Exercises, scores and students come in pages: pass a reply's `next` as `?from=` until there is none,
-with a `limit` of up to 200. Lines count from 1, and a `bug` is its position in the teacher's list,
-from 0.
+with a `limit` of up to 200. Every page but the last is full, and there's a `next` only if more follow.
+Lines count from 1, and a `bug` is its position in the teacher's list, from 0.
 
 ## Writing a runner
 

@@ -22,9 +22,21 @@ fn as_student(member: Member) -> Student? {
   if access.is_student(member) { Student { id: member.id, name: member.name } } else { none }
 }
 
+// The library's pages count teachers too, so this asks it for one that ends just before the first
+// student who doesn't fit.
 fn list(_: Staff<Text>, wanted: Paging) -> Page<Student> {
-  page = database.members().list(wanted.from, wanted.limit)
-  Page { items: page.items.filter_map(member => as_student(member)), next: page.next }
+  class = database.members()
+  var items = List<Student>()
+  for at, member in class.list(wanted.from).items {
+    student = as_student(member) else continue
+    if items.size == wanted.limit {
+      return Page { items, next: class.list(wanted.from, at).next }
+    }
+
+    items.push(student)
+  }
+
+  Page { items, next: none }
 }
 
 data Score is Json {
