@@ -106,3 +106,100 @@ test "names in older data still log in to their own accounts, and are taken" {
     expect outcome("G\u{2019}ayrat") == "409 taken"
   })
 }
+
+// What a reader sees in a name, and the ways to type it, which have a | between them.
+table Sign       | alphabet: Alphabet | typed: Str {
+  apostrophe     | :other             | "'|`|\u{2bb}|\u{2bc}|\u{2018}|\u{2019}"
+  gap            | :other             | " |  |   "
+  prime          | :other             | "\u{2032}"
+  latin_a        | :ascii             | "a|A"
+  latin_z        | :ascii             | "z|Z"
+  double_s       | :ascii             | "ss|SS"
+  sharp_s        | :other             | "ß|\u{1e9e}"
+  sigma          | :other             | "σ|ς|Σ"
+  persian_word   | :other             | "\u{645}\u{6cc}\u{62e}|\u{645}\u{6cc}\u{200c}\u{62e}"
+  before_range   | :other             | "\u{3ff}"
+  first_in_range | :cyrillic          | "\u{400}"
+  cyrillic_a     | :cyrillic          | "\u{430}|\u{410}"
+  short_i        | :cyrillic          | "\u{439}|\u{419}|\u{438}\u{306}"
+  last_in_range  | :cyrillic          | "\u{4ff}"
+  after_range    | :other             | "\u{500}"
+}
+
+type Alphabet = ascii | cyrillic | other
+
+fn Sign.spellings(self) -> List<Str> { @typed.split('|').list() }
+
+// The digits keep a space from either end.
+fn spell(signs: [Sign], choices: [u8]) -> Text {
+  var name = "1"
+  for at, sign in signs {
+    name += sign.spellings()[Int(choices[at]) % sign.spellings().size]
+  }
+
+  name + "1"
+}
+
+// Adds the name to those in the class, if it should get in.
+fn expected_outcome(edit class: List<List<Sign>>, signs: [Sign]) -> Text {
+  if signs.any(sign => sign.alphabet is :ascii) and signs.any(sign => sign.alphabet is :cyrillic) {
+    return "400 bad_name"
+  }
+
+  var seen = List<Sign>()
+  for sign in signs {
+    if sign is not :gap or seen.last() is not some(:gap) { seen.push(sign) }
+  }
+
+  if class.has(seen) { return "409 taken" }
+  class.push(seen)
+  "joined"
+}
+
+test "each sign is one name however it's typed, and no two signs are the same" {
+  with_server(() => {
+    beside = each(Sign.apostrophe, Sign.latin_a, Sign.cyrillic_a)
+    var class = List<List<Sign>>()
+    for sign in Sign.all {
+      for choice in 0..sign.spellings().size {
+        name = spell([beside, sign], [u8(choice), u8(choice)])
+        expect (name, outcome(name)) == (name, expected_outcome(edit class, [beside, sign]))
+      }
+    }
+  })
+}
+
+type Signs = List<Sign> where it.size <= 5
+
+// Someone types one of two names in their own way.
+data Attempt { is_first: Bool, choices: [u8; 5] }
+type Attempts = List<Attempt> where it.size <= 8
+
+test "a name gets in just when it has one alphabet, and reads as no account's does" (
+  first: Signs,
+  second: Signs,
+  as_teacher: Attempt?,
+  attempts: Attempts,
+) {
+  set_time_limit(120s)
+  with_server(() => {
+    var class = List<List<Sign>>(), students = List<Text>()
+    teacher = classroom.log_in("teacher")
+    if as_teacher is some(Attempt { is_first, choices }) {
+      signs = if is_first { first } else { second }
+      start(["TEACHER_NAME={spell(signs, choices)}", "TEACHER_PASSWORD=colleague password"])
+      _ = expected_outcome(edit class, signs)
+    }
+
+    for Attempt { is_first, choices } in attempts {
+      signs = if is_first { first } else { second }
+      (name, expected) = (spell(signs, choices), expected_outcome(edit class, signs))
+      expect outcome(name) == expected
+      if expected == "joined" { students.push(name) }
+    }
+
+    listed = teacher.get("/students")
+    expect listed.int_at("items.size") == students.size
+    for at, name in students { expect listed.text_at("items.{at}.name") == name }
+  })
+}
