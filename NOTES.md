@@ -35,6 +35,7 @@ None.
 18. Closing and reopening lose no result.
 19. No run or result from before a regrade counts after it.
 20. Regrading changes nobody's tests.
+21. Nobody joins with a name that matches another account's.
 
 ## Other rules
 - A program is one file, and a bug replaces one of its lines, with one or several. A bug is refused
@@ -103,6 +104,14 @@ None.
   the reason, and changes nothing. The same password, an empty one or none changes nothing.
 - On older data, the first start that gives a teacher's password logs them out, even if it's the same.
 - A start never touches a student's account, even if `TEACHER_NAME` names it.
+- Names match if they differ only in capitals, in how an accent was typed, in invisible joiners, in the
+  length of a run of spaces, or in which apostrophe they have of U+0027, U+0060, U+02BB, U+02BC, U+2018
+  and U+2019. "ß" isn't "ss", but the Kelvin sign is a K, and the long s is an s.
+- Joining checks the class's code first. Then a name with both an ASCII letter and a Cyrillic character
+  (U+0400 to U+04FF) gets 400 `bad_name`, even if an older account has it. One that matches any
+  account's, even a teacher's, gets 409 `taken`, even if the class is full.
+- Those two checks are only for joining. Older accounts keep their names, and a start adds a new
+  `TEACHER_NAME` without them. Logging in takes the account's own apostrophes and spaces.
 - The teacher may submit tests and read their own report, and isn't listed among the scores.
 - Submitting tests and taking a run ignore an `idempotency-key`, so a repeat is done again.
 

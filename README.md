@@ -131,6 +131,17 @@ That returns the exercise as it's listed, whether it's open or closed. Every tes
 afresh, with its run on the correct program, and runs that are out get 410. Nobody has to submit again.
 The old results can't be brought back: each score drops to 0, and isn't final until it has finished again.
 
+## Students' names
+
+A name is taken (409 `taken`) if it matches any account's, even a teacher's. Capitals make no difference,
+nor do extra spaces between words, nor which of these apostrophes it has: `` ' ` ʻ ʼ ‘ ’ ``. A name that
+mixes ASCII letters with Cyrillic gets 400 `bad_name`. Names are shown as they were typed, and **a student
+has to log in with the apostrophes and spaces that they joined with.** `GET /students` shows them.
+
+**Other names may still look alike,** such as "Ali" and "AIi", or a Latin "Ota" and a Cyrillic "Ота". So
+may those that joined under an older release, since every account keeps working. If two rows of the
+scores look the same, find out whose each is before you copy either.
+
 ## Routes
 
 | Who | Route | What it does |
@@ -318,6 +329,9 @@ and results, and no others.
 - That a run from before a regrade can't be taken for a later one (19). That rests on the library's
   never giving the same id twice.
 - That submissions in older data line up by `submitted_at`.
+- That nobody joins with a name that matches another account's (21), or that mixes alphabets. Generated
+  names are tried in several spellings, and two are tried at once.
+- That each page of students or scores but the last is full.
 - That removing a student sets off the deletion of their work.
 - That a new teacher's password shuts out the old one and its tokens, and touches no student (13).
 - Races, crashes, the largest submission, and revising and regrading for the largest class.

@@ -8,6 +8,7 @@ import server/http { Anyone, NoLimit, Request, Response, SignedIn }
 import server/members
 import server/rate
 import server/verbs { Verbs }
+import ../names
 import ../state { database }
 
 pub fn add_routes(edit router: http.Router<Text>) {
@@ -45,13 +46,17 @@ fn join(_: Anyone<Joins>, request: Request, joining: Joining) -> Response {
     fail error.forbidden("that isn't the class's code", code: "wrong_class_code")
   }
 
+  names.check_alphabet(joining.name)
   login = members.Login(joining.name, joining.password)
-  members.sign_up_and_log_in(
-    request,
-    login,
-    database,
-    (_, student) => student.to_member().to_response(201),
-  )
+  members.sign_up_and_log_in(request, login, database, (draft, student) => {
+    // This is in the sign-up's own change, so two who join at once can't both pass it.
+    names.check_not_taken(draft.tx.members, student.name, student.id)
+    student.to_member().to_response(201)
+  }) catch e {
+    // A full class is refused before that check, but a student who's in it should hear `taken`.
+    if e.status == 507 { names.check_not_taken(database.members(), joining.name) }
+    fail e
+  }
 }
 
 // server/members limits the rate itself.

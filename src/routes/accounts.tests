@@ -1,5 +1,4 @@
 import json
-import settings
 import tasks
 import server/members
 import server/rules
