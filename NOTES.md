@@ -122,6 +122,8 @@ None.
   failing, in spite of rule 7. Only a runner can prevent that. The teacher can't read a student's tests.
 - A runner's results stand after its key is revoked, until the student changes those tests or the
   teacher regrades the exercise.
+- The service can't tell which lines a runner's tracer could never report. Unless the runner lists them,
+  a bug on one is `unreached`, and survives for everyone.
 - Bugs are compared as text. One that no test could catch is accepted, and survives for everyone until
   it's withdrawn. Two that are worded differently count as two, even if they do the same thing.
 - A valid test in older data, whose lines weren't kept, is taken to reach every added bug, until its

@@ -19,6 +19,7 @@ that it doesn't deserve, and the service can't tell. NOTES.md has its other limi
     TEACHER_NAME=dilnoza TEACHER_PASSWORD='a long password' CLASS_CODE=chorsu-7431 tmp/main
 
 It listens on `HOST` and `PORT` (127.0.0.1:8080), and keeps its data in the folder `DATA` (data/).
+**Stop the service before you move or restore that folder,** or a write that it has acknowledged may be lost.
 
 To change the teacher's password, restart with the same `TEACHER_NAME` and a new `TEACHER_PASSWORD`.
 That logs them out everywhere. **After a leak, check the runners' keys too,** since they keep working
@@ -87,6 +88,11 @@ call $teacher POST /exercises/$exercise/bugs/0/restore
 call $teacher PUT /exercises/$exercise/bugs/0/hint '{"hint": "Try -1."}'  # or null, to remove it
 call $teacher POST /exercises/$exercise/bugs '{"line": 2, "replacement": "  if n < -1:"}'
 ```
+
+**A bug that's `unreached` for the whole class may be on a line that your runner never reports,** such
+as a comment or an `else:`. The service can't tell, so it tells students to write a test that reaches the
+line, though none could. Have every runner list such lines with each pass on the correct program (see
+"Writing a runner"), and then regrade the exercise. If you can't change the runners, withdraw that bug.
 
 A withdrawn bug stops counting at once, and each report lists it in `withdrawn_bugs`. Its results are
 kept in case it's restored. The last bug that counts can't be withdrawn (409 `last_bug`).
@@ -178,7 +184,9 @@ A run has an `id`, the `exercise`'s id, a `version` (`correct` or `broken`), tha
 
 - `outcome`: `passed`, `failed` or `timed_out`. A test that crashes has `failed`.
 - `lines`: the program's lines that the test reached, if it passed on the correct version. List every
-  line of a statement that spans several, since a bug may be on any of them.
+  line of a statement that spans several, since a bug may be on any of them. **With every such pass, also
+  list each line that your tracer could never report,** such as a comment, a blank line or an `else:`.
+  Otherwise no test is ever run on a bug that's planted there.
 - `output`, if you like: the student sees its last 1,000 bytes if their test didn't pass on the
   correct version. Send just the end, since a bug can make a test print without stopping.
 

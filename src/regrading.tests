@@ -3,8 +3,8 @@ import tasks
 import server/saved_state
 import server/scenarios { anonymous, kill, move_clock, start, stored_rows, wait }
 import ./classroom {
-  Lesson, failed, is_idle, job_of, passed, publish, reached, run_job, start_abc_lesson, submit,
-  with_server,
+  Lesson, failed, is_idle, job_of, passed, publish, reached, run_job, start_abc_lesson,
+  start_lesson, submit, with_server,
 }
 import ./exercise { Bug, Exercise }
 import ./samples
@@ -99,6 +99,25 @@ test "a regrade takes back full marks from a runner that timed out on every brok
     _ = lesson.regrade()
     grade_soundly(lesson)
     expect marks(lesson) == (:finished, 1, 2)
+  })
+}
+
+test "bugs on a comment and an else are caught once the runner lists those lines, after a regrade" {
+  with_server(() => {
+    var lesson = start_lesson()
+    form = `{"title":"Else","program":"r = 0\n# count\nif n:\n  r = 1\nelse:\n  r = 2\n","bugs":[`
+      + `{"line":2,"replacement":"n += 1"},{"line":5,"replacement":"elif n > 5:"},`
+      + `{"line":6,"replacement":"  r = 3"}]}`
+    lesson.exercise = "/exercises/{lesson.teacher.post("/exercises", form).text_at("id")}"
+    lesson.submit(["p"])
+    for outcome in [reached([1, 3, 6]), failed] { lesson.run_next(outcome) }
+    _ = lesson.close()
+    expect marks(lesson) == (:final, 1, 3)
+    expect lesson.teacher.get("{lesson.exercise}/bugs").int_at("bugs.1.unreached") == 1
+
+    _ = lesson.regrade()
+    for outcome in [reached([1, 2, 3, 5, 6]), failed, failed, failed] { lesson.run_next(outcome) }
+    expect marks(lesson) == (:final, 3, 3)
   })
 }
 
