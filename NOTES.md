@@ -128,8 +128,8 @@ None.
   it's withdrawn. Two that are worded differently count as two, even if they do the same thing.
 - A valid test in older data, whose lines weren't kept, is taken to reach every added bug, until its
   exercise is regraded.
-- Adding, withdrawing or restoring a bug holds up other writes. With the largest class and submissions,
-  that's for about a second, and it takes up to 1 GiB more memory.
+- Regrading, or adding, withdrawing or restoring a bug, holds up other writes. With the largest class and
+  submissions, that's for one to three seconds, and it takes up to 1 GiB more memory.
 - A student can't drop a stalled test while the exercise is closed. Their score isn't final until a
   runner answers for it, if only with `timed_out`, or its job is no longer wanted.
 - A student's forgotten password can't be reset. The teacher removes them, and they join and submit
