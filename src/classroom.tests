@@ -1,6 +1,6 @@
 // What the scenes share: the server, its people and a small exercise.
 import json
-import server/scenarios { Reply, TestClient, anonymous, as_user }
+import server/scenarios { Reply, TestClient, anonymous, as_user, move_clock, wait }
 import ./main
 
 pub fn with_server(scene: fn()) {
@@ -9,6 +9,11 @@ pub fn with_server(scene: fn()) {
     settings: ["TEACHER_NAME=teacher", "TEACHER_PASSWORD=teacher password", "CLASS_CODE=chorsu"],
     scene,
   )
+}
+
+pub fn skip_ahead(time: Duration) {
+  move_clock(time)
+  wait(3s)  // for the server to notice
 }
 
 pub fn try_to_join(name: Str, class_code: Str) -> Reply {
@@ -22,6 +27,11 @@ pub fn try_to_join(name: Str, class_code: Str) -> Reply {
 
 pub fn join(name: Str) -> TestClient { as_user(name).with_login(try_to_join(name, "chorsu")) }
 
+pub fn try_to_log_in(name: Str, password: Str) -> Reply {
+  anonymous().post("/login", json.object().put("name", name).put("password", password).finish())
+}
+
+// This sends a form, where `try_to_log_in` sends JSON, so that both are tested.
 pub fn log_in(name: Str) -> TestClient {
   as_user(name)
     .with_login(anonymous().post("/login", "name={name}&password={name}+password", :form))
@@ -99,6 +109,7 @@ pub fn Lesson.set_hint(self, bug: Int, hint: Str) -> Reply {
 
 pub const passed = `{"outcome":"passed"}`
 pub const failed = `{"outcome":"failed"}`
+pub const timed_out = `{"outcome":"timed_out"}`
 
 pub fn reached(lines: List<Int>) -> Text {
   json.object().put("outcome", "passed").put("lines", lines).finish()

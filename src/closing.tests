@@ -1,8 +1,9 @@
 // What closing an exercise does to submissions, grading and scores.
 import tasks
-import server/scenarios { Reply, becomes_true, kill, move_clock, start, stored_rows, wait }
+import server/scenarios { Reply, becomes_true, kill, start, stored_rows, wait }
 import ./classroom {
-  Lesson, failed, is_idle, passed, reached, run_job, start_lesson, submit, with_server,
+  Lesson, failed, is_idle, passed, reached, run_job, skip_ahead, start_lesson, submit, timed_out,
+  with_server,
 }
 
 with scenarios
@@ -143,11 +144,10 @@ test "a stalled test keeps a score from being final until a runner answers for i
     aziza.submit(["p", "hangs"])
     _ = aziza.take_run()
     _ = aziza.close()
-    move_clock(6m)
-    wait(3s)
+    skip_ahead(6m)
     expect marks(aziza) == (false, 1, 2) and aziza.report().json_at("stalled_tests") == `["hangs"]`
 
-    run_job(aziza, "hangs's trial", `{"outcome":"timed_out"}`)
+    run_job(aziza, "hangs's trial", timed_out)
     expect marks(aziza) == (true, 1, 2)
   })
 }

@@ -1,8 +1,10 @@
 // Plays out generated lessons through the API. Each run and each report is compared with the plain
 // model's, and the final marks with what running every test on every bug would give.
 import json { Json }
-import server/scenarios { Reply, TestClient, kill, move_clock, start, wait }
-import ./classroom { add_runner, failed, join, log_in, reached, submit, with_server }
+import server/scenarios { Reply, TestClient, kill, start, wait }
+import ./classroom {
+  add_runner, failed, join, log_in, reached, skip_ahead, submit, timed_out, with_server,
+}
 import ./model { Behavior, Draft, Entry, Plan, Report, Submission, Test }
 
 with scenarios
@@ -264,8 +266,7 @@ fn World.play(edit self, number: Int, step: Step) {
     :finish(choice) => if not @taken.is_empty() { @finish(Int(choice) % @taken.size) }
     :run_next => if @take_run() { @finish(@taken.size - 1) }
     :runners_stall => {
-      move_clock(6m)
-      wait(3s)
+      skip_ahead(6m)
       for run in @taken.filter(run => run.is_wanted) {
         @test_of(run.job).expired.push((run.job.bug, run.number))
       }
@@ -454,12 +455,11 @@ fn World.grade_wrongly(self, faults: Faults) -> List<Text> {
     ids.push(run.text_at("id"))
     outcome: Text = match fault {
       :says_failed => failed
-      :says_timed_out => `{"outcome":"timed_out"}`
+      :says_timed_out => timed_out
       :says_passed(lines) => reached(lines)
       :keeps_it => continue
       :lets_it_expire => {
-        move_clock(6m)
-        wait(3s)
+        skip_ahead(6m)
         continue
       }
     }

@@ -1,10 +1,10 @@
 // What regrading an exercise does to its runs, results and scores.
 import tasks
 import server/saved_state
-import server/scenarios { anonymous, kill, move_clock, start, stored_rows, wait }
+import server/scenarios { anonymous, kill, start, stored_rows, wait }
 import ./classroom {
-  Lesson, failed, is_idle, job_of, passed, publish, reached, run_job, start_abc_lesson,
-  start_lesson, submit, with_server,
+  Lesson, failed, is_idle, job_of, publish, reached, run_job, skip_ahead, start_abc_lesson,
+  start_lesson, submit, timed_out, with_server,
 }
 import ./exercise { Bug, Exercise }
 import ./samples
@@ -93,7 +93,7 @@ test "a regrade takes back full marks from a runner that timed out on every brok
   with_server(() => {
     lesson = lesson_with_p()
     lesson.run_next(reached([1, 2]))
-    for _ in 0..2 { lesson.run_next(`{"outcome":"timed_out"}`) }
+    for _ in 0..2 { lesson.run_next(timed_out) }
     expect marks(lesson) == (:finished, 2, 2)
 
     _ = lesson.regrade()
@@ -165,15 +165,13 @@ test "a regrade forgets that a job has expired, so it no longer goes last" {
   with_server(() => {
     aziza = lesson_with_p()
     _ = aziza.take_run()
-    move_clock(6m)
-    wait(3s)
+    skip_ahead(6m)
     if each(false, true) { _ = aziza.take_run() }
     aziza.joined_by("bobur").submit(["q"])
     expect aziza.report().json_at("stalled_tests") == `["p"]`
 
     _ = aziza.regrade()
-    move_clock(6m)
-    wait(3s)
+    skip_ahead(6m)
     expect aziza.report().body == ungraded
     for job in ["p's trial", "q's trial"] { run_job(aziza, job, failed) }
   })

@@ -1,9 +1,10 @@
 // What a revision does to the class's reports and runs.
 import tasks
 import server/saved_state
-import server/scenarios { kill, move_clock, start, wait }
+import server/scenarios { kill, start, wait }
 import ./classroom {
-  Lesson, failed, is_idle, job_of, passed, reached, run_job, start_abc_lesson, with_server,
+  Lesson, failed, is_idle, job_of, passed, reached, run_job, skip_ahead, start_abc_lesson,
+  with_server,
 }
 import ./samples
 
@@ -54,8 +55,7 @@ test "a withdrawal ends its bug's runs for good, and an expired job is still one
     _ = lesson.restore(0)
     expect marks(lesson) == (false, 0, 2) and lesson.finish(canceled, failed).status() == 410
     expect job_of(lesson.take_run()) == "p on bug 0"
-    move_clock(6m)
-    wait(3s)
+    skip_ahead(6m)
     if each(false, true) { expect job_of(lesson.take_run()) == "p on bug 0" }
     expect lesson.report().json_at("stalled_tests") == `["p"]`
     _ = lesson.withdraw(0)

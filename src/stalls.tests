@@ -1,13 +1,10 @@
 // A report names the tests whose runs have expired.
-import server/scenarios { kill, move_clock, start, wait }
-import ./classroom { Lesson, failed, job_of, reached, start_short_lesson, with_server }
+import server/scenarios { kill, start }
+import ./classroom {
+  Lesson, failed, job_of, reached, skip_ahead, start_short_lesson, timed_out, with_server,
+}
 
 with scenarios
-
-fn skip_ahead(time: Duration) {
-  move_clock(time)
-  wait(3s)  // for the server to notice
-}
 
 fn stalled(lesson: Lesson) -> Text { lesson.report().json_at("stalled_tests") }
 
@@ -29,7 +26,7 @@ test "a test whose trial has expired is listed until that has a result" {
     again = lesson.take_run()
     expect job_of(again) == "hangs's trial" and stalled(lesson) == `["hangs"]`
 
-    expect lesson.finish(again, `{"outcome":"timed_out"}`).status() == 200
+    expect lesson.finish(again, timed_out).status() == 200
     expect stalled(lesson) == "[]" and lesson.report().int_at("invalid_tests.size") == 2
     expect lesson.report().json_at("finished") == "true"
   })

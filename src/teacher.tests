@@ -1,18 +1,11 @@
 // The teacher's password comes from TEACHER_PASSWORD, at each start.
-import json
-import server/scenarios {
-  Reply, TestClient, anonymous, as_user, kill, power_loss, start_command, start, stored_rows,
-}
-import ./classroom { start_lesson, with_server }
+import server/scenarios { TestClient, as_user, kill, power_loss, start_command, start, stored_rows }
+import ./classroom { start_lesson, try_to_log_in, with_server }
 
 with scenarios
 
 fn restart(name: Str, password: Str) {
   start(["TEACHER_NAME={name}", "TEACHER_PASSWORD={password}"])
-}
-
-fn try_to_log_in(name: Str, password: Str) -> Reply {
-  anonymous().post("/login", json.object().put("name", name).put("password", password).finish())
 }
 
 test "a new password shuts out the old one and its tokens, and nobody else" {

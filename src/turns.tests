@@ -1,6 +1,6 @@
 // Submissions take turns.
-import server/scenarios { kill, move_clock, start, wait }
-import ./classroom { Lesson, failed, job_of, reached, start_short_lesson, with_server }
+import server/scenarios { kill, start, wait }
+import ./classroom { Lesson, failed, job_of, reached, skip_ahead, start_short_lesson, with_server }
 
 with scenarios
 
@@ -79,8 +79,7 @@ test "expired jobs go last, by when they expired and not by their places in line
     wait(1s)
     _ = bobur.take_run()
     aziza.submit(["a1", "a2"])
-    move_clock(6m)
-    wait(3s)
+    skip_ahead(6m)
 
     // Once it has had a2's trial, Aziza's submission is at the back.
     bobur.submit(["b1"])

@@ -1,10 +1,9 @@
-import json
 import tasks
 import server/members
 import server/rules
 import server/saved_state
-import server/scenarios { Reply, anonymous, kill, start }
-import ../classroom { try_to_join, with_server }
+import server/scenarios { kill, start }
+import ../classroom { try_to_join, try_to_log_in, with_server }
 import ../main as service
 
 with scenarios
@@ -27,10 +26,6 @@ test "only someone who has the code learns that a name is taken" {
 fn outcome(name: Str) -> Text {
   reply = try_to_join(name, "chorsu")
   if reply.status() == 201 { "joined" } else { "{reply.status()} {reply.text_at("error")}" }
-}
-
-fn try_to_log_in(name: Str, password: Str) -> Reply {
-  anonymous().post("/login", json.object().put("name", name).put("password", password).finish())
 }
 
 test "a name is taken whichever apostrophe it has, until its student is removed" {

@@ -1,7 +1,10 @@
 import json
 import tasks
 import server/scenarios { move_clock, power_loss, start, stored_rows, wait }
-import ../classroom { add_runner, failed, join, passed, reached, start_lesson, submit, with_server }
+import ../classroom {
+  add_runner, failed, join, passed, reached, skip_ahead, start_lesson, submit, timed_out,
+  with_server,
+}
 
 with scenarios
 
@@ -86,10 +89,7 @@ test "a valid test is run on each copy whose bug it reaches, and a timeout there
     lesson = start_lesson()
     lesson.submit(["a"])
     lesson.run_next(reached([4, 1, 4]))
-    for (last_line, outcome) in [
-      ("  return n", passed),
-      ("  return 2", `{"outcome":"timed_out"}`),
-    ] {
+    for (last_line, outcome) in [("  return n", passed), ("  return 2", timed_out)] {
       run = lesson.take_run()
       expect run.text_at("version") == "broken"
       expect run.text_at("program").ends_with("return 0\n{last_line}\n")
@@ -239,11 +239,6 @@ test "a likelier catch doesn't jump the line, and one student's catch isn't anot
 
     expect lesson.report().int_at("score") == 0
   })
-}
-
-fn skip_ahead(time: Duration) {
-  move_clock(time)
-  wait(3s)  // for the server to notice
 }
 
 test "a silent runner's job goes to another after five minutes, even across a restart" {

@@ -1,7 +1,7 @@
 import json { Json }
-import server/scenarios { TestClient, anonymous, as_user, becomes_true, start, stored_rows }
+import server/scenarios { TestClient, as_user, becomes_true, start, stored_rows }
 import ../classroom {
-  failed, join, log_in, reached, start_lesson, submit, try_to_join, with_server,
+  failed, join, log_in, reached, start_lesson, submit, try_to_join, try_to_log_in, with_server,
 }
 
 with scenarios
@@ -98,7 +98,7 @@ test "whoever has an account, the students and their scores come in full pages, 
       name = "member{number}"
       login = if kind is :teacher {
         start(["TEACHER_NAME={name}", "TEACHER_PASSWORD={name} password"])
-        anonymous().post("/login", "name={name}&password={name}+password", :form)
+        try_to_log_in(name, "{name} password")
       } else {
         try_to_join(name, "chorsu")
       }
