@@ -1,5 +1,5 @@
 // What the scenes share: the server, its people and a small exercise.
-import json
+import json { Json }
 import server/scenarios { Reply, TestClient, anonymous, as_user, move_clock, wait }
 import ./main
 
@@ -47,9 +47,13 @@ pub const sign_exercise = `{"title":"Sign","program":"def sign(n):\n  if n < 0: 
   + `"bugs":[{"line":2,"replacement":"  if n <= 0: return -1","hint":"Try the edge."},`
   + `{"line":4,"replacement":"  return n"},{"line":4,"replacement":"  return 2"}]}`
 
+// Bug 0 puts "x" on line 1, and bug 1 puts "y" on line 2.
+pub const abc_exercise = `{"title":"ABC","program":"a\nb\nc\n",`
+  + `"bugs":[{"line":1,"replacement":"x"},{"line":2,"replacement":"y"}]}`
+
 // Returns the exercise's path.
-pub fn publish(teacher: TestClient) -> Text {
-  "/exercises/{teacher.post("/exercises", sign_exercise).text_at("id")}"
+pub fn publish(teacher: TestClient, form: Str = sign_exercise) -> Text {
+  "/exercises/{teacher.post("/exercises", form).text_at("id")}"
 }
 
 // Each test is a name and its code.
@@ -69,6 +73,16 @@ pub fn start_lesson(student_name: Str = "aziza") -> Lesson {
     exercise: publish(teacher),
   }
 }
+
+pub fn start_abc_lesson() -> Lesson { start_lesson().on_new_exercise(abc_exercise) }
+
+// The same people, on an exercise that the teacher now publishes.
+pub fn Lesson.on_new_exercise(self, form: Str) -> Lesson {
+  Lesson { ..self, exercise: publish(@teacher, form) }
+}
+
+// The same lesson, as a new student has it.
+pub fn Lesson.joined_by(self, name: Str) -> Lesson { Lesson { ..self, student: join(name) } }
 
 // Submits tests whose code is just their name.
 pub fn Lesson.submit(self, names: [Str]) {
@@ -115,42 +129,34 @@ pub fn reached(lines: List<Int>) -> Text {
   json.object().put("outcome", "passed").put("lines", lines).finish()
 }
 
-// A lesson on the program "a\nb\n", with bug 0 on line 1, and bug 1 on line 2.
-pub fn start_short_lesson() -> Lesson {
-  var lesson = start_lesson()
-  form = `{"title":"Short","program":"a\nb\n",`
-    + `"bugs":[{"line":1,"replacement":"0"},{"line":2,"replacement":"1"}]}`
-  lesson.exercise = "/exercises/{lesson.teacher.post("/exercises", form).text_at("id")}"
-  lesson
-}
+data ListedBug is Json { bug: Int, line: Int, replacement: Text }
 
-// A lesson on the program "a\nb\nc\n". Bug 0 puts "x" on line 1, and bug 1 puts "y" on line 2.
-pub fn start_abc_lesson() -> Lesson {
-  var lesson = start_lesson()
-  form = `{"title":"ABC","program":"a\nb\nc\n",`
-    + `"bugs":[{"line":1,"replacement":"x"},{"line":2,"replacement":"y"}]}`
-  lesson.exercise = "/exercises/{lesson.teacher.post("/exercises", form).text_at("id")}"
-  lesson
-}
+// Says which job this run is, as in "p's trial" or "p on bug 0". Its program has to be the
+// exercise's own, or the copy that has one of its bugs.
+pub fn job_of(lesson: Lesson, run: Reply) -> Text {
+  (name, program) = (run.text_at("test_name"), run.text_at("program"))
+  exercise = "/exercises/{run.text_at("exercise")}"
+  correct = lesson.teacher.get(exercise).text_at("program")
+  expect run.text_at("version") == if program == correct { "correct" } else { "broken" }
+  if program == correct { return "{name}'s trial" }
 
-// The same lesson, as a new student has it.
-pub fn Lesson.joined_by(self, name: Str) -> Lesson { Lesson { ..self, student: join(name) } }
-
-// Says which job of a short lesson, or an ABC one, this run is.
-pub fn job_of(run: Reply) -> Text {
-  name = run.text_at("test_name")
-  match run.text_at("program") {
-    "0\nb\n" | "x\nb\nc\n" => "{name} on bug 0"
-    "a\n1\n" | "a\ny\nc\n" => "{name} on bug 1"
-    "a\nb\nz\n" => "{name} on bug 2"
-    else => "{name}'s trial"
+  bugs = json.decode<List<ListedBug>>(lesson.teacher.get("{exercise}/bugs").json_at("bugs"))
+  for ListedBug { bug, line, replacement } in bugs {
+    var lines: List<Text> = correct.split('\n').map(text => copy text)
+    lines[line - 1] = replacement
+    if lines.join("\n") == program { return "{name} on bug {bug}" }
   }
+
+  panic("a broken copy has one of its exercise's bugs")
 }
+
+// Takes the next run, leaves it open, and says which job it is.
+pub fn take_job(lesson: Lesson) -> Text { job_of(lesson, lesson.take_run()) }
 
 // Takes the next run, which has to be this job, and ends it this way.
 pub fn run_job(lesson: Lesson, job: Str, outcome: Str = passed) {
   run = lesson.take_run()
-  expect job_of(run) == job and lesson.finish(run, outcome).status() == 200
+  expect job_of(lesson, run) == job and lesson.finish(run, outcome).status() == 200
 }
 
 pub fn is_idle(lesson: Lesson) -> Bool { lesson.take_run().status() == 204 }

@@ -2,23 +2,17 @@
 import tasks
 import server/scenarios { Reply, becomes_true, kill, start, stored_rows, wait }
 import ./classroom {
-  Lesson, failed, is_idle, passed, reached, run_job, skip_ahead, start_lesson, submit, timed_out,
-  with_server,
+  Lesson, abc_exercise, failed, is_idle, passed, reached, run_job, skip_ahead, start_abc_lesson,
+  start_lesson, submit, timed_out, with_server,
 }
 
 with scenarios
 
-// Bug 1 has the hint "h". Returns the exercise's path.
-fn publish_abc(lesson: Lesson) -> Text {
-  form = `{"title":"ABC","program":"a\nb\nc\n",`
-    + `"bugs":[{"line":1,"replacement":"x"},{"line":2,"replacement":"y","hint":"h"}]}`
-  "/exercises/{lesson.teacher.post("/exercises", form).text_at("id")}"
-}
-
-// Aziza's one test, p, has caught bug 0 and missed bug 1. Bobur has submitted nothing.
+// Aziza's one test, p, has caught bug 0 and missed bug 1, whose hint is "h". Bobur has submitted
+// nothing.
 fn graded_lesson() -> (Lesson, Lesson) {
-  var aziza = start_lesson()
-  aziza.exercise = publish_abc(aziza)
+  aziza = start_abc_lesson()
+  _ = aziza.set_hint(1, `"h"`)
   aziza.submit(["p"])
   for outcome in [reached([1, 2]), failed, passed] { aziza.run_next(outcome) }
   (aziza, aziza.joined_by("bobur"))
@@ -181,7 +175,7 @@ test "a score isn't final while a bug that was added or restored after the close
 test "closing affects no other exercise, and stops no removal" {
   with_server(() => {
     (aziza, bobur) = graded_lesson()
-    other = Lesson { ..bobur, exercise: publish_abc(bobur) }
+    other = bobur.on_new_exercise(abc_exercise)
     _ = aziza.close()
     submitted = submit(other.student, other.exercise, [("b", "b")])
     expect submitted.status() == 200 and submitted.json_at("final") == "false"

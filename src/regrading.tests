@@ -3,8 +3,8 @@ import tasks
 import server/saved_state
 import server/scenarios { anonymous, kill, start, stored_rows, wait }
 import ./classroom {
-  Lesson, failed, is_idle, job_of, publish, reached, run_job, skip_ahead, start_abc_lesson,
-  start_lesson, submit, timed_out, with_server,
+  Lesson, failed, is_idle, job_of, reached, run_job, sign_exercise, skip_ahead, start_abc_lesson,
+  start_lesson, submit, take_job, timed_out, with_server,
 }
 import ./exercise { Bug, Exercise }
 import ./samples
@@ -104,11 +104,10 @@ test "a regrade takes back full marks from a runner that timed out on every brok
 
 test "bugs on a comment and an else are caught once the runner lists those lines, after a regrade" {
   with_server(() => {
-    var lesson = start_lesson()
     form = `{"title":"Else","program":"r = 0\n# count\nif n:\n  r = 1\nelse:\n  r = 2\n","bugs":[`
       + `{"line":2,"replacement":"n += 1"},{"line":5,"replacement":"elif n > 5:"},`
       + `{"line":6,"replacement":"  r = 3"}]}`
-    lesson.exercise = "/exercises/{lesson.teacher.post("/exercises", form).text_at("id")}"
+    lesson = start_lesson().on_new_exercise(form)
     lesson.submit(["p"])
     for outcome in [reached([1, 3, 6]), failed] { lesson.run_next(outcome) }
     _ = lesson.close()
@@ -125,7 +124,7 @@ test "a regrade ends the runs that are out, moves nobody in line, and touches no
   with_server(() => {
     aziza = start_abc_lesson()
     bobur = aziza.joined_by("bobur")
-    other = Lesson { ..bobur, exercise: publish(bobur.teacher) }
+    other = bobur.on_new_exercise(sign_exercise)
     other.submit(["o"])
     for outcome in [reached([2]), failed] { other.run_next(outcome) }
     other_report = other.report().body
@@ -133,11 +132,11 @@ test "a regrade ends the runs that are out, moves nobody in line, and touches no
     aziza.submit(["p"])
     bobur.submit(["q"])
     kept = aziza.take_run()
-    expect job_of(kept) == "p's trial" and aziza.regrade().status() == 200
+    expect job_of(aziza, kept) == "p's trial" and aziza.regrade().status() == 200
     expect aziza.runner.get("/runs/{kept.text_at("id")}").status() == 410
     expect aziza.finish(kept, failed).status() == 410
 
-    for job in ["q's trial", "p's trial"] { expect job_of(aziza.take_run()) == job }
+    for job in ["q's trial", "p's trial"] { expect take_job(aziza) == job }
     expect aziza.finish(kept, failed).status() == 410
     expect other.report().body == other_report and marks(other) == (:finished, 1, 3)
     expect stored_rows("reached_lines").size == 1
@@ -219,7 +218,7 @@ test "a result that races a regrade doesn't count, and tests that race it are ke
     })
 
     expect aziza.report().body == ungraded and stored_rows("reached_lines").is_empty()
-    jobs = [job_of(aziza.take_run()), job_of(aziza.take_run())]
+    jobs = [take_job(aziza), take_job(aziza)]
     expect jobs == ["p's trial", "q's trial"] and is_idle(aziza)
   })
 }

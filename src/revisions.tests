@@ -3,7 +3,7 @@ import tasks
 import server/saved_state
 import server/scenarios { kill, start, wait }
 import ./classroom {
-  Lesson, failed, is_idle, job_of, passed, reached, run_job, skip_ahead, start_abc_lesson,
+  Lesson, failed, is_idle, job_of, passed, reached, run_job, skip_ahead, start_abc_lesson, take_job,
   with_server,
 }
 import ./samples
@@ -47,16 +47,16 @@ test "a withdrawal ends its bug's runs for good, and an expired job is still one
     lesson.submit(["p"])
     lesson.run_next(reached([1, 2]))
     canceled = lesson.take_run()
-    expect job_of(canceled) == "p on bug 0" and lesson.withdraw(0).status() == 200
+    expect job_of(lesson, canceled) == "p on bug 0" and lesson.withdraw(0).status() == 200
     expect lesson.finish(canceled, failed).status() == 410
     run_job(lesson, "p on bug 1")
     expect marks(lesson) == (true, 0, 1)
 
     _ = lesson.restore(0)
     expect marks(lesson) == (false, 0, 2) and lesson.finish(canceled, failed).status() == 410
-    expect job_of(lesson.take_run()) == "p on bug 0"
+    expect take_job(lesson) == "p on bug 0"
     skip_ahead(6m)
-    if each(false, true) { expect job_of(lesson.take_run()) == "p on bug 0" }
+    if each(false, true) { expect take_job(lesson) == "p on bug 0" }
     expect lesson.report().json_at("stalled_tests") == `["p"]`
     _ = lesson.withdraw(0)
     expect lesson.report().json_at("stalled_tests") == "[]" and is_idle(lesson)

@@ -1,7 +1,7 @@
 // A report names the tests whose runs have expired.
 import server/scenarios { kill, start }
 import ./classroom {
-  Lesson, failed, job_of, reached, skip_ahead, start_short_lesson, timed_out, with_server,
+  Lesson, failed, job_of, reached, skip_ahead, start_abc_lesson, take_job, timed_out, with_server,
 }
 
 with scenarios
@@ -10,9 +10,9 @@ fn stalled(lesson: Lesson) -> Text { lesson.report().json_at("stalled_tests") }
 
 test "a test whose trial has expired is listed until that has a result" {
   with_server(() => {
-    lesson = start_short_lesson()
+    lesson = start_abc_lesson()
     lesson.submit(["hangs", "quick"])
-    expect job_of(lesson.take_run()) == "hangs's trial"
+    expect take_job(lesson) == "hangs's trial"
     skip_ahead(4m)
     expect stalled(lesson) == "[]"
     skip_ahead(2m)
@@ -22,9 +22,9 @@ test "a test whose trial has expired is listed until that has a result" {
     expect stalled(lesson) == `["hangs"]`
 
     quick = lesson.take_run()
-    expect job_of(quick) == "quick's trial" and lesson.finish(quick, failed).status() == 200
+    expect job_of(lesson, quick) == "quick's trial" and lesson.finish(quick, failed).status() == 200
     again = lesson.take_run()
-    expect job_of(again) == "hangs's trial" and stalled(lesson) == `["hangs"]`
+    expect job_of(lesson, again) == "hangs's trial" and stalled(lesson) == `["hangs"]`
 
     expect lesson.finish(again, timed_out).status() == 200
     expect stalled(lesson) == "[]" and lesson.report().int_at("invalid_tests.size") == 2
@@ -34,10 +34,10 @@ test "a test whose trial has expired is listed until that has a result" {
 
 // Both tests reach only line 1, and the run of p on bug 0 has expired.
 fn lesson_with_expired_pairing() -> Lesson {
-  lesson = start_short_lesson()
+  lesson = start_abc_lesson()
   lesson.submit(["p", "q"])
   for _ in 0..2 { lesson.run_next(reached([1])) }
-  expect job_of(lesson.take_run()) == "p on bug 0"
+  expect take_job(lesson) == "p on bug 0"
   skip_ahead(6m)
   lesson
 }
@@ -47,7 +47,7 @@ test "a test whose pairing has expired is listed until another catches that bug"
     lesson = lesson_with_expired_pairing()
     expect stalled(lesson) == `["p"]`
     run = lesson.take_run()
-    expect job_of(run) == "q on bug 0" and lesson.finish(run, failed).status() == 200
+    expect job_of(lesson, run) == "q on bug 0" and lesson.finish(run, failed).status() == 200
     expect stalled(lesson) == "[]"
     expect lesson.report().json_at("finished") == "true" and lesson.report().int_at("score") == 1
   })
@@ -57,7 +57,7 @@ test "it's listed again if the catch is dropped, whether or not that canceled a 
   with_server(() => {
     lesson = lesson_with_expired_pairing()
     catching = lesson.take_run()
-    if each(false, true) { expect job_of(lesson.take_run()) == "p on bug 0" }
+    if each(false, true) { expect take_job(lesson) == "p on bug 0" }
     _ = lesson.finish(catching, failed)
     expect stalled(lesson) == "[]"
     lesson.submit(["p"])
@@ -65,13 +65,13 @@ test "it's listed again if the catch is dropped, whether or not that canceled a 
 
     // It's still an expired job, so it goes behind a newer submission's.
     lesson.joined_by("bobur").submit(["b"])
-    expect job_of(lesson.take_run()) == "b's trial"
+    expect take_job(lesson) == "b's trial"
   })
 }
 
 test "each is listed once, in the submission's order, and stays unless it's edited" {
   with_server(() => {
-    lesson = start_short_lesson()
+    lesson = start_abc_lesson()
     lesson.submit(["p", "q"])
     lesson.run_next(reached([1, 2]))
     for _ in 0..3 { _ = lesson.take_run() }

@@ -1,25 +1,27 @@
 // Submissions take turns.
 import server/scenarios { kill, start, wait }
-import ./classroom { Lesson, failed, job_of, reached, skip_ahead, start_short_lesson, with_server }
+import ./classroom {
+  Lesson, failed, job_of, reached, skip_ahead, start_abc_lesson, take_job, with_server,
+}
 
 with scenarios
 
 // Aziza submits a1, and then Bobur submits b1, b2 and b3.
 fn two_students() -> (Lesson, Lesson) {
-  aziza = start_short_lesson()
+  aziza = start_abc_lesson()
   bobur = aziza.joined_by("bobur")
   aziza.submit(["a1"])
   bobur.submit(["b1", "b2", "b3"])
   (aziza, bobur)
 }
 
-// Takes this many runs, one at a time, and returns their jobs. Each passes, and reaches both lines.
+// Takes this many runs, one at a time, and returns their jobs. Each passes, and reaches both bugs.
 fn pass_next(lesson: Lesson, count: Int) -> List<Text> {
   var jobs = List<Text>()
   for _ in 0..count {
     run = lesson.take_run()
     expect lesson.finish(run, reached([1, 2])).status() == 200
-    jobs.push(job_of(run))
+    jobs.push(job_of(lesson, run))
   }
 
   jobs
@@ -84,6 +86,6 @@ test "expired jobs go last, by when they expired and not by their places in line
     // Once it has had a2's trial, Aziza's submission is at the back.
     bobur.submit(["b1"])
     jobs = ["a2's trial", "a1's trial", "b1's trial"]
-    for job in jobs { expect job_of(aziza.take_run()) == job }
+    for job in jobs { expect take_job(aziza) == job }
   })
 }

@@ -33,11 +33,10 @@ fn awkward(size: Int) -> Text {
 
 test "the longest program, bug, test and hint are passed on byte for byte" {
   with_server(() => {
-    var lesson = start_lesson()
     (program, replacement, hint) = (awkward(199_998) + "\nb", awkward(4_000), awkward(2_000))
     bug = json.object().put("line", 2).put("replacement", replacement).put("hint", hint).finish()
     form = `{"title":"Long","program":` + json.quote(program) + `,"bugs":[` + bug + "]}"
-    lesson.exercise = "/exercises/{lesson.teacher.post("/exercises", form).text_at("id")}"
+    lesson = start_lesson().on_new_exercise(form)
 
     (name, code) = (awkward(200), awkward(20_000))
     _ = submit(lesson.student, lesson.exercise, [(name, code)])
