@@ -91,6 +91,7 @@ pub fn Lesson.submit(self, names: [Str]) {
 
 pub fn Lesson.take_run(self) -> Reply { @runner.post("/runs", "") }
 pub fn Lesson.report(self) -> Reply { @student.get("{@exercise}/report") }
+pub fn Lesson.scores(self) -> Reply { @teacher.get("{@exercise}/scores") }
 
 pub fn Lesson.finish(self, run: Reply, outcome: Str) -> Reply {
   @runner.post("/runs/{run.text_at("id")}/result", outcome)
@@ -160,3 +161,27 @@ pub fn run_job(lesson: Lesson, job: Str, outcome: Str = passed) {
 }
 
 pub fn is_idle(lesson: Lesson) -> Bool { lesson.take_run().status() == 204 }
+
+// How far a student's grading has got. A score that's `final` has finished too.
+pub type Stage = unfinished | finished | final
+
+// The student's stage, their score, and what that's out of. Their report and their row of the
+// scores have to agree.
+pub fn marks(lesson: Lesson) -> (Stage, Int, Int) {
+  (report, scores) = (lesson.report(), lesson.scores())
+  names =
+    List.filled_by(scores.int_at("items.size"), at => scores.text_at("items.{at}.student.name"))
+  row = names.find(lesson.student.name) else panic("the student is in the scores")
+  for field in ["finished", "final", "score", "out_of"] {
+    expect report.json_at(field) == scores.json_at("items.{row}.{field}")
+  }
+
+  stage: Stage = match (report.json_at("finished"), report.json_at("final")) {
+    ("false", "false") => :unfinished
+    ("true", "false") => :finished
+    ("true", "true") => :final
+    else => panic("a final report is finished")
+  }
+
+  (stage, report.int_at("score"), report.int_at("out_of"))
+}

@@ -1,9 +1,9 @@
 // What closing an exercise does to submissions, grading and scores.
 import tasks
-import server/scenarios { Reply, becomes_true, kill, start, stored_rows, wait }
+import server/scenarios { becomes_true, kill, start, stored_rows, wait }
 import ./classroom {
-  Lesson, abc_exercise, failed, is_idle, passed, reached, run_job, skip_ahead, start_abc_lesson,
-  start_lesson, submit, timed_out, with_server,
+  Lesson, Stage, abc_exercise, failed, is_idle, marks, passed, reached, run_job, skip_ahead,
+  start_abc_lesson, start_lesson, submit, timed_out, with_server,
 }
 
 with scenarios
@@ -18,19 +18,6 @@ fn graded_lesson() -> (Lesson, Lesson) {
   (aziza, aziza.joined_by("bobur"))
 }
 
-fn scores(lesson: Lesson) -> Reply { lesson.teacher.get("{lesson.exercise}/scores") }
-
-// Whether the student's score is final, the score, and what that's out of. Their report and their
-// row of the scores have to agree.
-fn marks(lesson: Lesson, row: Int = 0) -> (Bool, Int, Int) {
-  (report, listed) = (lesson.report(), scores(lesson))
-  for field in ["finished", "final", "score", "out_of"] {
-    expect report.json_at(field) == listed.json_at("items.{row}.{field}")
-  }
-
-  (report.json_at("final") == "true", report.int_at("score"), report.int_at("out_of"))
-}
-
 fn is_refused(lesson: Lesson, names: [Str]) -> Bool {
   reply = submit(lesson.student, lesson.exercise, names.map(name => (name, name)))
   reply.status() == 409 and reply.text_at("error") == "closed"
@@ -39,13 +26,13 @@ fn is_refused(lesson: Lesson, names: [Str]) -> Bool {
 test "closing makes a finished report and its score final, and changes nothing else in them" {
   with_server(() => {
     (aziza, _) = graded_lesson()
-    (report, listed) = (aziza.report(), scores(aziza))
-    expect report.json_at("finished") == "true" and marks(aziza) == (false, 1, 2)
+    (report, listed) = (aziza.report(), aziza.scores())
+    expect marks(aziza) == (:finished, 1, 2)
 
     for _ in 0..2 { expect aziza.close().int_at("bugs") == 2 }
-    expect marks(aziza) == (true, 1, 2)
+    expect marks(aziza) == (:final, 1, 2)
     expect aziza.report().body == report.body.replace(`"final":false`, `"final":true`)
-    expect scores(aziza).body == listed.body.replace(`"final":false`, `"final":true`)
+    expect aziza.scores().body == listed.body.replace(`"final":false`, `"final":true`)
     id = listed.text_at("items.0.student.id")
     expect aziza.teacher.get("{aziza.exercise}/reports/{id}").body == aziza.report().body
   })
@@ -56,14 +43,14 @@ test "a closed exercise refuses everyone's tests, and nothing changes" {
     (aziza, bobur) = graded_lesson()
     teacher = Lesson { ..aziza, student: aziza.teacher }
     _ = aziza.close()
-    (report, listed) = (aziza.report().body, scores(aziza).body)
+    (report, listed) = (aziza.report().body, aziza.scores().body)
     wait(1s)
 
     expect is_refused(aziza, ["p"]) and is_refused(aziza, ["p", "q"])
     expect is_refused(bobur, ["b"]) and is_refused(teacher, ["t"])
-    expect aziza.report().body == report and scores(aziza).body == listed
+    expect aziza.report().body == report and aziza.scores().body == listed
     expect bobur.report().status() == 404 and teacher.report().status() == 404
-    expect scores(aziza).int_at("items.size") == 1 and is_idle(aziza)
+    expect aziza.scores().int_at("items.size") == 1 and is_idle(aziza)
   })
 }
 
@@ -83,7 +70,7 @@ test "closing and reopening outlast crashes, and lose no result" {
     _ = aziza.close()
     kill()
     start([])
-    expect marks(aziza) == (true, 1, 2) and is_refused(aziza, ["p"])
+    expect marks(aziza) == (:final, 1, 2) and is_refused(aziza, ["p"])
 
     for _ in 0..2 { expect aziza.reopen().json_at("closed") == "false" }
     kill()
@@ -93,9 +80,9 @@ test "closing and reopening outlast crashes, and lose no result" {
     aziza.submit(["p", "q"])
     run_job(aziza, "q's trial", reached([2]))
     run_job(aziza, "q on bug 1", failed)
-    expect is_idle(aziza) and marks(aziza) == (false, 2, 2)
+    expect is_idle(aziza) and marks(aziza) == (:finished, 2, 2)
     _ = aziza.close()
-    expect marks(aziza) == (true, 2, 2)
+    expect marks(aziza) == (:final, 2, 2)
   })
 }
 
@@ -105,11 +92,11 @@ test "closing and reopening move nobody in line, and change no submitted_at" {
     bobur.submit(["b1", "b2"])
     aziza.submit(["p", "q", "r"])
     run_job(aziza, "q's trial", failed)
-    listed = scores(aziza).body
+    listed = aziza.scores().body
     wait(1s)
 
     expect aziza.close().status() == 200 and aziza.reopen().status() == 200
-    expect scores(aziza).body == listed
+    expect aziza.scores().body == listed
     for job in ["b1's trial", "r's trial", "b2's trial"] { run_job(aziza, job, failed) }
   })
 }
@@ -120,13 +107,13 @@ test "grading goes on after a close, and each score is final once its own has en
     bobur.submit(["b"])
     trial = bobur.take_run()
     _ = aziza.close()
-    expect marks(aziza) == (true, 1, 2) and marks(bobur, row: 1) == (false, 0, 2)
+    expect marks(aziza) == (:final, 1, 2) and marks(bobur) == (:unfinished, 0, 2)
 
     expect bobur.finish(trial, reached([1, 2])).status() == 200
     run_job(bobur, "b on bug 0", failed)
-    expect marks(bobur, row: 1) == (false, 1, 2) and bobur.report().json_at("survivors") == "[]"
+    expect marks(bobur) == (:unfinished, 1, 2) and bobur.report().json_at("survivors") == "[]"
     run_job(bobur, "b on bug 1")
-    expect marks(bobur, row: 1) == (true, 1, 2)
+    expect marks(bobur) == (:final, 1, 2)
     expect bobur.report().int_at("survivors.0.line") == 2
     expect bobur.report().text_at("survivors.0.hint") == "h"
   })
@@ -139,10 +126,11 @@ test "a stalled test keeps a score from being final until a runner answers for i
     _ = aziza.take_run()
     _ = aziza.close()
     skip_ahead(6m)
-    expect marks(aziza) == (false, 1, 2) and aziza.report().json_at("stalled_tests") == `["hangs"]`
+    expect marks(aziza) == (:unfinished, 1, 2)
+      and aziza.report().json_at("stalled_tests") == `["hangs"]`
 
     run_job(aziza, "hangs's trial", timed_out)
-    expect marks(aziza) == (true, 1, 2)
+    expect marks(aziza) == (:final, 1, 2)
   })
 }
 
@@ -150,11 +138,11 @@ test "a closed exercise's bugs can be revised, and a score that needs no run sta
   with_server(() => {
     (aziza, _) = graded_lesson()
     _ = aziza.close()
-    expect aziza.set_hint(1, `"new"`).status() == 200 and marks(aziza) == (true, 1, 2)
+    expect aziza.set_hint(1, `"new"`).status() == 200 and marks(aziza) == (:final, 1, 2)
     expect aziza.report().text_at("survivors.0.hint") == "new"
-    expect aziza.withdraw(1).status() == 200 and marks(aziza) == (true, 1, 1)
-    expect aziza.restore(1).status() == 200 and marks(aziza) == (true, 1, 2)
-    expect aziza.add_bug(3, "z").status() == 201 and marks(aziza) == (true, 1, 3)
+    expect aziza.withdraw(1).status() == 200 and marks(aziza) == (:final, 1, 1)
+    expect aziza.restore(1).status() == 200 and marks(aziza) == (:final, 1, 2)
+    expect aziza.add_bug(3, "z").status() == 201 and marks(aziza) == (:final, 1, 3)
     expect aziza.student.get(aziza.exercise).json_at("closed") == "true"
     expect aziza.teacher.get("{aziza.exercise}/bugs").int_at("bugs.0.caught") == 1
   })
@@ -164,11 +152,11 @@ test "a score isn't final while a bug that was added or restored after the close
   with_server(() => {
     (aziza, _) = graded_lesson()
     _ = aziza.close()
-    expect aziza.add_bug(1, "w").status() == 201 and marks(aziza) == (false, 1, 3)
-    expect aziza.withdraw(2).status() == 200 and marks(aziza) == (true, 1, 2)
-    expect aziza.restore(2).status() == 200 and marks(aziza) == (false, 1, 3)
+    expect aziza.add_bug(1, "w").status() == 201 and marks(aziza) == (:unfinished, 1, 3)
+    expect aziza.withdraw(2).status() == 200 and marks(aziza) == (:final, 1, 2)
+    expect aziza.restore(2).status() == 200 and marks(aziza) == (:unfinished, 1, 3)
     aziza.run_next(failed)
-    expect marks(aziza) == (true, 2, 3)
+    expect marks(aziza) == (:final, 2, 3)
   })
 }
 
@@ -180,11 +168,11 @@ test "closing affects no other exercise, and stops no removal" {
     submitted = submit(other.student, other.exercise, [("b", "b")])
     expect submitted.status() == 200 and submitted.json_at("final") == "false"
     for outcome in [reached([1]), failed] { other.run_next(outcome) }
-    expect other.report().json_at("finished") == "true" and marks(other) == (false, 1, 2)
+    expect marks(other) == (:finished, 1, 2)
 
-    id = scores(aziza).text_at("items.0.student.id")
+    id = aziza.scores().text_at("items.0.student.id")
     expect aziza.teacher.delete("/students/{id}").status() == 204
-    expect scores(aziza).json_at("items") == "[]"
+    expect aziza.scores().json_at("items") == "[]"
     expect becomes_true(1m, () => stored_rows("submissions").size == 1)
     expect aziza.teacher.delete(aziza.exercise).status() == 204
   })
@@ -197,7 +185,7 @@ test "tests that race a close are either refused, or graded before their score i
       tasks.map_index(3, i => match i {
         0 => {
           expect aziza.close().status() == 200
-          scores(aziza)
+          aziza.scores()
         }
         1 => submit(aziza.student, aziza.exercise, [("q", "q")])
         else => submit(bobur.student, bobur.exercise, [("b", "b")])
@@ -205,10 +193,11 @@ test "tests that race a close are either refused, or graded before their score i
     })
 
     // Nothing got in after the scores that the teacher read on closing.
-    expect scores(aziza).body == replies[0].body
+    expect aziza.scores().body == replies[0].body
     for reply in replies[1..] { expect reply.status() is 200 | 409 }
     expect bobur.report().status() == if replies[2].status() == 200 { 200 } else { 404 }
-    expect marks(aziza) == if replies[1].status() == 200 { (false, 0, 2) } else { (true, 1, 2) }
+    expect marks(aziza)
+      == if replies[1].status() == 200 { (:unfinished, 0, 2) } else { (:final, 1, 2) }
   })
 }
 
@@ -225,7 +214,7 @@ test "a result and a revision that race a close are both kept" {
       })
     })
 
-    expect marks(aziza) == (true, 2, 2)
+    expect marks(aziza) == (:final, 2, 2)
   })
 }
 
@@ -240,6 +229,7 @@ test "whatever fails, a close or a reopening lasts if it's acknowledged, and los
 
     is_closed = aziza.student.get(aziza.exercise).json_at("closed") == "true"
     expect is_closed == is_closing or not was_acknowledged
-    expect marks(aziza) == (is_closed, 1, 2) and is_refused(aziza, ["p"]) == is_closed
+    stage: Stage = if is_closed { :final } else { :finished }
+    expect marks(aziza) == (stage, 1, 2) and is_refused(aziza, ["p"]) == is_closed
   })
 }

@@ -3,8 +3,8 @@ import tasks
 import server/saved_state
 import server/scenarios { anonymous, kill, start, stored_rows, wait }
 import ./classroom {
-  Lesson, failed, is_idle, job_of, reached, run_job, sign_exercise, skip_ahead, start_abc_lesson,
-  start_lesson, submit, take_job, timed_out, with_server,
+  Lesson, failed, is_idle, job_of, marks, reached, run_job, sign_exercise, skip_ahead,
+  start_abc_lesson, start_lesson, submit, take_job, timed_out, with_server,
 }
 import ./exercise { Bug, Exercise }
 import ./samples
@@ -27,27 +27,10 @@ fn grade_soundly(lesson: Lesson) {
   expect is_idle(lesson)
 }
 
-type Stage = unfinished | finished | final
-
-// How far the report has got, its score, and what that's out of.
-fn marks(lesson: Lesson) -> (Stage, Int, Int) {
-  report = lesson.report()
-  stage: Stage = match (report.json_at("finished"), report.json_at("final")) {
-    ("false", "false") => :unfinished
-    ("true", "false") => :finished
-    ("true", "true") => :final
-    else => panic("a final report is finished")
-  }
-
-  (stage, report.int_at("score"), report.int_at("out_of"))
-}
-
 const ungraded = `{"finished":false,"final":false,"score":0,"out_of":2,"catches":[],"survivors":[],`
   + `"redundant_tests":[],"invalid_tests":[],"stalled_tests":[],"withdrawn_bugs":[]}`
 
-fn submitted_at(lesson: Lesson) -> Text {
-  lesson.teacher.get("{lesson.exercise}/scores").text_at("items.0.submitted_at")
-}
+fn submitted_at(lesson: Lesson) -> Text { lesson.scores().text_at("items.0.submitted_at") }
 
 test "a regrade undoes a final 0 from a runner that failed a good test, and the exercise stays closed" {
   with_server(() => {

@@ -3,18 +3,12 @@ import tasks
 import server/saved_state
 import server/scenarios { kill, start, wait }
 import ./classroom {
-  Lesson, failed, is_idle, job_of, passed, reached, run_job, skip_ahead, start_abc_lesson, take_job,
-  with_server,
+  Lesson, Stage, failed, is_idle, job_of, marks, passed, reached, run_job, skip_ahead,
+  start_abc_lesson, take_job, with_server,
 }
 import ./samples
 
 with scenarios
-
-// Whether the report is finished, its score, and what that's out of.
-fn marks(lesson: Lesson) -> (Bool, Int, Int) {
-  report = lesson.report()
-  (report.json_at("finished") == "true", report.int_at("score"), report.int_at("out_of"))
-}
 
 test "a withdrawn bug stops counting, and counts again with its results when it's restored" {
   with_server(() => {
@@ -30,13 +24,15 @@ test "a withdrawn bug stops counting, and counts again with its results when it'
       == `{"finished":true,"final":false,"score":1,"out_of":1,"catches":[{"bug":1,"by":"q"}],`
         + `"survivors":[],"redundant_tests":["p"],"invalid_tests":[],"stalled_tests":[],`
         + `"withdrawn_bugs":[0]}`
-    scores = lesson.teacher.get("{lesson.exercise}/scores")
+    scores = lesson.scores()
     expect scores.int_at("items.0.score") == 1 and scores.int_at("items.0.out_of") == 1
     expect lesson.student.get(lesson.exercise).int_at("bugs") == 1
     expect lesson.student.get("/exercises").int_at("items.1.bugs") == 1
 
     expect lesson.restore(0).status() == 200
-    expect lesson.report().body == at_first and marks(lesson) == (true, 2, 2) and is_idle(lesson)
+    expect lesson.report().body == at_first
+      and marks(lesson) == (:finished, 2, 2)
+      and is_idle(lesson)
     expect lesson.student.get(lesson.exercise).int_at("bugs") == 2
   })
 }
@@ -50,10 +46,10 @@ test "a withdrawal ends its bug's runs for good, and an expired job is still one
     expect job_of(lesson, canceled) == "p on bug 0" and lesson.withdraw(0).status() == 200
     expect lesson.finish(canceled, failed).status() == 410
     run_job(lesson, "p on bug 1")
-    expect marks(lesson) == (true, 0, 1)
+    expect marks(lesson) == (:finished, 0, 1)
 
     _ = lesson.restore(0)
-    expect marks(lesson) == (false, 0, 2) and lesson.finish(canceled, failed).status() == 410
+    expect marks(lesson) == (:unfinished, 0, 2) and lesson.finish(canceled, failed).status() == 410
     expect take_job(lesson) == "p on bug 0"
     skip_ahead(6m)
     if each(false, true) { expect take_job(lesson) == "p on bug 0" }
@@ -82,10 +78,10 @@ test "a student who first submits while a bug is withdrawn is paired with it onc
     _ = lesson.withdraw(0)
     lesson.submit(["p"])
     lesson.run_next(reached([1]))
-    expect marks(lesson) == (true, 0, 1) and is_idle(lesson)
+    expect marks(lesson) == (:finished, 0, 1) and is_idle(lesson)
     _ = lesson.restore(0)
     run_job(lesson, "p on bug 0", failed)
-    expect marks(lesson) == (true, 1, 2)
+    expect marks(lesson) == (:finished, 1, 2)
   })
 }
 
@@ -101,11 +97,11 @@ test "an added bug is paired with the tests that reached its line, even before a
     expect added.status() == 201 and added.int_at("bug") == 2 and added.int_at("undecided") == 1
 
     report = lesson.report()
-    expect marks(lesson) == (false, 0, 3) and report.json_at("redundant_tests") == `["q"]`
+    expect marks(lesson) == (:unfinished, 0, 3) and report.json_at("redundant_tests") == `["q"]`
     expect report.int_at("survivors.size") == 2
     for bug in 0..2 { expect report.int_at("survivors.{bug}.bug") == bug }
     run_job(lesson, "p on bug 2", failed)
-    expect marks(lesson) == (true, 1, 3) and is_idle(lesson)
+    expect marks(lesson) == (:finished, 1, 3) and is_idle(lesson)
   })
 }
 
@@ -126,7 +122,7 @@ test "a trial that's running during revisions is paired with the bugs as they ar
 }
 
 fn times_of_submitting(lesson: Lesson) -> List<Text> {
-  scores = lesson.teacher.get("{lesson.exercise}/scores")
+  scores = lesson.scores()
   [0, 1].map(at => scores.text_at("items.{at}.submitted_at"))
 }
 
@@ -203,9 +199,9 @@ test "a catch that races a withdrawal is kept if it's accepted, and else its job
       )
     })
 
-    expect marks(lesson) == (true, 0, 1) and lesson.restore(0).status() == 200
+    expect marks(lesson) == (:finished, 0, 1) and lesson.restore(0).status() == 200
     if statuses[0] == 410 { run_job(lesson, "p on bug 0", failed) }
-    expect marks(lesson) == (true, 1, 2) and is_idle(lesson)
+    expect marks(lesson) == (:finished, 1, 2) and is_idle(lesson)
   })
 }
 
@@ -225,7 +221,7 @@ test "a bug that's added as a trial ends and a classmate first submits reaches t
 
     for _ in 0..3 { aziza.run_next(reached([3])) }
     for lesson in [aziza, bobur] {
-      expect marks(lesson) == (true, 0, 3)
+      expect marks(lesson) == (:finished, 0, 3)
       expect lesson.report().int_at("survivors.2.missed_by.size") == 1
     }
   })
@@ -246,8 +242,9 @@ test "whatever fails, a revision reaches the whole class or nobody, and lasts if
     is_added = listed.int_at("bugs.size") == 3
     is_withdrawn = listed.json_at("bugs.0.withdrawn") == "true"
     expect (is_added or not was_added) and (is_withdrawn or not was_withdrawn)
+    stage: Stage = if is_added { :unfinished } else { :finished }
     for lesson in [aziza, bobur] {
-      expect marks(lesson) == (not is_added, 0, 2 + Int(is_added) - Int(is_withdrawn))
+      expect marks(lesson) == (stage, 0, 2 + Int(is_added) - Int(is_withdrawn))
     }
   })
 }

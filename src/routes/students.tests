@@ -13,7 +13,7 @@ test "the teacher sees each student's score and report" {
     for outcome in [reached([2]), failed] { lesson.run_next(outcome) }
     _ = submit(join("bobur"), lesson.exercise, [("b", "code")])
 
-    scores = lesson.teacher.get("{lesson.exercise}/scores")
+    scores = lesson.scores()
     for at, (name, score, finished) in [("aziza", 1, "true"), ("bobur", 0, "false")] {
       expect scores.text_at("items.{at}.student.name") == name
       expect scores.int_at("items.{at}.score") == score and scores.int_at("items.{at}.out_of") == 3
@@ -55,7 +55,7 @@ test "a teacher who tries their own exercise gets a report, and isn't among the 
   with_server(() => {
     lesson = start_lesson()
     expect submit(lesson.teacher, lesson.exercise, [("a", "code")]).status() == 200
-    expect lesson.teacher.get("{lesson.exercise}/scores").int_at("items.size") == 0
+    expect lesson.scores().int_at("items.size") == 0
   })
 }
 
