@@ -71,10 +71,6 @@ fn names_by_page(teacher: TestClient, path: Str, limit: Int) -> List<List<Text>>
   }
 }
 
-fn names_on_every_page(teacher: TestClient, path: Str, limit: Int) -> List<Text> {
-  names_by_page(teacher, path, limit).flat_map(page => page)
-}
-
 // Every page but the last is full, and only an empty list has an empty page.
 fn in_pages(names: [Text], limit: Int) -> List<List<Text>> {
   if names.is_empty() { [[]] } else { names.chunks(limit).map(page => copy page) }
@@ -85,14 +81,14 @@ data Account { kind: Kind, submits: Bool }
 type Accounts = List<Account> where it.size <= 7
 type Limit = Int where 1 <= it <= 4
 
-test "whoever has an account, the students and their scores come in full pages, and then stop" (
-  accounts: Accounts,
-  limit: Limit,
-) {
-  set_time_limit(120s)
+fn check_pages(first_teacher_submits: Bool, accounts: Accounts, limit: Limit) {
   with_server(() => {
     teacher = log_in("teacher")
     exercise = classroom.publish(teacher)
+    if first_teacher_submits {
+      expect submit(teacher, exercise, [("a", "a")]).status() == 200
+    }
+
     var students = List<Text>(), submitters = List<Text>()
     for number, Account { kind, submits } in accounts {
       name = "member{number}"
@@ -122,25 +118,19 @@ test "whoever has an account, the students and their scores come in full pages, 
   })
 }
 
-test "the scores are those of just the listed students who have submitted, in pages of any size" {
-  with_server(() => {
-    (lesson, limit) = (start_lesson(), each(1..=3))
-    var submitters = List<Text>()
-    for (name, client) in [
-      ("teacher", lesson.teacher),
-      ("aziza", lesson.student),
-      ("bobur", join("bobur")),
-    ] {
-      if each(true, false) { continue }
-      _ = submit(client, lesson.exercise, [("a", "code")])
-      submitters.push(name)
-    }
+test "whoever has an account, the students and their scores come in full pages, and then stop" (
+  first_teacher_submits: Bool,
+  accounts: Accounts,
+  limit: Limit,
+) {
+  set_time_limit(120s)
+  check_pages(first_teacher_submits, accounts, limit)
+}
 
-    students = names_on_every_page(lesson.teacher, "/students", limit)
-    expect students == ["aziza", "bobur"]
-    expect names_on_every_page(lesson.teacher, "{lesson.exercise}/scores", limit)
-      == students.filter(name => submitters.has(name))
-  })
+// A quick run generates too few classes to be sure of one in which two students have submitted.
+test "two students and their scores come in full pages, whoever has submitted" {
+  students = List.filled_by(2, _ => Account { kind: :student, submits: each(false, true) })
+  check_pages(first_teacher_submits: each(false, true), accounts: students, limit: each(1..=3))
 }
 
 test "a removed student's tests and runs go, and nobody else's do" {
