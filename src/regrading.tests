@@ -159,6 +159,20 @@ test "a regrade forgets that a job has expired, so it no longer goes last" {
   })
 }
 
+test "a regrade that's repeated with its idempotency key gets the first reply, and forgets nothing" {
+  with_server(() => {
+    lesson = lesson_with_p()
+    teacher = lesson.teacher.with_header("idempotency-key", "k".repeat(32))
+    first = teacher.post("{lesson.exercise}/regrade", "")
+    run_job(lesson, "p's trial", reached([1]))
+    run_job(lesson, "p on bug 0", failed)
+
+    again = teacher.post("{lesson.exercise}/regrade", "")
+    expect first.status() == 200 and again.status() == 200 and again.body == first.body
+    expect marks(lesson) == (:finished, 1, 2) and is_idle(lesson)
+  })
+}
+
 test "only the teacher can regrade an exercise, and only one that exists" {
   with_server(() => {
     lesson = lesson_with_p()

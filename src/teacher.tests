@@ -28,6 +28,19 @@ test "a new password shuts out the old one and its tokens, and nobody else" {
   })
 }
 
+test "a new name adds a second teacher, and neither can remove the other" {
+  with_server(() => {
+    restart("colleague", "colleague password")
+    logins = ["teacher", "colleague"].map(name => try_to_log_in(name, "{name} password"))
+    teachers = logins.map(login => as_user(login.text_at("name")).with_login(login))
+    for at, teacher in teachers {
+      expect teacher.delete("/students/{logins[1 - at].text_at("id")}").status() == 403
+    }
+
+    for teacher in teachers { expect teacher.get("/students").status() == 200 }
+  })
+}
+
 test "a password that a new teacher couldn't have stops the start, and changes nothing" {
   with_server(() => {
     lesson = start_lesson()

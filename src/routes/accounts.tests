@@ -1,8 +1,9 @@
+import io
 import tasks
 import server/members
 import server/rules
 import server/saved_state
-import server/scenarios { kill, start }
+import server/scenarios { kill, main_host, run_command, start }
 import ../classroom { try_to_join, try_to_log_in, with_server }
 import ../main as service
 
@@ -19,6 +20,29 @@ test "only someone who has the code learns that a name is taken" {
   with_server(() => {
     expect try_to_join("teacher", "a guess").status() == 403
     expect try_to_join("teacher", "chorsu").status() == 409
+  })
+}
+
+test "logging out ends that session, and not the student's other one" {
+  with_server(() => {
+    (first, second) = (classroom.join("aziza"), classroom.log_in("aziza"))
+    expect first.post("/logout", "").status() == 204
+    expect first.get("/exercises").status() == 401 and second.get("/exercises").status() == 200
+  })
+}
+
+// A scene begins with an empty folder called "data", so this is another.
+fn has_data_folder() -> Bool { main_host().run_function(() => io.exists("new-data")) }
+
+test "a start without the class's code is refused, and makes no data folder" {
+  settings = ["TEACHER_NAME=teacher", "TEACHER_PASSWORD=teacher password", "DATA=new-data"]
+  scenarios.run(service.main, autostart: false, settings, () => {
+    refused = run_command("")
+    expect refused.exit_code == 2 and refused.stderr.contains("CLASS_CODE")
+    expect not has_data_folder()
+
+    start(["CLASS_CODE=chorsu"])
+    expect has_data_folder()
   })
 }
 

@@ -147,6 +147,34 @@ test "a bug is refused as in publishing, or if the exercise is full, and withdra
   })
 }
 
+test "a full exercise has no room for a bug, whatever else is wrong with it" {
+  with_server(() => {
+    bugs =
+      List.filled_by(100, n => json.object().put("line", 1).put("replacement", "x{n}").finish())
+    form = `{"title":"Full","program":"a\nb\nc\n","bugs":[` + bugs.join(",") + "]}"
+    lesson = classroom.start_lesson().on_new_exercise(form)
+    for (line, replacement) in [(4, "z"), (1, "x0"), (1, "a")] {
+      refused = lesson.add_bug(line, replacement)
+      expect refused.status() == 409 and refused.text_at("error") == "too_many_bugs"
+    }
+  })
+}
+
+test "a refusal names the first bug that's wrong, by the number that it would have had" {
+  with_server(() => {
+    lesson = start_abc_lesson()
+    form = `{"title":"ABC","program":"a\nb\nc\n","bugs":[{"line":1,"replacement":"x"},`
+      + `{"line":1,"replacement":"x"},{"line":4,"replacement":"z"}]}`
+    for (refused, message) in [
+      (lesson.teacher.post("/exercises", form), "bugs[1] repeats an earlier bug"),
+      (lesson.add_bug(1, "x"), "bugs[2] repeats an earlier bug"),
+    ] {
+      expect refused.status() == 400 and refused.text_at("error") == "planted_twice"
+      expect refused.text_at("message") == message
+    }
+  })
+}
+
 test "a repeat with the same idempotency key gets the first reply, even for the longest bug" {
   with_server(() => {
     lesson = start_abc_lesson()

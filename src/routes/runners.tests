@@ -1,5 +1,7 @@
 import server/scenarios
-import ../classroom { add_runner, join, log_in, with_server }
+import ../classroom {
+  add_runner, failed, is_idle, join, log_in, marks, reached, run_job, start_abc_lesson, with_server,
+}
 
 with scenarios
 
@@ -21,5 +23,19 @@ test "a runner's key doesn't open the class's routes, and can be revoked" {
     expect listed.text_at("items.0.label") == "lab"
     expect teacher.delete("/runners/{listed.text_at("items.0.id")}").status() == 204
     expect teacher.get("/runners").int_at("items.size") == 0
+  })
+}
+
+test "a runner's results stand after its key is revoked" {
+  with_server(() => {
+    var lesson = start_abc_lesson()
+    lesson.submit(["p"])
+    run_job(lesson, "p's trial", reached([1]))
+    run_job(lesson, "p on bug 0", failed)
+
+    id = lesson.teacher.get("/runners").text_at("items.0.id")
+    expect lesson.teacher.delete("/runners/{id}").status() == 204
+    lesson.runner = add_runner(lesson.teacher, "another")
+    expect marks(lesson) == (:finished, 1, 2) and is_idle(lesson)
   })
 }
