@@ -36,7 +36,7 @@ pub fn hand_out(edit state: State, edit tx: Tx) -> Assignment? {
   claim if result is some(given) {
     any first: (Text, Text) {
       is_first(old state, first)
-        and state.differs_only_in_grading(old state, first)
+        and state.differs_only_in_suite_and_place(old state, first)
         and (old state).submissions.row(first) is some(was)
         and state.submissions.row(first) is some(now)
         and (old state).is_all_ahead_of(now.place())
@@ -55,7 +55,7 @@ pub fn hand_out(edit state: State, edit tx: Tx) -> Assignment? {
   claim every waiting: (Text, Text) {
     if (old state).submissions.row(waiting) is some(own) and has_unexpired_job(own.suite) {
       result is not none and any served: (Text, Text) {
-        state.differs_only_in_grading(old state, served)
+        state.differs_only_in_suite_and_place(old state, served)
           and (old state).submissions.row(served) is some(was)
           and state.submissions.row(served) is some(now)
           and was.place() <= own.place() < now.place()
@@ -189,7 +189,7 @@ pub fn record(edit state: State, tx: Tx, run_id: Str, sent: RunResult) -> List<T
   // The result goes to the job that this runner was given, and to no other.
   claim if succeeds {
     any key: (Text, Text) {
-      state.differs_only_in_results(old state, key)
+      state.differs_only_in_suite(old state, key)
         and (old state).submissions.row(key) is some(was)
         and state.submissions.row(key) is some(now)
         and (every id: Text {
@@ -251,7 +251,7 @@ pub fn record(edit state: State, tx: Tx, run_id: Str, sent: RunResult) -> List<T
   spec key = held.key
   spec job = held.running.job
   state.submissions.put(held.key, held.submission)
-  prove state.differs_only_in_results(old state, key)
+  prove state.differs_only_in_suite(old state, key)
   prove sent.is_allowed_for(job, old state, key)
   prove sent.has_lines_kept(job, old state, state, key)
   prove (old state).submissions.row(key) is some(was)
@@ -357,7 +357,7 @@ fn RunResult.to_outcome(self) -> Outcome {
 // Puts a submission's overdue jobs back in the queue. A runner's silence is never taken as a
 // result.
 pub fn take_back_overdue(edit state: State, edit tx: Tx, key: (Text, Text)) {
-  claim state.differs_only_in_results(old state, key)
+  claim state.differs_only_in_suite(old state, key)
   claim identical(state.reached_lines, old state.reached_lines)
   claim (old state).submissions.row(key) is some(was)
     and state.submissions.row(key) is some(now)

@@ -1,5 +1,6 @@
-// These tests break each rule in `State.rules` on purpose. The routes never do, so nothing else
-// would notice if a rule were weakened or removed.
+// These tests break, on purpose, each rule in `State.rules` that's checked as a change is saved.
+// The routes never do, so nothing else would notice if one were weakened or removed. The rules in
+// state/proved_rules.stet never run, so no test can break them. `stet review` lists edits to those.
 import ./exercise { Bug, Title }
 import ./revisions
 import ./samples { fails_outright }

@@ -29,13 +29,13 @@ pub spec fn State.is_revised_from(self, earlier: State, id: Str) -> Bool {
 }
 
 // Whether the two differ only in one submission's suite, apart from `reached_lines`.
-pub spec fn State.differs_only_in_results(self, earlier: State, key: (Text, Text)) -> Bool {
-  @differs_only_in_grading(earlier, key)
+pub spec fn State.differs_only_in_suite(self, earlier: State, key: (Text, Text)) -> Bool {
+  @differs_only_in_suite_and_place(earlier, key)
     and @submissions.row(key)?.place() == earlier.submissions.row(key)?.place()
 }
 
-// The same, except that its place in line may differ too.
-pub spec fn State.differs_only_in_grading(self, earlier: State, key: (Text, Text)) -> Bool {
+// The same, except that the submission may have moved in line.
+pub spec fn State.differs_only_in_suite_and_place(self, earlier: State, key: (Text, Text)) -> Bool {
   identical(@exercises, earlier.exercises)
     and identical(@test_code, earlier.test_code)
     and identical(@teacher_hashes, earlier.teacher_hashes)

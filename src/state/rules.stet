@@ -9,7 +9,7 @@ pub State is saved_state.Stored {
 
     by_teacher = exercises.all_changes(before.exercises, (_, _, _) => access.is_by_teacher(tx))
     kept_by_teacher =
-      tx.keeps_rule("only the teacher can add, revise or remove an exercise", by_teacher)
+      tx.keeps_rule("only the teacher can add, change or remove an exercise", by_teacher)
     proved require kept_by_teacher
 
     // Results are about one program and its bugs, so an edit of those would make them wrong.
