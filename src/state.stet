@@ -6,7 +6,7 @@ import sha256
 import server/saved_state { Tx }
 import server/store
 import ./access
-import ./exercise { Exercise }
+import ./exercise { Exercise, Line }
 import ./priority { Rank }
 import ./suite { Job, Running, Suite, Test, TestId }
 import ./verdicts

@@ -16,16 +16,14 @@ spec fn State.keeps_lines_of(self, earlier: State, key: (Text, Text)) -> Bool {
   }
 }
 
-// Whether the two differ only in one exercise, and in its submissions' suites.
-pub spec fn State.is_revised_from(self, earlier: State, id: Str) -> Bool {
-  identical(self, State { ..earlier, exercises: @exercises, submissions: @submissions })
-    and @exercises.differs_only_at(earlier.exercises, id)
-    and every key: (Text, Text) {
-      (was, now) = (earlier.submissions.row(key), @submissions.row(key))
-      (key.0 == id or now == was)
-        and now?.place() == was?.place()
-        and now?.submitted_at == was?.submitted_at
-    }
+// Whether the two have the same submissions, except for the suites of those to this exercise.
+pub spec fn State.keeps_all_but_suites_of(self, earlier: State, id: Str) -> Bool {
+  every key: (Text, Text) {
+    (was, now) = (earlier.submissions.row(key), @submissions.row(key))
+    (key.0 == id or now == was)
+      and now?.place() == was?.place()
+      and now?.submitted_at == was?.submitted_at
+  }
 }
 
 // Whether the two differ only in one submission's suite, apart from `reached_lines`.
