@@ -1,4 +1,7 @@
-import ./exercise { Bug }
+import error
+import ./exercise { Bug, Exercise }
+import ./overdue
+import ./results { Ending, RunResult, record }
 import ./verdicts
 
 // How many of a job's runs end in silence, before one has a result.
@@ -36,7 +39,7 @@ fn grade_with_one_runner(edit state: State, class: Class) {
   var tries = Map<(Int, Int, Int), Int>()
   for turn in 0..27 * 6 {
     var tx = saved_state.fake_tx("key:lab", Moment.epoch() + 5m * turn)
-    for key in state.submissions.all().keys() { take_back_overdue(edit state, edit tx, key) }
+    for key in state.submissions.all().keys() { overdue.take_back(edit state, edit tx, key) }
     run = hand_out(edit state, edit tx) else return
 
     job = (number(run.test_code), number(run.test_name), number(run.program))
@@ -126,7 +129,7 @@ test "whatever anyone submits, nobody gets two runs while another waits for one"
       :time_passes => {
         now += 5m
         tx = saved_state.fake_tx("key:lab", now)
-        for key in state.submissions.all().keys() { take_back_overdue(edit state, edit tx, key) }
+        for key in state.submissions.all().keys() { overdue.take_back(edit state, edit tx, key) }
       }
     }
 

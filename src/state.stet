@@ -42,6 +42,10 @@ pub State is store.Tables
 
 pub const database = saved_state.Database<State>.new()
 
+pub fn State.exercise_of(self, key: (Text, Text)) -> Exercise {
+  @exercises.get(key.0) else panic("a submission has its exercise")
+}
+
 pub fn State.code_of(self, key: (Text, Text), test_name: Str) -> Text {
   @test_code.read(key, code => copy (code.get(test_name) else panic("a test has its code")))
     else panic("a submission has its code")

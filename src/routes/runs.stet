@@ -5,7 +5,9 @@ import server/jobs
 import server/rules
 import server/verbs { Verbs }
 import ../access
-import ../queue { RunResult }
+import ../overdue
+import ../queue
+import ../results { RunResult }
 import ../state { database }
 
 pub fn add_routes(edit router: http.Router<Text>) {
@@ -20,11 +22,7 @@ pub fn add_routes(edit router: http.Router<Text>) {
   })
 
   router.background(() => {
-    jobs.when_due(
-      database,
-      state => state.submissions.times(it => it.expiry),
-      queue.take_back_overdue,
-    )
+    jobs.when_due(database, state => state.submissions.times(it => it.expiry), overdue.take_back)
   })
 }
 
@@ -42,7 +40,7 @@ data StillWanted is Json { expires_at: Moment }
 fn check_run(runner: SignedIn<Text>, request: Request, id: Str) -> StillWanted {
   now = Clock.now()
   database.read(request, state => {
-    StillWanted { expires_at: queue.find_run(state, runner.id, id, now).running.run.expires_at }
+    StillWanted { expires_at: results.find_run(state, runner.id, id, now).running.run.expires_at }
   })
 }
 
@@ -50,6 +48,6 @@ data Recorded is Json { canceled: List<Text> }
 
 fn finish_run(runner: SignedIn<Text>, request: Request, id: Str, sent: RunResult) -> Response {
   database.write(request, runner, (state, tx) => {
-    http.json_of(200, Recorded { canceled: queue.record(edit state, tx, id, sent) })
+    http.json_of(200, Recorded { canceled: results.record(edit state, tx, id, sent) })
   })
 }
