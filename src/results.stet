@@ -55,53 +55,39 @@ pub data RunResult is Json { outcome: Ending, lines: List<Line>?, output: Text? 
 // Saves the calling runner's result, and returns the ids of the runs that it cancels.
 pub fn record(edit state: State, tx: Tx, run_id: Str, sent: RunResult) -> List<Text> {
   claim if fails { identical(state, old state) }
-
-  // The result goes to the job that this runner was given, and to no other.
   claim if succeeds {
-    any key: (Text, Text) {
-      state.differs_only_in_suite(old state, key)
-        and (old state).submissions.row(key) is some(was)
-        and state.submissions.row(key) is some(now)
-        and (every id: Text {
-          result.has(id) == (id != run_id and was.suite.has_run(id) and not now.suite.has_run(id))
-        })
-        and any job: Job {
-          was.suite.run_of(job) is some(run)
-            and run.id == run_id
-            and run.runner == tx.user_id
-            and tx.now < run.expires_at
-            and sent.is_allowed_for(job, old state, key)
-            and match job {
-              :trial(at) => now.suite.is_after_trial(was.suite, at, sent.to_outcome())
-              :pairing(at, bug) => now.suite.is_after_pairing(was.suite, at, bug, sent.to_outcome())
-            }
-        }
-    }
+    is_recorded(old state, state, tx, run_id, sent, canceled: result)
   }
 
-  claim if succeeds {
-    any key: (Text, Text) {
-      any job: Job {
-        (old state).submissions.row(key)?.suite.run_of(job)?.id == run_id
-          and sent.has_lines_kept(job, old state, state, key)
-      }
-    }
+  // A live run's result is only refused for its lines.
+  claim if fails and has_live_run(old state, tx.user_id, run_id, tx.now) {
+    sent.has_bad_lines(old state, run_id)
   }
 
   claim if (old state).follows_lines() { state.follows_lines() }
   claim state.keeps_finished_suites_of(old state)
 
-  // A live run's result is only refused for its lines.
-  claim if fails and has_live_run(old state, tx.user_id, run_id, tx.now) {
-    any key: (Text, Text) {
-      any job: Job {
-        (old state).submissions.row(key)?.suite.run_of(job)?.id == run_id
-          and not sent.is_allowed_for(job, old state, key)
-      }
-    }
+  save(edit state, find_run(state, tx.user_id, run_id, tx.now), sent)
+}
+
+// This is apart from `record` so that its claims can name the submission and the job. Those of
+// `record` only say that there are such, and the prover needs to be shown which.
+fn save(edit state: State, take held: Held, sent: RunResult) -> List<Text> {
+  spec key = old held.key
+  spec job = old held.running.job
+  proved require state.submissions.row(held.key) == held.submission
+  proved require held.submission.suite.run_of(held.running.job) == held.running.run
+  claim succeeds == sent.is_allowed_for(job, old state, key)
+  claim if fails { identical(state, old state) }
+  claim if succeeds { sent.is_saved_for(job, old state, state, key) }
+  claim if succeeds {
+    are_canceled(result, old held.running.run.id, old state, state, key)
   }
 
-  var held = find_run(state, tx.user_id, run_id, tx.now)
+  claim if (old state).follows_lines() { state.follows_lines() }
+  claim state.keeps_finished_suites_of(old state)
+
+  // This suite has a run, so it isn't one of the finished ones, which have to stay as they are.
   proof verdicts.finished_suite_has_no_job(held.submission.suite)
   edit suite = held.submission.suite
   running_before = run_ids(suite)
@@ -118,39 +104,72 @@ pub fn record(edit state: State, tx: Tx, run_id: Str, sent: RunResult) -> List<T
   }
 
   running_now = Set.of(run_ids(suite))
-  spec key = held.key
-  spec job = held.running.job
   state.submissions.put(held.key, held.submission)
-  prove state.differs_only_in_suite(old state, key)
-  prove sent.is_allowed_for(job, old state, key)
-  prove sent.has_lines_kept(job, old state, state, key)
-  prove (old state).submissions.row(key) is some(was)
-    and state.submissions.row(key) is some(now)
+  running_before.filter(id => id != held.running.run.id and not running_now.has(id))
+}
+
+// The result has gone to the job that this runner was given, and to no other.
+spec fn is_recorded(
+  before: State,
+  after: State,
+  tx: Tx,
+  run_id: Str,
+  sent: RunResult,
+  canceled: [Text],
+) -> Bool {
+  any key: (Text, Text) {
+    any job: Job {
+      before.submissions.row(key)?.suite.run_of(job) is some(run)
+        and run.id == run_id
+        and run.runner == tx.user_id
+        and tx.now < run.expires_at
+        and sent.is_allowed_for(job, before, key)
+        and sent.is_saved_for(job, before, after, key)
+        and are_canceled(canceled, run_id, before, after, key)
+    }
+  }
+}
+
+// This job has the result, and its lines, and no other submission has changed.
+spec fn RunResult.is_saved_for(
+  self,
+  job: Job,
+  before: State,
+  after: State,
+  key: (Text, Text),
+) -> Bool {
+  after.differs_only_in_suite(before, key)
+    and @has_lines_kept(job, before, after, key)
+    and before.submissions.row(key) is some(was)
+    and after.submissions.row(key) is some(now)
     and match job {
-      :trial(at) => now.suite.is_after_trial(was.suite, at, sent.to_outcome())
-      :pairing(at, bug) => now.suite.is_after_pairing(was.suite, at, bug, sent.to_outcome())
+      :trial(at) => now.suite.is_after_trial(was.suite, at, @to_outcome())
+      :pairing(at, bug) => now.suite.is_after_pairing(was.suite, at, bug, @to_outcome())
     }
+}
 
-  prove every i: Size {
-    if (old state).submissions.row(key) is some(was)
-        and state.submissions.row(key) is some(now)
-        and i < was.suite.tests.size {
-      every lines: BitSet {
-        if was.suite.tests[i].is_paired_by(lines, was.suite.bug_lines) {
-          now.suite.tests[i].is_paired_by(lines, now.suite.bug_lines)
-        }
-      }
+// These are just the submission's runs that have ended, apart from the one that was answered.
+spec fn are_canceled(
+  ids: [Text],
+  answered: Str,
+  before: State,
+  after: State,
+  key: (Text, Text),
+) -> Bool {
+  before.submissions.row(key) is some(was)
+    and after.submissions.row(key) is some(now)
+    and every id: Text {
+      ids.has(id) == (id != answered and was.suite.has_run(id) and not now.suite.has_run(id))
+    }
+}
+
+spec fn RunResult.has_bad_lines(self, state: State, run_id: Str) -> Bool {
+  any key: (Text, Text) {
+    any job: Job {
+      state.submissions.row(key)?.suite.run_of(job)?.id == run_id
+        and not @is_allowed_for(job, state, key)
     }
   }
-
-  prove if job is :trial(at) and sent.outcome is :passed {
-    state.submissions.row(key) is some(now)
-      and now.suite.tests.get(at) is some(t)
-      and state.reached_lines.row((key.0, key.1, t.id.name)) is some(lines)
-      and t.is_paired_by(lines, now.suite.bug_lines)
-  }
-
-  running_before.filter(id => id != run_id and not running_now.has(id))
 }
 
 // A pass on the correct program has to list its lines, and only lines that the program has.
