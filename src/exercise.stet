@@ -48,8 +48,7 @@ pub fn Exercise.new(take title: Title, take program: Program, take bugs: Bugs) -
   // It's refused just when a bug is on no line, or its copy has the program's lines or another's.
   claim succeeds == every i, bug in old bugs { bug.is_new(old program, earlier: (old bugs)[..i]) }
 
-  line_count = program.lines().size
-  correct = with_plain_endings(program)
+  original = Original(program)
   var copies = List<Text>()
   for position, bug in bugs {
     invariant copies.size == position
@@ -57,11 +56,7 @@ pub fn Exercise.new(take title: Title, take program: Program, take bugs: Bugs) -
 
     invariant every j in 0..position { bugs[j].is_new(program, earlier: bugs[..j]) }
 
-    if bug.line > line_count { fail BadBug { position, flaw: :no_such_line } }
-    broken = with_plain_endings(bug.planted_in(program))
-    if broken == correct { fail BadBug { position, flaw: :changes_nothing } }
-    if copies.has(broken) { fail BadBug { position, flaw: :planted_twice } }
-    copies.push(broken)
+    copies.push(original.vet(bug, position, is_planted: broken => copies.has(broken)))
   }
 
   Exercise { title, program, bugs }
@@ -74,17 +69,28 @@ pub fn Exercise.add_bug(edit self, bug: Bug) {
 
   claim succeeds == (old self).would_take(bug)
 
-  position = @bugs.size
-  if bug.line > @line_count() { fail BadBug { position, flaw: :no_such_line } }
-  broken = with_plain_endings(bug.planted_in(@program))
-  if broken == with_plain_endings(@program) { fail BadBug { position, flaw: :changes_nothing } }
-  for other in @bugs {
-    if broken == with_plain_endings(other.planted_in(@program)) {
-      fail BadBug { position, flaw: :planted_twice }
-    }
-  }
+  _ = Original(@program).vet(bug, @bugs.size, is_planted: broken => {
+    @bugs.any(other => broken == with_plain_endings(other.planted_in(@program)))
+  })
 
   @bugs.push(bug)
+}
+
+// The correct program, with what's worked out once to vet any number of bugs.
+data Original { program: Str, line_count: Size, plain: Text }
+
+fn Original.new(program: Str) -> Original {
+  Original { program, line_count: program.lines().size, plain: with_plain_endings(program) }
+}
+
+// Returns the bug's copy with plain endings, unless the bug has a flaw. `is_planted` is given that
+// copy, and says whether an earlier bug has the same.
+inline fn Original.vet(self, bug: Bug, position: Int, is_planted: fn(Text) -> Bool) -> Text {
+  if bug.line > @line_count { fail BadBug { position, flaw: :no_such_line } }
+  broken = with_plain_endings(bug.planted_in(@program))
+  if broken == @plain { fail BadBug { position, flaw: :changes_nothing } }
+  if is_planted(broken) { fail BadBug { position, flaw: :planted_twice } }
+  broken
 }
 
 // A bug is refused just as it would have been in publishing, even if the one it repeats is
