@@ -64,7 +64,7 @@ pub fn Exercise.new(take title: Title, take program: Program, take bugs: Bugs) -
 
 // Gives the bug the next number.
 pub fn Exercise.add_bug(edit self, bug: Bug) {
-  proved require @bug_count() < max_bugs
+  proved require @bug_count_with_withdrawn() < max_bugs
   claim if succeeds { @is_added_to(old self, bug) } else { self == old self }
 
   claim succeeds == (old self).would_take(bug)
@@ -137,10 +137,9 @@ proof fn joining_keeps_lines(lines: [[u8]]) {
 
 pub fn Exercise.line_count(self) -> Size { @program.lines().size }
 
-// The first includes the withdrawn bugs, and the second doesn't.
-pub fn Exercise.bug_count(self) -> Size { @bugs.size }
+pub fn Exercise.bug_count_with_withdrawn(self) -> Size { @bugs.size }
 
-pub fn Exercise.top_score(self) -> Size {
+pub fn Exercise.bug_count_without_withdrawn(self) -> Size {
   claim result == range_list(0, @bugs.size).count(bug => not @withdrawn.has(bug))
 
   var count = 0
@@ -179,7 +178,7 @@ pub fn Exercise.hints(self) -> List<Hint?> {
 }
 
 pub fn Exercise.set_hint(edit self, bug: Size, hint: Hint?) {
-  proved require bug < @bug_count()
+  proved require bug < @bug_count_with_withdrawn()
   claim @is_hinted_from(old self, bug, hint)
 
   @bugs[bug].hint = hint
@@ -201,13 +200,19 @@ pub fn Exercise.has_another_that_counts(self, bug: Size) -> Bool {
 }
 
 pub fn Exercise.set_withdrawn(edit self, bug: Size, is_withdrawn: Bool) {
-  proved require bug < @bug_count() and (not is_withdrawn or @has_another_that_counts(bug))
-  claim @is_set_from(old self, bug, is_withdrawn)
+  proved require bug < @bug_count_with_withdrawn()
+    and (not is_withdrawn or @has_another_that_counts(bug))
+  claim @is_withdrawn_or_restored_from(old self, bug, is_withdrawn)
 
   if is_withdrawn { @withdrawn.push_unique(bug) } else { @withdrawn.retain(other => other != bug) }
 }
 
-pub spec fn Exercise.is_set_from(self, earlier: Exercise, bug: Size, is_withdrawn: Bool) -> Bool {
+pub spec fn Exercise.is_withdrawn_or_restored_from(
+  self,
+  earlier: Exercise,
+  bug: Size,
+  is_withdrawn: Bool,
+) -> Bool {
   @title == earlier.title
     and @program == earlier.program
     and @is_closed == earlier.is_closed

@@ -4,7 +4,7 @@ fn planted(program: Program, bugs: [(Line, Replacement)]) -> Exercise {
 
 test "a bug has to be on one of the program's lines" {
   program: Program = each("a\nb", "a\nb\n", "a\r\nb\r\n")
-  expect planted(program, [(2, "x")]).bug_count() == 1
+  expect planted(program, [(2, "x")]).bug_count_with_withdrawn() == 1
   expect planted(program, [(3, "x")]) fails BadBug { position: 0, flaw: :no_such_line }
 }
 
@@ -14,7 +14,7 @@ test "a bug has to change its line" {
 }
 
 test "a line may have several bugs, but not the same one twice" {
-  expect planted("a\nb", [(1, "x"), (1, "y"), (2, "x")]).bug_count() == 3
+  expect planted("a\nb", [(1, "x"), (1, "y"), (2, "x")]).bug_count_with_withdrawn() == 3
   expect planted("a\nb", [(1, "x"), (1, "x")]) fails BadBug { position: 1, flaw: :planted_twice }
 }
 
@@ -35,15 +35,15 @@ test "a line ending that's pasted along with its line isn't a change" {
 }
 
 test "wrong indentation is a bug, and each depth is another" {
-  expect planted("if x:\n  a()\n  b()\n", [(3, "b()"), (3, " b()")]).bug_count() == 2
+  expect planted("if x:\n  a()\n  b()\n", [(3, "b()"), (3, " b()")]).bug_count_with_withdrawn() == 2
 }
 
 test "one more character anywhere in a line is a change, however blank it looks" {
   (line, at, extra) = (each(1..=2), each(0..=3), each(" ", "\t", "\u{a0}", "\u{200b}"))
   original = "a b"
   changed = original[..at] + extra + original[at..]
-  expect planted("a b\na b\n", [(line, changed)]).bug_count() == 1
-  expect planted("x\nx\n", [(line, original), (line, changed)]).bug_count() == 2
+  expect planted("a b\na b\n", [(line, changed)]).bug_count_with_withdrawn() == 1
+  expect planted("x\nx\n", [(line, original), (line, changed)]).bug_count_with_withdrawn() == 2
 }
 
 test "a broken copy differs only on its bug's line, and keeps the line endings" {

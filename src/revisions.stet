@@ -7,13 +7,15 @@ import ./state { State }
 // Returns its number.
 pub fn add(edit state: State, id: Str, bug: Bug) -> Size {
   claim succeeds
-    == (old state.exercises.row(id) is some(was) and was.bug_count() < 100 and was.would_take(bug))
+    == (old state.exercises.row(id) is some(was)
+      and was.bug_count_with_withdrawn() < 100
+      and was.would_take(bug))
   claim if succeeds { is_revised_from(state, old state, id) } else { identical(state, old state) }
   claim if succeeds {
     old state.exercises.row(id) is some(was)
       and state.exercises.row(id) is some(now)
       and now.is_added_to(was, bug)
-      and result == was.bug_count()
+      and result == was.bug_count_with_withdrawn()
   }
 
   claim if succeeds {
@@ -21,7 +23,7 @@ pub fn add(edit state: State, id: Str, bug: Bug) -> Size {
   }
 
   var exercise = error.found(state.exercises.get(id))
-  number = exercise.bug_count()
+  number = exercise.bug_count_with_withdrawn()
   if number >= max_bugs {
     fail error.conflict("the exercise has no room for another bug", code: "too_many_bugs")
   }
@@ -35,13 +37,16 @@ pub fn add(edit state: State, id: Str, bug: Bug) -> Size {
 pub fn withdraw(edit state: State, id: Str, bug: Size, now: Moment) {
   claim succeeds
     == (old state.exercises.row(id) is some(was)
-      and bug < was.bug_count()
-      and any other in 0..was.bug_count() { other != bug and not was.withdrawn.has(other) })
+      and bug < was.bug_count_with_withdrawn()
+      and any other in 0..was.bug_count_with_withdrawn() {
+        other != bug and not was.withdrawn.has(other)
+      })
+
   claim if succeeds { is_revised_from(state, old state, id) } else { identical(state, old state) }
   claim if succeeds {
     old state.exercises.row(id) is some(was)
       and state.exercises.row(id) is some(later)
-      and later.is_set_from(was, bug, true)
+      and later.is_withdrawn_or_restored_from(was, bug, true)
   }
 
   claim if succeeds {
@@ -64,12 +69,13 @@ pub fn withdraw(edit state: State, id: Str, bug: Size, now: Moment) {
 }
 
 pub fn restore(edit state: State, id: Str, bug: Size) {
-  claim succeeds == (old state.exercises.row(id) is some(was) and bug < was.bug_count())
+  claim succeeds
+    == (old state.exercises.row(id) is some(was) and bug < was.bug_count_with_withdrawn())
   claim if succeeds { is_revised_from(state, old state, id) } else { identical(state, old state) }
   claim if succeeds {
     old state.exercises.row(id) is some(was)
       and state.exercises.row(id) is some(now)
-      and now.is_set_from(was, bug, false)
+      and now.is_withdrawn_or_restored_from(was, bug, false)
   }
 
   claim if succeeds {
@@ -88,7 +94,8 @@ pub fn restore(edit state: State, id: Str, bug: Size) {
 }
 
 pub fn set_hint(edit state: State, id: Str, bug: Size, hint: Hint?) {
-  claim succeeds == (old state.exercises.row(id) is some(was) and bug < was.bug_count())
+  claim succeeds
+    == (old state.exercises.row(id) is some(was) and bug < was.bug_count_with_withdrawn())
   claim if fails { identical(state, old state) }
   claim identical(state, State { ..old state, exercises: state.exercises })
   claim state.exercises.differs_only_at(old state.exercises, id)
@@ -105,7 +112,7 @@ pub fn set_hint(edit state: State, id: Str, bug: Size, hint: Hint?) {
 
 fn exercise_with(state: State, id: Str, bug: Size) -> Exercise {
   exercise = error.found(state.exercises.get(id))
-  if bug >= exercise.bug_count() { fail error.not_found() }
+  if bug >= exercise.bug_count_with_withdrawn() { fail error.not_found() }
   exercise
 }
 

@@ -30,7 +30,12 @@ data Summary is Json { id: Text, title: Text, bugs: Int, closed: Bool }
 pub fn NewBug.to_bug(self) -> Bug { Bug { line: @line, replacement: @replacement, hint: @hint } }
 
 fn summary_of(id: Str, exercise: Exercise) -> Summary {
-  Summary { id, title: exercise.title, bugs: exercise.top_score(), closed: exercise.is_closed }
+  Summary {
+    id,
+    title: exercise.title,
+    bugs: exercise.bug_count_without_withdrawn(),
+    closed: exercise.is_closed,
+  }
 }
 
 fn publish(teacher: Staff<Text>, request: Request, new: NewExercise) -> Response {
@@ -77,7 +82,7 @@ fn show(_: SignedIn<Text>, request: Request, id: Str) -> Details {
   Details {
     id,
     title: exercise.title,
-    bugs: exercise.top_score(),
+    bugs: exercise.bug_count_without_withdrawn(),
     closed: exercise.is_closed,
     program: exercise.program,
   }
