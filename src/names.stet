@@ -12,14 +12,14 @@ pub fn check_alphabet(name: Str) {
   }
 }
 
-// Fails if the name matches that of any account but `own_id`. Accounts in older data may match each
+// Whether the name matches that of any account but `own_id`. Accounts in older data may match each
 // other, so a unique index can't do this.
-pub fn check_not_taken(class: Members, name: Str, own_id: Str? = none) {
+pub fn is_taken(class: Members, name: Str, own_id: Str? = none) -> Bool {
   key = key_of(name)
-  if class.list().items.any(member => own_id != member.id and key_of(member.name) == key) {
-    fail error.conflict("that's already taken", code: "taken")
-  }
+  class.list().items.any(member => own_id != member.id and key_of(member.name) == key)
 }
+
+pub fn taken() -> error.Error { error.conflict("that's already taken", code: "taken") }
 
 // Two names match if they have the same key. Like the library's, it ignores capitals, joiners and
 // how an accent was typed. `unicode.name_key` would also take ß for ss.

@@ -47,16 +47,26 @@ fn join(_: Anyone<Joins>, request: Request, joining: Joining) -> Response {
   }
 
   names.check_alphabet(joining.name)
+  sign_up(request, joining) catch e { fail taken_before_full(e, joining.name) }
+}
+
+// The name is checked in the sign-up's own change, so two who join at once can't both pass. It
+// can't be checked any sooner, since the library's limit on tries and its 400s have to come first.
+fn sign_up(request: Request, joining: Joining) -> Response {
   login = members.Login(joining.name, joining.password)
   members.sign_up_and_log_in(request, login, database, (draft, student) => {
-    // This is in the sign-up's own change, so two who join at once can't both pass it.
-    names.check_not_taken(draft.tx.members, student.name, student.id)
+    if names.is_taken(draft.tx.members, student.name, student.id) { fail names.taken() }
     student.to_member().to_response(201)
-  }) catch e {
-    // A full class is refused before that check, but a student who's in it should hear `taken`.
-    if e.status == 507 { names.check_not_taken(database.members(), joining.name) }
-    fail e
-  }
+  })
+}
+
+const no_room_status = 507
+
+// The library refuses a full class before the name is checked, but a student who's already in it
+// should hear `taken`.
+fn taken_before_full(take refusal: error.Error, name: Str) -> error.Error {
+  is_full = refusal.status == no_room_status
+  if is_full and names.is_taken(database.members(), name) { names.taken() } else { refusal }
 }
 
 // server/members limits the rate itself.

@@ -3,7 +3,7 @@ import tasks
 import server/members
 import server/rules
 import server/saved_state
-import server/scenarios { kill, main_host, run_command, start }
+import server/scenarios { anonymous, kill, main_host, run_command, start }
 import ../classroom { try_to_join, try_to_log_in, with_server }
 import ../main as service
 
@@ -88,6 +88,14 @@ test "of two matching names that join at the same moment, just one gets in" {
       simulate(only: [], () => tasks.map_index(2, i => outcome(["O'tkir", "O\u{2019}tkir"][i])))
     expect outcomes.sorted() == ["409 taken", "joined"]
     expect classroom.log_in("teacher").get("/students").int_at("items.size") == 1
+  })
+}
+
+test "a bad password is refused before a matching name is" {
+  with_server(() => {
+    expect outcome("O'tkir") == "joined"
+    form = `{"name":"O’tkir","password":"short","class_code":"chorsu"}`
+    expect anonymous().post("/join", form).text_at("error") == "bad_password"
   })
 }
 
