@@ -13,5 +13,5 @@ limits src/main.stet
   only src/routes/bugs may use src/review.entries
   // Only a start may change a teacher's account.
   only src/teacher may use members.allowed_by_app
-  // A change that skipped its proof could break a rule in src/state.stet that's only proved.
+  // A change that skipped its proof could break a rule in src/state/ that's only proved.
   nobody may use saved_state.Tx.skip_proof
