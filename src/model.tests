@@ -1,5 +1,5 @@
-// A slow, plain version of the service, for lessons.tests. It's written from SPEC.md and NOTES.md,
-// and calls none of the grading code.
+// A slow, plain version of the service, for lessons.tests. It's written from SPEC.md, README.md and
+// NOTES.md, and calls none of the grading code.
 import json { Json }
 
 // An exercise as it's published. Its program has four lines.
